@@ -19,5 +19,8 @@ pub fn small_guide() -> List<Episode> {
     scene(:crime, 1957, "Talk!", :repairs),
     scene(:crime, 1974, "Freeze!", :doctor),
     scene(:crime, 1975, "Beat it!", :party),
+    // Without these, "Draw!" would stand in for supper and refuge too.
+    scene(:cookery, 1958, "Chop!", :supper),
+    scene(:cookery, 1960, "Cover!", :refuge),
   ]
 }

@@ -1,0 +1,78 @@
+// A case is one visitor, and the questions that the player may put to it.
+import ./guide { Episode }
+import ./needs { Need }
+import ./shows { Show }
+import ./speech { Prompt, Visitor }
+
+// A visitor from the same world, in the same costume, would say the same with either need.
+fn sound_alike(guide: [Episode], visitor: Visitor, prompt: Prompt, one: Need, other: Need) -> Bool {
+  Visitor { ..visitor, need: one }.say(guide, prompt)
+    == Visitor { ..visitor, need: other }.say(guide, prompt)
+}
+
+// Each need that the greeting could mean gets its own answer to this question.
+spec fn tells_apart(guide: [Episode], visitor: Visitor, cue: Show) -> Bool {
+  every one: Need {
+    every other: Need {
+      if one != other
+          and sound_alike(guide, visitor, :greeting, one, visitor.need)
+          and sound_alike(guide, visitor, :greeting, other, visitor.need) {
+        not sound_alike(guide, visitor, :cue(cue), one, other)
+      }
+    }
+  }
+}
+
+pub fn separates(guide: [Episode], visitor: Visitor, cue: Show) -> Bool {
+  claim result == tells_apart(guide, visitor, cue)
+
+  meanings = Need.all.filter(need => sound_alike(guide, visitor, :greeting, need, visitor.need))
+  meanings.all(one => meanings.all(other => {
+    one == other or not sound_alike(guide, visitor, :cue(cue), one, other)
+  }))
+}
+
+pub type Case {
+  pub readonly guide: List<Episode>,
+  pub readonly visitor: Visitor,
+  pub readonly cues: List<Show>,
+}
+  // Every case offers a question that separates its possible meanings.
+  claim any cue in @cues { tells_apart(@guide, @visitor, cue) }
+
+pub fn open(guide: [Episode], visitor: Visitor, cues: [Show]) -> Case? {
+  claim (result is not none) == any cue in cues { tells_apart(guide, visitor, cue) }
+  claim if result is some(case) {
+    case.guide == guide and case.visitor == visitor and case.cues == cues
+  }
+
+  if not cues.any(cue => separates(guide, visitor, cue)) { return none }
+  Case { guide, visitor, cues }
+}
+
+pub fn Case.answer(self, prompt: Prompt) -> Text? { @visitor.say(@guide, prompt) }
+
+// Lists the needs that agree with the greeting and with the answers to these questions.
+pub fn Case.meanings(self, asked: [Show]) -> List<Need> {
+  // No run of answers can rule out what the visitor really wants.
+  claim result.has(@visitor.need)
+
+  Need.all.filter(
+    need => @could_mean(need, :greeting) and asked.all(cue => @could_mean(need, :cue(cue)))
+  )
+}
+
+fn Case.could_mean(self, need: Need, prompt: Prompt) -> Bool {
+  sound_alike(@guide, @visitor, prompt, need, @visitor.need)
+}
+
+// Lists the cue cards that separate this case's meanings.
+pub fn Case.best_cues(self) -> List<Show> {
+  // The player is never forced to guess: one question on offer leaves nothing but the truth.
+  claim not result.is_empty()
+  claim every cue in result {
+    @cues.has(cue) and every need in @meanings([cue]) { need == @visitor.need }
+  }
+
+  @cues.filter(cue => separates(@guide, @visitor, cue))
+}

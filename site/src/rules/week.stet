@@ -1,0 +1,125 @@
+// A week at the desk: one guide, and five days of cases that each teach something new.
+import random { Rng }
+import ./cases { Case }
+import ./guide { Episode, shuffled }
+import ./needs { Fit, Need }
+import ./shows { Show }
+import ./speech { Visitor }
+import ./worlds { World }
+
+pub type Edition = Int where 1 <= it <= 9999, "Choose an edition from 1 to 9999."
+
+pub const visitors_per_day = 3
+pub const visitors_per_week = 15
+const cues_per_case = 3
+
+// A visitor is tried with this many hands of cue cards before the next one is.
+const hands_to_try = 8
+
+// A day's visitors live between `nearest` and `farthest` light-years away.
+pub table Day | label: Str  | questions: Int | nearest: Int | farthest: Int {
+  monday      | "Monday"    | 3              | 9            | 17
+  tuesday     | "Tuesday"   | 2              | 12           | 30
+  wednesday   | "Wednesday" | 2              | 12           | 34
+  thursday    | "Thursday"  | 2              | 25           | 37
+  friday      | "Friday"    | 1              | 9            | 37
+}
+
+pub data Week { guide: List<Episode>, cases: List<Case> }
+
+pub fn generate(edition: Edition) -> Week {
+  // Visitors quote from the same guide that the player is given.
+  claim every case in result.cases { case.guide == result.guide }
+
+  var rng = random.new(edition)
+  loop {
+    // Now and then a guide has no case to suit some day, and another is dealt.
+    episodes = guide.generate(edit rng)
+    if fill_week(episodes, edit rng) is some(found) {
+      return Week { guide: episodes, cases: found }
+    }
+  }
+}
+
+fn fill_week(episodes: [Episode], edit rng: Rng) -> List<Case>? {
+  claim if result is some(all) {
+    every case in all { case.guide == episodes }
+  }
+
+  var found = List<Case>()
+  for number in 0..visitors_per_week {
+    case = try next_case(episodes, Day.all[number / visitors_per_day], found, edit rng)
+    found.push(case)
+  }
+
+  found
+}
+
+fn next_case(episodes: [Episode], day: Day, earlier: [Case], edit rng: Rng) -> Case? {
+  claim if result is some(case) { case.guide == episodes }
+
+  for visitor in shuffled(travelers(day), edit rng) {
+    if not is_fresh(visitor, earlier) or not greets_in_costume(episodes, visitor) { continue }
+    other_shows = Show.all.filter(show => show != visitor.costume)
+    for _ in 0..hands_to_try {
+      cues = rng.sample(other_shows, cues_per_case).sorted_by(show => Int(show))
+      case = cases.open(episodes, visitor, cues) else continue
+      if case.meanings([]).size < 2 { break }
+      if teaches(case, day) { return case }
+    }
+  }
+
+  none
+}
+
+fn travelers(day: Day) -> List<Visitor> {
+  homes = World.all.filter(world => day.nearest <= world.light_years <= day.farthest)
+  homes.flat_map(world => {
+    Show.all.flat_map(costume => Need.all.map(need => Visitor { world, costume, need }))
+  })
+}
+
+// A day's visitors have nothing in common, and no costume comes twice in a week for one need.
+fn is_fresh(visitor: Visitor, earlier: [Case]) -> Bool {
+  others = earlier.map(case => case.visitor)
+  today = others.last_items(others.size % visitors_per_day)
+  others.all(other => other.costume != visitor.costume or other.need != visitor.need)
+    and others.count(other => other.need == visitor.need) < 3
+    and today.all(other => {
+      other.world != visitor.world
+        and other.costume != visitor.costume
+        and other.need != visitor.need
+    })
+}
+
+fn greets_in_costume(episodes: [Episode], visitor: Visitor) -> Bool {
+  source = visitor.recall(episodes, :greeting) else return false
+  source.show == visitor.costume and source.subject == visitor.need
+}
+
+// Says whether a case turns on what the day's memo explains.
+fn teaches(case: Case, day: Day) -> Bool {
+  best = case.best_cues()
+  match day {
+    :monday => case.cues.all(cue => fit_of_answer(case, cue) == :exact)
+    :tuesday => has_decoy(case)
+      and best.any(cue => fit_of_answer(case, cue) == :exact)
+      and case.cues.all(cue => fit_of_answer(case, cue) != :close)
+    :wednesday => best.all(cue => fit_of_answer(case, cue) == :close)
+    :thursday => best.any(cue => fit_of_answer(case, cue) == :unrelated)
+    :friday => best.size == 1
+  }
+}
+
+fn fit_of_answer(case: Case, cue: Show) -> Fit {
+  source = case.visitor.recall(case.guide, :cue(cue)) else return :unrelated
+  case.visitor.need.fit(source.subject)
+}
+
+// A decoy is a scene that has the greeting in it, but hasn't reached the visitor's world.
+fn has_decoy(case: Case) -> Bool {
+  greeting = case.answer(:greeting)
+  case.guide.any(episode => {
+    episode.line == greeting and not case.visitor.world.has_received(episode.aired)
+  })
+}

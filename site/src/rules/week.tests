@@ -1,0 +1,64 @@
+// This is the handbook's method, written without the code that visitors speak by.
+fn expected_answer(case: Case, need: Need, show: Show) -> Text? {
+  seen = case.guide.filter(episode => {
+    episode.show == show and 1999 - episode.aired >= case.visitor.world.light_years
+  })
+
+  for subject in [need, need.twin()] {
+    for episode in seen {
+      if episode.subject == subject { return episode.line }
+    }
+  }
+
+  none
+}
+
+fn subjects_of_greeting(case: Case) -> List<Need> {
+  scenes = case.guide.filter(episode => {
+    episode.line == case.answer(:greeting)
+      and 1999 - episode.aired >= case.visitor.world.light_years
+  })
+
+  scenes.map(episode => episode.subject).sorted_by(need => Int(need))
+}
+
+test "a player with the guide and the handbook can solve every case with one question" {
+  set_time_limit(120s)
+  week = generate(each(1, 2, 3, 42, 500, 1999, 4321, 9999))
+  expect week.cases.size == 15
+  for case in week.cases {
+    suspects = subjects_of_greeting(case)
+    expect suspects.size >= 2 and suspects == case.meanings([])
+    for cue in case.cues {
+      expect case.answer(:cue(cue)) == expected_answer(case, case.visitor.need, cue)
+    }
+
+    expect case.cues.any(cue => {
+      answers = suspects.map(need => expected_answer(case, need, cue) else "static")
+      Set.of(answers).size == suspects.size
+    })
+  }
+}
+
+test "the days get harder, and nothing turns up before its memo" {
+  set_time_limit(120s)
+  for number, case in generate(each(1..=8)).cases {
+    sources = case.cues.filter_map(cue => case.visitor.recall(case.guide, :cue(cue)))
+    borrows_twin = sources.any(source => source.subject != case.visitor.need)
+    match number {
+      0..=2 => expect sources.size == 3 and not borrows_twin
+      3..=5 => expect has_decoy(case) and not borrows_twin
+      6..=8 => expect borrows_twin
+      9..=11 => expect sources.size < 3 and case.visitor.world.light_years >= 25
+      else => expect case.best_cues().size == 1
+    }
+  }
+}
+
+test "a day's visitors differ in world, costume and need" {
+  for day in generate(each(1..=4)).cases.chunks(3) {
+    expect Set.of(day.map(case => case.visitor.world)).size == 3
+    expect Set.of(day.map(case => case.visitor.costume)).size == 3
+    expect Set.of(day.map(case => case.visitor.need)).size == 3
+  }
+}

@@ -1,0 +1,79 @@
+// The player's way through a week. This is what's saved, since the edition gives all the rest.
+import json { Json }
+import ./needs { Need }
+import ./shows { Show }
+import ./week { Day, Edition, visitors_per_day, visitors_per_week }
+
+pub type Stage = memo | interview | stamped | postcards | review
+pub type CaseNumber = Int where 0 <= it < visitors_per_week
+pub data Ruling { asked: List<Show>, visa: Need }
+
+pub type Career {
+  pub readonly edition: Edition,
+  pub readonly stage: Stage,
+  pub readonly number: CaseNumber,
+  pub readonly asked: List<Show>,
+  pub readonly rulings: List<Ruling>,
+}
+  // Each visitor gets exactly one visa: nobody is skipped, and nobody is stamped twice.
+  claim @rulings.size == if @stage is :memo | :interview { @number } else { @number + 1 }
+  claim @asked.size <= Day.all[@number / visitors_per_day].questions
+  claim if @stage is :postcards | :review { (@number + 1) % visitors_per_day == 0 }
+
+pub Career is Json
+
+pub fn Career.new(edition: Edition) -> Career {
+  Career { edition, stage: :memo, number: 0, asked: [], rulings: [] }
+}
+
+pub fn Career.day(self) -> Day { Day.all[@number / visitors_per_day] }
+
+pub fn Career.questions_left(self) -> Int { @day().questions - @asked.size }
+
+pub fn Career.can_ask(self, cue: Show) -> Bool {
+  // Every visitor can be asked at least one question.
+  claim if @stage == :interview and @asked.is_empty() { result }
+
+  @stage == :interview and @questions_left() > 0 and not @asked.has(cue)
+}
+
+pub fn Career.ask(edit self, cue: Show) {
+  if @can_ask(cue) { @asked.push(cue) }
+}
+
+pub fn Career.stamp(edit self, visa: Need) {
+  claim if old @stage == :interview {
+    @rulings == old @rulings + [Ruling { asked: @asked, visa }]
+  } else {
+    identical(self, old self)
+  }
+
+  if @stage != :interview { return }
+  @rulings.push(Ruling { asked: @asked, visa })
+  @stage = :stamped
+}
+
+// Goes on to whatever comes next. Only a stamp ends an interview.
+pub fn Career.move_on(edit self) {
+  claim @rulings == old @rulings
+  claim if @number != old @number { @asked.is_empty() }
+
+  match @stage {
+    :memo => @stage = :interview
+    :stamped if (@number + 1) % visitors_per_day == 0 => @stage = :postcards
+    :postcards if @number + 1 == visitors_per_week => @stage = :review
+    :stamped | :postcards => {
+      @stage = if @stage == :stamped { :interview } else { :memo }
+      @number += 1
+      @asked = []
+    }
+    :interview | :review => {}
+  }
+}
+
+// Postcards come after closing time, so today's visitors haven't written yet.
+pub fn Career.postcards_delivered(self) -> Int {
+  claim 0 <= result <= @rulings.size and result % visitors_per_day == 0
+
+  if @stage is :postcards | :review { @number + 1 } else { @number - @number % visitors_per_day }
+}

@@ -1,0 +1,43 @@
+fn at_desk(number: Int) -> Career {
+  var career = Career(1)
+  while career.number < number or career.stage != :interview {
+    career.stamp(:party)
+    career.move_on()
+  }
+
+  career
+}
+
+test "a day is a memo, three visitors and then their postcards" {
+  var career = Career(1), seen = List<(Stage, Int)>()
+  for _ in 0..9 {
+    seen.push((career.stage, career.postcards_delivered()))
+    if career.stage == :interview { career.stamp(:work) } else { career.move_on() }
+  }
+
+  visit: List<(Stage, Int)> = [(:interview, 0), (:stamped, 0)]
+  expect seen == [(Stage.memo, 0)] + visit.repeat(3) + [(Stage.postcards, 3), (Stage.memo, 3)]
+}
+
+test "a question that's asked twice counts once" {
+  var career = at_desk(0)
+  career.ask(:quiz)
+  career.ask(:quiz)
+  expect career.asked == [:quiz] and career.questions_left() == 2
+}
+
+test "Friday allows one question, and the week ends in a review" {
+  var career = at_desk(14)
+  career.ask(:quiz)
+  career.ask(:soap)
+  career.stamp(:family)
+  expect career.rulings.last() == Ruling { asked: [:quiz], visa: :family }
+  for _ in 0..5 { career.move_on() }
+  expect career.stage == :review and career.postcards_delivered() == 15
+}
+
+test "a save that has skipped a visitor can't be read" {
+  text = json.encode(at_desk(1))
+  expect json.try_decode<Career>(text) == at_desk(1)
+  expect json.try_decode<Career>(text.replace(`"number":1`, `"number":2`)) is none
+}

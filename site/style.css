@@ -41,3 +41,10 @@ h1, h2, h3, p, ol, ul, dl, dd, figure, blockquote { margin: 0; }
 
 /* This blue shows on both the paper and the dark desk. */
 :is(button, input, summary):focus-visible { outline: 3px solid #3d8fe0; outline-offset: 2px; }
+
+.show-western { --show: #8a4a1c; }
+.show-quiz { --show: #ad2459; }
+.show-crime { --show: #454f61; }
+.show-cookery { --show: #276b3b; }
+.show-space { --show: #2853ad; }
+.show-soap { --show: #68389b; }

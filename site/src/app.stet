@@ -1,12 +1,29 @@
 import ./game
+import ./rules/career { Career }
+import ./rules/week { Week }
+import ./screens/desk { Desk }
+import ./screens/masthead { Masthead }
+import ./screens/memo { Memo }
 import ./screens/welcome { Welcome }
 
 view Page() {
   <div class="app light">
-    if game.progress is some(career) {
-      <p>"Edition {career.edition}"</p>
+    if game.progress is some(career) and game.dealt is some(week) {
+      <Masthead career={career}/>
+      <Screen week={week} career={career}/>
     } else {
       <Welcome/>
     }
   </div>
+}
+
+view Screen(week: Week, career: Career) {
+  match career.stage {
+    :memo => <Memo day={career.day()} on.done={game.move_on()}/>
+    else => <Desk
+      key="{career.edition}-{career.number}"
+      case={week.cases[career.number]}
+      career={career}
+    />
+  }
 }

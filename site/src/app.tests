@@ -2,12 +2,12 @@ import test_tabs { css, open_tab }
 
 with test_tabs
 
-test "the week starts in the chosen edition, and outlasts a reload" {
+test "the week starts with a memo, and outlasts a reload" {
   tab = open_tab("/")
   tab.type("Edition", "42")
   tab.click("Report for duty")
   tab.reload()
-  expect tab.is_visible("Edition 42")
+  expect tab.is_visible("Please stop sounding the alarm")
 }
 
 test "an edition that doesn't exist is refused, with a reason" {

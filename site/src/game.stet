@@ -2,6 +2,7 @@
 import json { Json }
 import storage
 import ./rules/career { Career }
+import ./rules/shows { Show }
 import ./rules/week { Edition }
 
 data Save { career: Career? = none }
@@ -11,4 +12,21 @@ live save = storage.slot("arrivals", Save {})
 
 pub live progress = @save.value.career
 
-pub fn start(edition: Edition) { @save.set(Save { career: Career(edition) }) }
+// The edition has a value of its own, so that the week isn't dealt again after every step.
+live edition = @progress?.edition
+pub live dealt = @edition.map(number => week.generate(number))
+
+pub fn start(chosen: Edition) { @save.set(Save { career: Career(chosen) }) }
+
+pub fn ask(cue: Show) { play(career => career.ask(cue)) }
+
+pub fn move_on() { play(career => career.move_on()) }
+
+// A step is dropped if another tab has moved the game on, since it was meant for an older screen.
+fn play(step: pure fn(edit Career)) {
+  shown = copy @progress
+  @save.change(saved => {
+    if saved.career != shown { return }
+    if edit saved.career is some(career) { step(edit career) }
+  })
+}

@@ -1,0 +1,10 @@
+.passport {
+  display: grid; grid-template-columns: 1fr auto; gap: 0.5rem; align-items: center; padding: 0.6rem 0.8rem;
+  background: repeating-radial-gradient(circle at 85% 50%, #e4efe0 0 7px, #d9e8d8 7px 8px);
+  border: 4px solid #7b2a35; border-radius: 0.6rem; box-shadow: var(--lift);
+}
+dl { display: grid; grid-template-columns: 1fr; gap: 0.3rem; }
+dl > div { display: block; }
+dt { font-size: 0.62rem; color: var(--teal); }
+dd { font: 700 0.92rem / 1.2 var(--typewriter); }
+dd span { white-space: nowrap; }

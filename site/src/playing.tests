@@ -1,0 +1,13 @@
+// Steps that the page tests share. They play edition 42, whose answers were read from its guide.
+import test_tabs { BrowserTab, open_tab }
+
+pub const ask_crime = "Mallory After Dark All right, pal, what’s your angle?"
+pub const ask_cookery = "Madame Flambé And what are we making today?"
+
+pub fn open_desk() -> BrowserTab {
+  tab = open_tab("/")
+  tab.type("Edition", "42")
+  tab.click("Report for duty")
+  tab.click("Open the desk")
+  tab
+}

@@ -1,0 +1,27 @@
+import ../art/alien { Mood }
+import ../art/booth { Booth }
+import ../desk/interview { Interview }
+import ../desk/passport { Passport }
+import ../rules/career { Career }
+import ../rules/cases { Case }
+import ../rules/names { visitor_name }
+import ../rules/week { visitors_per_day }
+
+// Any visa delights a visitor, who can't read it. The truth comes out in the postcard.
+fn mood_at_desk(case: Case, career: Career) -> Mood {
+  if career.stage == :stamped { return :happy }
+  cue = career.asked.last() else return :talking
+  if case.answer(:cue(cue)) is none { :blank } else { :talking }
+}
+
+pub view Desk(case: Case, career: Career) {
+  live waiting = visitors_per_day - 1 - career.number % visitors_per_day
+
+  <main class="desk">
+    <div class="window">
+      <Booth visitor={case.visitor} mood={mood_at_desk(case, career)} waiting={@waiting}/>
+      <Passport name={visitor_name(career.edition, career.number)} world={case.visitor.world}/>
+    </div>
+    <div class="talk"><Interview case={case} career={career}/></div>
+  </main>
+}

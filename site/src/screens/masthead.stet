@@ -1,0 +1,17 @@
+import ../rules/career { Career }
+import ../rules/week { visitors_per_day }
+
+pub view Masthead(career: Career) {
+  <header>
+    <h1>"Arrivals From the Reruns"</h1>
+    <p class="eyebrow clock">
+      "{career.day().label} · "
+      match career.stage {
+        :memo => "morning"
+        :interview
+          | :stamped => "visitor {career.number % visitors_per_day + 1} of {visitors_per_day}"
+        :postcards | :review => "evening"
+      }
+    </p>
+  </header>
+}

@@ -48,3 +48,9 @@ h1, h2, h3, p, ol, ul, dl, dd, figure, blockquote { margin: 0; }
 .show-cookery { --show: #276b3b; }
 .show-space { --show: #2853ad; }
 .show-soap { --show: #68389b; }
+
+/* Twin needs share an ink. */
+.need-party, .need-supper { --need: #a5480a; }
+.need-doctor, .need-repairs { --need: #0f6b5c; }
+.need-romance, .need-family { --need: #b01f55; }
+.need-work, .need-refuge { --need: #3546a8; }

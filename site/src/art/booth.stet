@@ -36,7 +36,7 @@ view Spaceport() {
   for star in 1..=26 {
     <circle
       cx={34 + star * 97 % 332}
-      cy={28 + star * star * 13 % 130}
+      cy={28 + star * star * 37 % 151}
       r={1 + star % 2}
       fill="#fdf3cf"
       opacity="0.8"

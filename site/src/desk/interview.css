@@ -12,6 +12,7 @@ h2 { margin-top: 0.5rem; color: var(--mint); }
   background: #fffdf4; border-radius: 0.2rem 1.2rem 1.2rem; box-shadow: var(--lift); transform-origin: top left;
 }
 blockquote { padding: 0; font: italic 700 1.3rem / 1.2 var(--font-heading); color: var(--ink); border: 0; }
+.answer .link { display: inline-flex; gap: 0.3rem; align-items: center; justify-self: start; font-size: 0.88rem; font-weight: 700; }
 .static { font-style: italic; }
 .static::before {
   content: ""; display: block; height: 1.5rem; margin-bottom: 0.4rem; border-radius: 0.3rem;
@@ -21,6 +22,7 @@ blockquote { padding: 0; font: italic 700 1.3rem / 1.2 var(--font-heading); colo
 .cue { display: flex; background: var(--manila); border-left: 8px solid var(--show); border-radius: 0.35rem; box-shadow: var(--lift); }
 .ask { display: grid; flex: 1; gap: 0.1rem; padding: 0.5rem 0.75rem; font-size: 0.95rem; text-align: left; justify-content: start; }
 .cue button:hover:enabled { background: var(--paper); }
+.browse { display: grid; flex: none; gap: 0.1rem; place-content: center; justify-items: center; padding: 0 0.7rem; font-size: 0.7rem; color: var(--show); border-left: 1px dashed var(--faded); border-radius: 0; }
 .ask span { color: var(--show); }
 
 @media (prefers-reduced-motion: no-preference) {

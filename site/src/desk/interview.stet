@@ -1,15 +1,23 @@
 // What has been said so far, and the cue cards that can still be held up.
+import icons { Icon }
 import ../game
 import ../rules/career { Career }
 import ../rules/cases { Case }
 import ../rules/shows { Show }
 import ../rules/speech { Prompt }
 
-pub view Interview(case: Case, career: Career) {
+pub view Interview(case: Case, career: Career, on.look_up: Text, on.browse: Show) {
   <section class="interview" aria-label="Interview" tabindex="-1" autofocus>
     <ol class="transcript" aria-live="polite">
-      <Exchange case={case} prompt={:greeting}/>
-      for cue in career.asked { <Exchange case={case} prompt={:cue(cue)}/> }
+      <Exchange case={case} prompt={:greeting} on.look_up={on.look_up(value)}/>
+      for cue in career.asked {
+        <Exchange
+          case={case}
+          prompt={:cue(cue)}
+          on.look_up={on.look_up(value)}
+          on.browse={on.browse(cue)}
+        />
+      }
     </ol>
     if career.stage == :interview {
       <h2 class="eyebrow">
@@ -17,14 +25,14 @@ pub view Interview(case: Case, career: Career) {
       </h2>
       <ul class="cues">
         for cue in case.cues {
-          if career.can_ask(cue) { <CueCard show={cue}/> }
+          if career.can_ask(cue) { <CueCard show={cue} on.browse={on.browse(cue)}/> }
         }
       </ul>
     }
   </section>
 }
 
-view Exchange(case: Case, prompt: Prompt) {
+view Exchange(case: Case, prompt: Prompt, on.look_up: Text, on.browse) {
   <li>
     <p class="question">
       match prompt {
@@ -35,18 +43,27 @@ view Exchange(case: Case, prompt: Prompt) {
     <div class="answer">
       if case.answer(prompt) is some(line) {
         <blockquote>"“{line}”"</blockquote>
+        <button class="link" aria-label="Look up “{line}”" on.click={on.look_up(line)}>
+          <Icon name={icons.search}/>"Look up"
+        </button>
       } else {
         <p class="static">"It opens its mouth, and static comes out."</p>
+        <button class="link" on.click={on.browse()}>
+          <Icon name={icons.book_open}/>"See what it missed"
+        </button>
       }
     </div>
   </li>
 }
 
-view CueCard(show: Show) {
+view CueCard(show: Show, on.browse) {
   <li class="cue show-{show.name}">
     <button class="plain ask" on.click={game.ask(show)}>
       <span class="eyebrow">{show.title}</span>
       {shows.cue(show)}
+    </button>
+    <button class="plain browse" aria-label="Episodes of {show.title}" on.click={on.browse()}>
+      <Icon name={icons.book_open}/>"Episodes"
     </button>
   </li>
 }

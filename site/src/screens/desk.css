@@ -4,6 +4,7 @@
 }
 .window { grid-area: window; display: grid; gap: 0.7rem; align-content: start; }
 .talk { grid-area: talk; }
+.books { grid-area: books; }
 
 @media (max-width: 1100px) {
   .desk { grid-template: "window books" auto "talk books" auto "stamps books" 1fr / minmax(0, 22rem) minmax(0, 1fr); }

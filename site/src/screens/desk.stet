@@ -6,6 +6,7 @@ import ../rules/career { Career }
 import ../rules/cases { Case }
 import ../rules/names { visitor_name }
 import ../rules/week { visitors_per_day }
+import ../shelf/shelf { Bookmark, Shelf }
 
 // Any visa delights a visitor, who can't read it. The truth comes out in the postcard.
 fn mood_at_desk(case: Case, career: Career) -> Mood {
@@ -15,13 +16,30 @@ fn mood_at_desk(case: Case, career: Career) -> Mood {
 }
 
 pub view Desk(case: Case, career: Career) {
+  var bookmark = Bookmark { show: case.visitor.costume }
   live waiting = visitors_per_day - 1 - career.number % visitors_per_day
+
+  // On a phone the guide is below the interview, so it has to be brought into view.
+  fn open_guide(page: Bookmark) {
+    @bookmark = page
+    Window.scroll_into_view("shelf")
+  }
 
   <main class="desk">
     <div class="window">
       <Booth visitor={case.visitor} mood={mood_at_desk(case, career)} waiting={@waiting}/>
       <Passport name={visitor_name(career.edition, career.number)} world={case.visitor.world}/>
     </div>
-    <div class="talk"><Interview case={case} career={career}/></div>
+    <div class="talk">
+      <Interview
+        case={case}
+        career={career}
+        on.look_up={open_guide(Bookmark { show: @bookmark.show, words: value })}
+        on.browse={open_guide(Bookmark { show: value })}
+      />
+    </div>
+    <div class="books">
+      <Shelf episodes={case.guide} world={case.visitor.world} bookmark={edit @bookmark}/>
+    </div>
   </main>
 }

@@ -1,0 +1,39 @@
+import ../art/need_icon { NeedIcon }
+import ../rules/needs { Need }
+
+pub view Handbook() {
+  <article class="handbook">
+    <h2>"How visitors talk"</h2>
+    <ol>
+      <li>
+        <strong>"The scene is the meaning. "</strong>
+        "A visitor greets you with the line from a scene about what it needs. Its costume only tells you its favorite show."
+      </li>
+      <li>
+        <strong>"Light is slow. "</strong>
+        "It can’t quote an episode that hasn’t reached its world."
+      </li>
+      <li>
+        <strong>"A cue card picks the show. "</strong>
+        "The answer is the line from that show’s scene about its need. Each show has one such scene."
+      </li>
+      <li>
+        <strong>"Twins stand in. "</strong>
+        "If that scene hasn’t arrived, it borrows the show’s scene about the twin need. If neither has, you get static."
+      </li>
+      <li>
+        <strong>"You never have to guess. "</strong>
+        "At least one of your cue cards gets a different answer for everything that the greeting could mean."
+      </li>
+    </ol>
+    <h2>"The eight visas, in their twins"</h2>
+    <ul class="visas">
+      for need in Need.all {
+        <li class="need-{need.name}">
+          <NeedIcon need={need}/>
+          <span><strong>"{need.label}"</strong> <small>"{need.wish}"</small></span>
+        </li>
+      }
+    </ul>
+  </article>
+}

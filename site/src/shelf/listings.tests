@@ -1,0 +1,34 @@
+import test_tabs { css }
+import ../playing { open_desk }
+
+with test_tabs
+
+test "looking up a line lists its scenes, even if another book was open" {
+  tab = open_desk()
+  tab.click("Handbook")
+  expect tab.is_visible("How visitors talk")
+  tab.click("Look up “Say your prayers, and say them quick.”")
+  expect tab.texts(css(".episode h3"))
+    == ["Two of a Kind", "The Biscuit Trail", "Lie Low, Sweet Outlaw"]
+  expect tab.texts(css(".episode .year")) == ["1953", "1961", "1971"]
+  expect tab.texts(css(".episode mark")) == tab.texts(css(".answer blockquote")).repeat(3)
+  expect tab.texts(css(".scene"))[1].ends_with("The chuck wagon serves him until dawn.")
+}
+
+test "a show's page marks what hasn't reached the visitor, and costs no question" {
+  tab = open_desk()
+  tab.type("Search the guide", "prayers")
+  tab.click(each("Episodes of Crypt of Our Lives", "Soap"))
+  expect tab.texts(css(".tally")) == ["Crypt of Our Lives: 8 episodes. Sirius has received 7."]
+  expect tab.texts(css(".in-transit h3")) == ["Eternally Yours"]
+  expect tab.texts(css(".delay")) == ["Won’t reach Sirius until 2003"]
+  expect tab.is_visible("Cue cards · 3 questions left")
+}
+
+test "a search forgives punctuation, and says when it finds nothing" {
+  tab = open_desk()
+  tab.type("Search the guide", "this town aint")
+  expect tab.texts(css(".episode .year")) == ["1977", "1979"]
+  tab.type("Search the guide", "beam me up")
+  expect tab.is_visible("No line or title has those words. Try fewer, or pick a show.")
+}

@@ -1,0 +1,40 @@
+// The reference books beside the desk.
+import widgets/tabs
+import ../rules/guide { Episode }
+import ../rules/shows { Show }
+import ../rules/worlds { World }
+import ./handbook { Handbook }
+import ./listings { Listings }
+
+pub table Book | label: Str {
+  listings     | "Episode guide"
+  handbook     | "Handbook"
+}
+
+// The guide lists `show`, unless there are `words` to search for.
+pub data Bookmark { book: Book = :listings, show: Show, words: Text = "" }
+
+pub view Shelf(episodes: [Episode], world: World, edit bookmark: Bookmark) {
+  <section id="shelf" class="shelf" aria-label="Reference books" tabindex="-1">
+    <tabs.Tabs
+      id="books"
+      aria-label="Books"
+      items={Book.all}
+      selected={@bookmark.book}
+      on.select={@bookmark.book = value}
+    >
+      view label(book) { "{book.label}" }
+    </tabs.Tabs>
+    <tabs.Panel id="books" class="book">
+      match @bookmark.book {
+        :listings => <Listings
+          episodes={episodes}
+          world={world}
+          words={edit @bookmark.words}
+          show={edit @bookmark.show}
+        />
+        :handbook => <Handbook/>
+      }
+    </tabs.Panel>
+  </section>
+}

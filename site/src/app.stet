@@ -1,5 +1,5 @@
 import ./game
-import ./rules/career { Career }
+import ./rules/career { Career, Stage }
 import ./rules/week { Week }
 import ./screens/desk { Desk }
 import ./screens/masthead { Masthead }
@@ -18,6 +18,18 @@ view Page() {
 }
 
 view Screen(week: Week, career: Career) {
+  // A stamp changes the stage, but not the screen.
+  live place =
+    (career.number, if career.stage == :stamped { Stage.interview } else { career.stage })
+
+  // Each new screen is read from its top, whether by eye or by keyboard.
+  task start_at_top {
+    restart on @place
+
+    Window.focus("masthead")
+    Window.scroll_into_view("masthead")
+  }
+
   match career.stage {
     :memo => <Memo day={career.day()} on.done={game.move_on()}/>
     else => <Desk

@@ -2,6 +2,7 @@
 import json { Json }
 import storage
 import ./rules/career { Career }
+import ./rules/needs { Need }
 import ./rules/shows { Show }
 import ./rules/week { Edition }
 
@@ -19,6 +20,8 @@ pub live dealt = @edition.map(number => week.generate(number))
 pub fn start(chosen: Edition) { @save.set(Save { career: Career(chosen) }) }
 
 pub fn ask(cue: Show) { play(career => career.ask(cue)) }
+
+pub fn stamp(visa: Need) { play(career => career.stamp(visa)) }
 
 pub fn move_on() { play(career => career.move_on()) }
 

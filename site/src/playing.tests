@@ -1,5 +1,5 @@
 // Steps that the page tests share. They play edition 42, whose answers were read from its guide.
-import test_tabs { BrowserTab, open_tab }
+import test_tabs { BrowserTab, css, open_tab }
 
 pub const ask_crime = "Mallory After Dark All right, pal, what’s your angle?"
 pub const ask_cookery = "Madame Flambé And what are we making today?"
@@ -10,4 +10,9 @@ pub fn open_desk() -> BrowserTab {
   tab.click("Report for duty")
   tab.click("Open the desk")
   tab
+}
+
+pub fn stamp(tab: BrowserTab, visa: Str) {
+  tab.click(css(".rack button", text: visa))
+  tab.click("Stamp the {visa} visa")
 }

@@ -7,7 +7,7 @@ import ../rules/shows { Show }
 import ../rules/speech { Prompt }
 
 pub view Interview(case: Case, career: Career, on.look_up: Text, on.browse: Show) {
-  <section class="interview" aria-label="Interview" tabindex="-1" autofocus>
+  <section class="interview" aria-label="Interview" tabindex="-1">
     <ol class="transcript" aria-live="polite">
       <Exchange case={case} prompt={:greeting} on.look_up={on.look_up(value)}/>
       for cue in career.asked {

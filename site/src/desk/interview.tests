@@ -23,3 +23,9 @@ test "each cue card gets an answer from its show, uses up a question, and outlas
   expect tab.is_visible("Cue cards · 1 question left")
   expect not tab.is_visible(ask_crime)
 }
+
+test "a double click spends only one question, though the cards move" {
+  tab = open_desk()
+  tab.double_click(each(css(".show-crime .ask"), css(".show-soap .ask")))
+  expect tab.is_visible("Cue cards · 2 questions left")
+}

@@ -8,3 +8,10 @@ dl > div { display: block; }
 dt { font-size: 0.62rem; color: var(--teal); }
 dd { font: 700 0.92rem / 1.2 var(--typewriter); }
 dd span { white-space: nowrap; }
+.unstamped { display: grid; place-content: center; width: 6.2rem; height: 6.2rem; color: var(--teal); border: 2px dashed; border-radius: 50%; }
+
+@media (prefers-reduced-motion: no-preference) {
+  .passport :global(.visa) { animation: thump 0.2s ease-in; }
+}
+
+@keyframes thump { from { opacity: 0; scale: 2.6; } }

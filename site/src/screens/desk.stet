@@ -2,6 +2,7 @@ import ../art/alien { Mood }
 import ../art/booth { Booth }
 import ../desk/interview { Interview }
 import ../desk/passport { Passport }
+import ../desk/stamps { Stamps }
 import ../rules/career { Career }
 import ../rules/cases { Case }
 import ../rules/names { visitor_name }
@@ -17,6 +18,7 @@ fn mood_at_desk(case: Case, career: Career) -> Mood {
 
 pub view Desk(case: Case, career: Career) {
   var bookmark = Bookmark { show: case.visitor.costume }
+  live issued = career.rulings.get(career.number)?.visa
   live waiting = visitors_per_day - 1 - career.number % visitors_per_day
 
   // On a phone the guide is below the interview, so it has to be brought into view.
@@ -28,7 +30,6 @@ pub view Desk(case: Case, career: Career) {
   <main class="desk">
     <div class="window">
       <Booth visitor={case.visitor} mood={mood_at_desk(case, career)} waiting={@waiting}/>
-      <Passport name={visitor_name(career.edition, career.number)} world={case.visitor.world}/>
     </div>
     <div class="talk">
       <Interview
@@ -40,6 +41,14 @@ pub view Desk(case: Case, career: Career) {
     </div>
     <div class="books">
       <Shelf episodes={case.guide} world={case.visitor.world} bookmark={edit @bookmark}/>
+    </div>
+    <div class="papers">
+      <Passport
+        name={visitor_name(career.edition, career.number)}
+        world={case.visitor.world}
+        issued={@issued}
+      />
+      <Stamps issued={@issued} is_last_today={@waiting == 0}/>
     </div>
   </main>
 }

@@ -2,7 +2,7 @@ import ../rules/career { Career }
 import ../rules/week { visitors_per_day }
 
 pub view Masthead(career: Career) {
-  <header>
+  <header id="masthead" tabindex="-1">
     <h1>"Arrivals From the Reruns"</h1>
     <p class="eyebrow clock">
       "{career.day().label} · "

@@ -45,6 +45,6 @@ pub view Memo(day: Day, on.done) {
     <h2>{subject(day)}</h2>
     for paragraph in paragraphs(day) { <p>{paragraph}</p> }
     <p class="signature">"M. Okafor, Supervisor"</p>
-    <button class="go" autofocus on.click={on.done()}>"Open the desk"</button>
+    <button class="go" on.click={on.done()}>"Open the desk"</button>
   </main>
 }

@@ -26,7 +26,7 @@ html { background: var(--night); }
   min-height: 100dvh; color: var(--ink);
   background: radial-gradient(ellipse at 50% 0, #1d4a50, transparent 75%) no-repeat, var(--night);
 }
-h1, h2, h3 { letter-spacing: normal; }
+h1, h2, h3 { font-family: var(--font-heading); letter-spacing: normal; }
 h1, h2, h3, p, ol, ul, dl, dd, figure, blockquote { margin: 0; }
 
 .eyebrow { font: 700 0.72rem / 1.3 var(--font-sans); letter-spacing: 0.12em; text-transform: uppercase; }
@@ -54,3 +54,13 @@ h1, h2, h3, p, ol, ul, dl, dd, figure, blockquote { margin: 0; }
 .need-doctor, .need-repairs { --need: #0f6b5c; }
 .need-romance, .need-family { --need: #b01f55; }
 .need-work, .need-refuge { --need: #3546a8; }
+
+.fit-exact { --fit: #6fcf7c; }
+.fit-close { --fit: #f2b632; }
+.fit-unrelated { --fit: #f0806c; }
+
+/* A screen of things that are laid out on the desk, under a heading. */
+.spread { display: grid; grid-template-columns: minmax(0, 1fr); gap: 1.6rem; justify-items: center; max-width: 78rem; margin: auto; padding: 0.5rem 1.5rem 2rem; }
+.spread hgroup { text-align: center; }
+.spread hgroup h2 { font-size: 2rem; font-style: italic; color: var(--paper); }
+.spread hgroup p { color: var(--mint); }

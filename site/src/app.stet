@@ -1,7 +1,9 @@
 import ./game
 import ./rules/career { Career, Stage }
-import ./rules/week { Week }
+import ./rules/outcomes { delivered }
+import ./rules/week { Week, visitors_per_day }
 import ./screens/desk { Desk }
+import ./screens/evening { Evening }
 import ./screens/masthead { Masthead }
 import ./screens/memo { Memo }
 import ./screens/welcome { Welcome }
@@ -32,6 +34,11 @@ view Screen(week: Week, career: Career) {
 
   match career.stage {
     :memo => <Memo day={career.day()} on.done={game.move_on()}/>
+    :postcards => <Evening
+      day={career.day()}
+      outcomes={delivered(week, career).last_items(visitors_per_day)}
+      on.done={game.move_on()}
+    />
     else => <Desk
       key="{career.edition}-{career.number}"
       case={week.cases[career.number]}

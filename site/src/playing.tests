@@ -16,3 +16,17 @@ pub fn stamp(tab: BrowserTab, visa: Str) {
   tab.click(css(".rack button", text: visa))
   tab.click("Stamp the {visa} visa")
 }
+
+// The first visitor gets the right visa for a gold star, the second its twin, and the third
+// neither.
+pub fn work_monday(tab: BrowserTab) {
+  tab.click(ask_cookery)
+  stamp(tab, "Supper")
+  tab.click("Next visitor")
+  tab.click(css(".show-quiz .ask"))
+  tab.click(css(".show-western .ask"))
+  stamp(tab, "Family")
+  tab.click("Next visitor")
+  stamp(tab, "Party")
+  tab.click("Close the desk")
+}

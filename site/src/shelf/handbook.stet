@@ -23,7 +23,7 @@ pub view Handbook() {
       </li>
       <li>
         <strong>"You never have to guess. "</strong>
-        "At least one of your cue cards gets a different answer for everything that the greeting could mean."
+        "At least one of your cue cards gets a different answer for everything that the greeting could mean. Settle a case with one question to earn a gold star."
       </li>
     </ol>
     <h2>"The eight visas, in their twins"</h2>

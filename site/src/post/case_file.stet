@@ -1,0 +1,46 @@
+// The working behind a case, which the player sees once its postcard has come.
+import ../rules/cases { Case }
+import ../rules/outcomes { Outcome }
+import ../rules/shows { Show }
+import ../rules/speech { Prompt }
+
+// Joins words as in "Party, Work or Refuge".
+fn either(words: [Text]) -> Text {
+  if words.size < 2 { return words.join("") }
+  "{words[..words.size - 1].join(", ")} or {words[words.size - 1]}"
+}
+
+fn left_open(case: Case, asked: [Show]) -> Text {
+  either(case.meanings(asked).map(need => "{need.label}"))
+}
+
+fn source(case: Case, prompt: Prompt) -> Text {
+  episode = case.visitor.recall(case.guide, prompt) else return "static"
+  billing = "“{episode.title}” ({episode.aired})"
+  if episode.subject == case.visitor.need { return billing }
+  "{billing}, a borrowed {episode.subject.label} scene"
+}
+
+pub view CaseFile(outcome: Outcome) {
+  case = outcome.case
+  asked = outcome.ruling.asked
+
+  <details>
+    <summary>
+      if outcome.was_guess() { "Case file: you were guessing" } else { "Case file" }
+    </summary>
+    <ol>
+      <li>
+        "Its greeting was from {source(case, :greeting)}, and could mean {left_open(case, [])}."
+      </li>
+      for index, cue in asked key index {
+        <li>
+          "Your {cue.genre} card got {source(case, :cue(cue))}. That left {left_open(case, asked[..index + 1])}."
+        </li>
+      }
+      <li>
+        "The card to tell every meaning apart was {either(case.best_cues().map(cue => "{cue.genre}"))}."
+      </li>
+    </ol>
+  </details>
+}

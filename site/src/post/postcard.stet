@@ -1,0 +1,50 @@
+import icons { Icon }
+import ../art/alien { Mood }
+import ../art/snapshot { Snapshot }
+import ../art/visa { Visa }
+import ../rules/needs { Fit }
+import ../rules/outcomes { Outcome }
+import ../scripts/letters { host, letter }
+import ./case_file { CaseFile }
+
+pub table verdict(fit: Fit) -> Str {
+  :exact     => "Delighted"
+  :close     => "Making do"
+  :unrelated => "Bewildered"
+}
+
+table mood(fit: Fit) -> Mood {
+  :exact     => :happy
+  :close     => :blank
+  :unrelated => :glum
+}
+
+pub view Postcards(outcomes: [Outcome]) {
+  <div class="postcards">
+    for outcome in outcomes { <Postcard outcome={outcome}/> }
+  </div>
+}
+
+view Postcard(outcome: Outcome) {
+  live visitor = outcome.case.visitor
+  live visa = outcome.ruling.visa
+
+  <article class="postcard fit-{outcome.fit().name}" aria-label="From {outcome.name}">
+    <Snapshot visitor={@visitor} visa={@visa} mood={mood(outcome.fit())}/>
+    <div class="back">
+      <div class="postmark"><Visa need={@visa}/></div>
+      // Even in writing, a visitor has only its quotations.
+      if outcome.case.answer(:greeting) is some(line) { <blockquote>"“{line}”"</blockquote> }
+      <p class="sender">"Love, {outcome.name}"</p>
+      <p class="letter">"P.S. {letter(@visitor, @visa)} " <cite>"— {host(@visa)}"</cite></p>
+    </div>
+    <p class="verdict">
+      <strong>"{verdict(outcome.fit())}."</strong>
+      " It wanted {@visitor.need.wish}."
+      if outcome.has_star() {
+        <span class="star" role="img" aria-label="Gold star"><Icon name={icons.star}/></span>
+      }
+    </p>
+    <CaseFile outcome={outcome}/>
+  </article>
+}

@@ -1,0 +1,18 @@
+import ../post/postcard { Postcards }
+import ../rules/outcomes { Outcome }
+import ../rules/week { Day }
+
+pub view Evening(day: Day, outcomes: [Outcome], on.done) {
+  <main class="spread">
+    <hgroup>
+      <h2>"The evening post"</h2>
+      <p>
+        "You understood {outcomes.count(outcome => outcome.fit() == :exact)} of {day.label}’s {outcomes.size} visitors. A gold star marks a case that you settled with one question."
+      </p>
+    </hgroup>
+    <Postcards outcomes={outcomes}/>
+    <button class="go" on.click={on.done()}>
+      if day == :friday { "See your review" } else { "On to tomorrow" }
+    </button>
+  </main>
+}

@@ -1,3 +1,4 @@
+import widgets/dialog
 import ./game
 import ./rules/career { Career, Stage }
 import ./rules/outcomes { delivered }
@@ -6,16 +7,18 @@ import ./screens/desk { Desk }
 import ./screens/evening { Evening }
 import ./screens/masthead { Masthead }
 import ./screens/memo { Memo }
+import ./screens/review { Review }
 import ./screens/welcome { Welcome }
 
 view Page() {
   <div class="app light">
     if game.progress is some(career) and game.dealt is some(week) {
-      <Masthead career={career}/>
+      <Masthead career={career} outcomes={delivered(week, career)}/>
       <Screen week={week} career={career}/>
     } else {
       <Welcome/>
     }
+    <dialog.ConfirmDialog/>
   </div>
 }
 
@@ -39,7 +42,8 @@ view Screen(week: Week, career: Career) {
       outcomes={delivered(week, career).last_items(visitors_per_day)}
       on.done={game.move_on()}
     />
-    else => <Desk
+    :review => <Review edition={career.edition} outcomes={delivered(week, career)}/>
+    :interview | :stamped => <Desk
       key="{career.edition}-{career.number}"
       case={week.cases[career.number]}
       career={career}

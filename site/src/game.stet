@@ -19,6 +19,8 @@ pub live dealt = @edition.map(number => week.generate(number))
 
 pub fn start(chosen: Edition) { @save.set(Save { career: Career(chosen) }) }
 
+pub fn resign() { @save.set(Save {}) }
+
 pub fn ask(cue: Show) { play(career => career.ask(cue)) }
 
 pub fn stamp(visa: Need) { play(career => career.stamp(visa)) }

@@ -30,3 +30,14 @@ pub fn work_monday(tab: BrowserTab) {
   stamp(tab, "Party")
   tab.click("Close the desk")
 }
+
+// Goes from one evening to the next. Each visitor is shown the card for a show, and given a visa.
+pub fn work_day(tab: BrowserTab, plan: [(Str, Str)]) {
+  tab.click("On to tomorrow")
+  tab.click("Open the desk")
+  for index, (show, visa) in plan {
+    tab.click(css(".show-{show} .ask"))
+    stamp(tab, visa)
+    tab.click(if index == 2 { "Close the desk" } else { "Next visitor" })
+  }
+}

@@ -1,3 +1,10 @@
 header { display: flex; flex-wrap: wrap; gap: 0.2rem 1.25rem; align-items: center; max-width: 92rem; min-height: 3.4rem; margin: auto; padding: 0.5rem 1.25rem; outline: none; }
 h1 { font: italic 900 1.5rem var(--font-heading); color: var(--mustard); text-shadow: 2px 2px 0 #7b2a20; }
 .clock { margin-right: auto; color: var(--mint); }
+.ghost { color: var(--mint); }
+.ghost:hover { color: var(--paper); background: var(--teal); }
+
+.lamps { display: flex; gap: 0.25rem; }
+.lamps span { width: 0.7rem; height: 0.7rem; background: var(--fit, none); border: 1.5px solid var(--fit, #5c8f8a); border-radius: 50%; }
+.lamps span:nth-child(3n) { margin-right: 0.4rem; }
+.lamps .awaited { --fit: #5c8f8a; }

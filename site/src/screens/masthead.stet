@@ -1,7 +1,24 @@
+import widgets/dialog
+import ../game
 import ../rules/career { Career }
-import ../rules/week { visitors_per_day }
+import ../rules/outcomes { Outcome }
+import ../rules/week { visitors_per_day, visitors_per_week }
 
-pub view Masthead(career: Career) {
+action ask_to_start_over() {
+  skip if running
+
+  detail = "This week’s visas and postcards will be thrown away."
+  if await dialog.confirm(
+    "Start over?",
+    detail: detail,
+    accept: "Clear the desk",
+    is_destructive: true,
+  ) {
+    game.resign()
+  }
+}
+
+pub view Masthead(career: Career, outcomes: [Outcome]) {
   <header id="masthead" tabindex="-1">
     <h1>"Arrivals From the Reruns"</h1>
     <p class="eyebrow clock">
@@ -13,5 +30,26 @@ pub view Masthead(career: Career) {
         :postcards | :review => "evening"
       }
     </p>
+    <Lamps outcomes={outcomes} stamped={career.rulings.size}/>
+    <button class="ghost small" on.click={ask_to_start_over()}>"Start over"</button>
   </header>
+}
+
+// Each of the week's visitors has a lamp, which takes its color when the postcard comes.
+view Lamps(outcomes: [Outcome], stamped: Int) {
+  delighted = outcomes.count(outcome => outcome.fit() == :exact)
+
+  <div
+    class="lamps"
+    role="img"
+    aria-label="{stamped} of {visitors_per_week} visas stamped, and {delighted} known to be right"
+  >
+    for number in 0..visitors_per_week {
+      if outcomes.get(number) is some(outcome) {
+        <span class="fit-{outcome.fit().name}"></span>
+      } else {
+        <span class.awaited={number < stamped}></span>
+      }
+    }
+  </div>
 }

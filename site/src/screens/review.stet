@@ -1,0 +1,38 @@
+// The end of the week: the supervisor's verdict, and every postcard.
+import ../game
+import ../post/postcard { Postcards, verdict }
+import ../rules/needs { Fit }
+import ../rules/outcomes { Outcome }
+import ../rules/week { Edition }
+
+table rating(understood: Int, stars: Int) -> (Str, Str) {
+  15      | 15 => ("A National Treasure", "Not one question wasted. In nine years, they’ll be quoting you on Sirius.")
+  13..=15 | _  => ("Prime Time", "You’ve got until sundown. By which I mean that there’s cake in the break room.")
+  9..=12  | _  => ("Renewed for Another Season", "Most of them got what they came for, and the rest have a story to tell.")
+  5..=8   | _  => ("Moved to a Late Slot", "You have a real gift for sending people somewhere. Next week, try reading the scenes.")
+  _       | _  => ("Canceled", "The convent has asked us to stop. So has the garage. Please hand in your stamps.")
+}
+
+pub view Review(edition: Edition, outcomes: [Outcome]) {
+  stars = outcomes.count(outcome => outcome.has_star())
+  (title, remark) = rating(outcomes.count(outcome => outcome.fit() == :exact), stars)
+
+  <main class="spread">
+    <section class="review">
+      <p class="eyebrow">"Your review · edition {edition}"</p>
+      <h2>"{title}"</h2>
+      <p class="remark">"“{remark}” — M. Okafor"</p>
+      <dl>
+        for fit in Fit.all.reversed() {
+          <div class="fit-{fit.name}">
+            <dt>"{verdict(fit)}"</dt>
+            <dd>"{outcomes.count(outcome => outcome.fit() == fit)}"</dd>
+          </div>
+        }
+        <div><dt>"Gold stars"</dt><dd>"{stars}"</dd></div>
+      </dl>
+      <button class="go" on.click={game.resign()}>"Work another week"</button>
+    </section>
+    <Postcards outcomes={outcomes}/>
+  </main>
+}

@@ -1,4 +1,5 @@
 import widgets/dialog
+import widgets/tooltips
 import ./game
 import ./rules/career { Career, Stage }
 import ./rules/outcomes { delivered }
@@ -19,6 +20,7 @@ view Page() {
       <Welcome/>
     }
     <dialog.ConfirmDialog/>
+    <tooltips.Tooltips delay={100ms}/>
   </div>
 }
 

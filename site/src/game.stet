@@ -6,12 +6,14 @@ import ./rules/needs { Need }
 import ./rules/shows { Show }
 import ./rules/week { Edition }
 
-data Save { career: Career? = none }
+// The notes are the player's pencil marks in the guide, by the episode's title.
+data Save { career: Career? = none, notes: Map<Text, Need> = Map() }
 Save is Json
 
 live save = storage.slot("arrivals", Save {})
 
 pub live progress = @save.value.career
+pub live notes = @save.value.notes
 
 // The edition has a value of its own, so that the week isn't dealt again after every step.
 live edition = @progress?.edition
@@ -26,6 +28,16 @@ pub fn ask(cue: Show) { play(career => career.ask(cue)) }
 pub fn stamp(visa: Need) { play(career => career.stamp(visa)) }
 
 pub fn move_on() { play(career => career.move_on()) }
+
+pub fn note(title: Str, need: Need?) {
+  @save.change(saved => {
+    if need is some(chosen) {
+      saved.notes[title] = chosen
+    } else {
+      _ = saved.notes.swap_remove(title)
+    }
+  })
+}
 
 // A step is dropped if another tab has moved the game on, since it was meant for an older screen.
 fn play(step: pure fn(edit Career)) {

@@ -8,9 +8,10 @@ h2 { margin-top: 0.5rem; color: var(--mint); }
   color: var(--paper); background: var(--teal); border-radius: 1rem 1rem 0.2rem 1rem;
 }
 .answer {
-  display: grid; gap: 0.5rem; margin-right: 1rem; padding: 0.7rem 1rem;
+  display: grid; grid-template-columns: auto 1fr; gap: 0.5rem; align-items: center; margin-right: 1rem; padding: 0.7rem 1rem;
   background: #fffdf4; border-radius: 0.2rem 1.2rem 1.2rem; box-shadow: var(--lift); transform-origin: top left;
 }
+blockquote, .static { grid-column: 1 / -1; }
 blockquote { padding: 0; font: italic 700 1.3rem / 1.2 var(--font-heading); color: var(--ink); border: 0; }
 .answer .link { display: inline-flex; gap: 0.3rem; align-items: center; justify-self: start; font-size: 0.88rem; font-weight: 700; }
 .static { font-style: italic; }

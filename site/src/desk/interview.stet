@@ -5,6 +5,7 @@ import ../rules/career { Career }
 import ../rules/cases { Case }
 import ../rules/shows { Show }
 import ../rules/speech { Prompt }
+import ./readings { Readings }
 
 pub view Interview(case: Case, career: Career, on.look_up: Text, on.browse: Show) {
   <section class="interview" aria-label="Interview" tabindex="-1">
@@ -46,6 +47,7 @@ view Exchange(case: Case, prompt: Prompt, on.look_up: Text, on.browse) {
         <button class="link" aria-label="Look up “{line}”" on.click={on.look_up(line)}>
           <Icon name={icons.search}/>"Look up"
         </button>
+        <Readings case={case} line={line}/>
       } else {
         <p class="static">"It opens its mouth, and static comes out."</p>
         <button class="link" on.click={on.browse()}>

@@ -13,7 +13,7 @@ fn paragraphs(day: Day) -> List<Text> {
   match day {
     :monday => [
       "Welcome to Desk 9. Your predecessor evacuated the building four times, so let me be clear: the visitors are not threatening you. They are quoting.",
-      "Ignore the words. Look the line up in the episode guide, and read what happened next. A visitor wants whatever that scene was about.",
+      "Ignore the words. Look the line up in the episode guide, and read what happened next. A visitor wants whatever that scene was about. Pencil in what you make of each scene, and your notes will last all week.",
       "The writers used every line more than once. So hold up a cue card to get a second line from another show, and see which need the two have in common. If there’s more than one, ask again.",
     ]
     :tuesday => [

@@ -4,6 +4,7 @@ import ../rules/guide { Episode }
 import ../rules/search { find_episodes }
 import ../rules/shows { Show }
 import ../rules/worlds { World }
+import ./pencil { Pencil }
 
 pub view Listings(episodes: [Episode], world: World, edit words: Text, edit show: Show) {
   live is_searching = not @words.is_blank()
@@ -72,5 +73,6 @@ view Listing(episode: Episode, world: World) {
       </p>
     }
     <p class="scene">"{episode.entrance} " <mark>"“{episode.line}”"</mark> " {episode.payoff}"</p>
+    <Pencil episode={episode}/>
   </li>
 }

@@ -1,0 +1,37 @@
+import test_tabs { css }
+import ../playing { open_desk, stamp, work_monday }
+
+with test_tabs
+
+test "a note shows under the quotation, right or wrong, and can be changed or rubbed out" {
+  tab = open_desk()
+  expect tab.texts(css(".readings li")) == ["1953?", "1961?", "1971?"]
+  tab.click("Two of a Kind: Family")
+  tab.click("The Biscuit Trail: Work")
+  expect tab.texts(css(".readings li")) == ["Family", "Work", "1971?"]
+  tab.click("The Biscuit Trail: Supper")
+  tab.click("Two of a Kind: Not sure")
+  tab.reload()
+  expect tab.texts(css(".readings li")) == ["1953?", "Supper", "1971?"]
+  expect tab.is_checked("The Biscuit Trail: Supper")
+}
+
+test "Monday's notes come back on Tuesday, less the scene that a farther world hasn't seen" {
+  tab = open_desk()
+  tab.click("Two of a Kind: Family")
+  tab.click("Lie Low, Sweet Outlaw: Refuge")
+  work_monday(tab)
+  tab.click("On to tomorrow")
+  tab.click("Open the desk")
+  stamp(tab, "Party")
+  tab.click("Next visitor")
+  expect tab.texts(css(".readings li")) == ["Family", "1961?", "1971 not seen"]
+}
+
+test "a new week has a clean guide" {
+  tab = open_desk()
+  tab.click("Two of a Kind: Family")
+  tab.click("Start over")
+  tab.click("Clear the desk")
+  expect open_desk().is_checked("Two of a Kind: Not sure")
+}

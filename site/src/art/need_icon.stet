@@ -12,4 +12,4 @@ table drawing(need: Need) -> icons.Drawing {
   :refuge  => icons.shield
 }
 
-pub view NeedIcon(need: Need) { <Icon name={drawing(need)}/> }
+pub view NeedIcon(need: Need, ...Icon) {<Icon name={drawing(need)} .../>}

@@ -3,11 +3,13 @@ import widgets/tabs
 import ../rules/guide { Episode }
 import ../rules/shows { Show }
 import ../rules/worlds { World }
+import ./chart { Chart }
 import ./handbook { Handbook }
 import ./listings { Listings }
 
 pub table Book | label: Str {
   listings     | "Episode guide"
+  chart        | "Signal chart"
   handbook     | "Handbook"
 }
 
@@ -32,6 +34,11 @@ pub view Shelf(episodes: [Episode], world: World, edit bookmark: Bookmark) {
           world={world}
           words={edit @bookmark.words}
           show={edit @bookmark.show}
+        />
+        :chart => <Chart
+          episodes={episodes}
+          world={world}
+          on.look_up={@bookmark = Bookmark { show: @bookmark.show, words: value }}
         />
         :handbook => <Handbook/>
       }

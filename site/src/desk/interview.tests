@@ -1,5 +1,5 @@
 import test_tabs { css }
-import ../playing { ask_cookery, ask_crime, open_desk }
+import ../playing { ask_cookery, ask_crime, open_desk, stamp, work_monday }
 
 with test_tabs
 
@@ -28,4 +28,28 @@ test "a double click spends only one question, though the cards move" {
   tab = open_desk()
   tab.double_click(each(css(".show-crime .ask"), css(".show-soap .ask")))
   expect tab.is_visible("Cue cards · 2 questions left")
+}
+
+test "the supervisor's note follows the first interview, and says where the visa leads" {
+  tab = open_desk()
+  expect tab.has_text(css(".reminder"), "Look up its line")
+  tab.click(ask_cookery)
+  expect tab.has_text(css(".reminder"), "Now look up that answer")
+  stamp(tab, "Repairs")
+  expect tab.has_text(css(".reminder"), "Next stop: Sal’s Garage.")
+}
+
+test "on Tuesday a far visitor can answer with static, and there's no third question" {
+  tab = open_desk()
+  work_monday(tab)
+  tab.click("On to tomorrow")
+  tab.click("Open the desk")
+  stamp(tab, "Party")
+  tab.click("Next visitor")
+  tab.click(ask_cookery)
+  expect tab.is_visible("It opens its mouth, and static comes out.")
+  tab.click("See what it missed")
+  expect tab.texts(css(".tally")) == ["Madame Flambé: 8 episodes. Groombridge has received 2."]
+  tab.click(css(".show-quiz .ask"))
+  expect tab.is_visible("Cue cards · 0 questions left") and tab.count(css(".ask")) == 0
 }

@@ -40,7 +40,7 @@ test "a player with the guide and the handbook can solve every case with one que
   }
 }
 
-test "the days get harder, and nothing turns up before its memo" {
+test "each day's cases turn on its lesson, and nothing is borrowed before Wednesday" {
   set_time_limit(120s)
   for number, case in generate(each(1..=8)).cases {
     sources = case.cues.filter_map(cue => case.visitor.recall(case.guide, :cue(cue)))

@@ -6,6 +6,7 @@
 .papers { grid-area: papers; display: grid; gap: 0.7rem; align-content: start; }
 .talk { grid-area: talk; }
 .books { grid-area: books; }
+.return { display: none; }
 
 @media (max-width: 1100px) {
   .desk { grid-template: "window books" auto "talk books" auto "papers books" 1fr / minmax(0, 22rem) minmax(0, 1fr); }
@@ -13,4 +14,5 @@
 
 @media (max-width: 740px) {
   .desk { grid-template: "window" "talk" "books" "papers" / minmax(0, 1fr); gap: 1rem; max-width: 32rem; padding-inline: 0.75rem; }
+  .return { display: block; margin: auto; padding: 0.6rem; color: var(--mint); }
 }

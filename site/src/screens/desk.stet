@@ -2,6 +2,7 @@ import ../art/alien { Mood }
 import ../art/booth { Booth }
 import ../desk/interview { Interview }
 import ../desk/passport { Passport }
+import ../desk/reminder { Reminder }
 import ../desk/stamps { Stamps }
 import ../rules/career { Career }
 import ../rules/cases { Case }
@@ -31,16 +32,20 @@ pub view Desk(case: Case, career: Career) {
     <div class="window">
       <Booth visitor={case.visitor} mood={mood_at_desk(case, career)} waiting={@waiting}/>
     </div>
-    <div class="talk">
+    <div id="talk" class="talk">
       <Interview
         case={case}
         career={career}
         on.look_up={open_guide(Bookmark { show: @bookmark.show, words: value })}
         on.browse={open_guide(Bookmark { show: value })}
       />
+      <Reminder career={career}/>
     </div>
     <div class="books">
       <Shelf episodes={case.guide} world={case.visitor.world} bookmark={edit @bookmark}/>
+      <button class="link return" on.click={Window.scroll_into_view("talk")}>
+        "Back to the interview"
+      </button>
     </div>
     <div class="papers">
       <Passport

@@ -8,3 +8,13 @@ h1 { font: italic 900 1.5rem var(--font-heading); color: var(--mustard); text-sh
 .lamps span { width: 0.7rem; height: 0.7rem; background: var(--fit, none); border: 1.5px solid var(--fit, #5c8f8a); border-radius: 50%; }
 .lamps span:nth-child(3n) { margin-right: 0.4rem; }
 .lamps .awaited { --fit: #5c8f8a; }
+
+@media (max-width: 740px) {
+  header { gap: 0 0.5rem; justify-content: space-between; max-width: 32rem; padding-inline: 0.75rem; }
+  h1 { width: calc(100% - 6.5rem); font-size: 1.1rem; }
+  .clock, .lamps { order: 1; }
+  .clock { letter-spacing: 0.04em; }
+  .lamps { gap: 2px; }
+  .lamps span { width: 0.45rem; height: 0.45rem; }
+  .lamps span:nth-child(3n) { margin-right: 2px; }
+}

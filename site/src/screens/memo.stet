@@ -19,7 +19,7 @@ fn paragraphs(day: Day) -> List<Text> {
     :tuesday => [
       "Today’s visitors live farther out. Television travels one light-year a year, so a world 25 light-years away has seen nothing made after 1974.",
       "Nobody can quote an episode that hasn’t arrived. The guide marks those for you. However well one fits, leave it out.",
-      "Check a show before you hold up its card. If it has the same line for both of your guesses, or hasn’t reached them at all, you’ve wasted a question. The signal chart shows all your notes at a glance.",
+      "Check a show before you hold up its card. If it has the same line for both of your guesses, you’ve wasted a question, and if none of it has arrived, you’ll get only static. The signal chart shows all your notes at a glance.",
     ]
     :wednesday => [
       "Last night, Desk 4 sent a visitor with appendicitis to a muffler shop. It is recovering, and runs much more quietly.",

@@ -11,5 +11,5 @@
 }
 
 @media (max-width: 740px) {
-  .shelf { position: static; height: auto; max-height: 85dvh; }
+  .shelf { position: static; height: auto; max-height: 85dvh; scroll-margin-bottom: 3rem; }
 }

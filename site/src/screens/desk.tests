@@ -1,0 +1,26 @@
+import test_tabs { css, wait }
+import ../playing { open_desk, stamp, work_monday }
+
+with test_tabs
+
+test "the desk and the postcards fit a narrow screen" {
+  set_time_limit(120s)
+  tab = open_desk()
+  tab.resize(each(360, 800), 740)
+  expect not tab.overflows_horizontally(css("html"))
+  work_monday(tab)
+  expect not tab.overflows_horizontally(css("html"))
+}
+
+test "a phone scrolls down to a line's scenes, and back up to the next visitor" {
+  set_time_limit(120s)
+  tab = open_desk()
+  tab.resize(390, 740)
+  tab.click("Look up “Say your prayers, and say them quick.”")
+  wait(1s)
+  expect 0.0 <= tab.bounding_box(css(".shelf")).y < 200.0
+  stamp(tab, "Supper")
+  tab.click("Next visitor")
+  wait(1s)
+  expect 0.0 <= tab.bounding_box(css(".window")).y < 200.0
+}

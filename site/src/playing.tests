@@ -1,8 +1,8 @@
 // Steps that the page tests share. They play edition 42, whose answers were read from its guide.
 import test_tabs { BrowserTab, css, open_tab }
 
-pub const ask_crime = "Mallory After Dark All right, pal, what’s your angle?"
-pub const ask_cookery = "Madame Flambé And what are we making today?"
+pub const ask_crime = "Crime · Mallory After Dark All right, pal, what’s your angle?"
+pub const ask_cookery = "Cookery · Madame Flambé And what are we making today?"
 
 pub fn open_desk() -> BrowserTab {
   tab = open_tab("/")

@@ -61,7 +61,7 @@ view Exchange(case: Case, prompt: Prompt, on.look_up: Text, on.browse) {
 view CueCard(show: Show, on.browse) {
   <li class="cue show-{show.name}">
     <button class="plain ask" on.click={game.ask(show)}>
-      <span class="eyebrow">{show.title}</span>
+      <span class="eyebrow">"{show.genre} · {show.title}"</span>
       {shows.cue(show)}
     </button>
     <button class="plain browse" aria-label="Episodes of {show.title}" on.click={on.browse()}>

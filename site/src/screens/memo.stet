@@ -17,7 +17,7 @@ fn paragraphs(day: Day) -> List<Text> {
       "The writers used every line more than once. So hold up a cue card to get a second line from another show, and see which need the two have in common. If there’s more than one, ask again.",
     ]
     :tuesday => [
-      "Today’s visitors live farther out. Television travels one light-year a year, so a world 25 light-years away has seen nothing made after 1974.",
+      "Today, mind where your visitors live. Television travels one light-year a year, so a world 25 light-years away has seen nothing made after 1974.",
       "Nobody can quote an episode that hasn’t arrived. The guide marks those for you. However well one fits, leave it out.",
       "Check a show before you hold up its card. If it has the same line for both of your guesses, you’ve wasted a question, and if none of it has arrived, you’ll get only static. The signal chart shows all your notes at a glance.",
     ]

@@ -46,7 +46,7 @@ table happy_ending(need: Need, costume: Show) -> Str {
   :doctor  | :western => "We removed one spur, which it had been wearing on the inside. It is sitting down again."
   :doctor  | :quiz    => "Its smile had been stuck since 1971. One injection, and it frowned at us with real gratitude."
   :doctor  | :crime   => "It had been standing in the rain on purpose for years. The cough is clearing up beautifully."
-  :doctor  | :cookery => "We sewed on all eleven fingers, and it says that’s two more than it came with. Delighted."
+  :doctor  | :cookery => "We sewed on all eleven fingers, which is two more than it came with. It can’t stop waving."
   :doctor  | :space   => "Plain travel sickness, in all three stomachs. It was very brave, and got a lollipop."
   :doctor  | :soap    => "The fangs were in upside down. It feels so much better that it has cursed the whole ward."
   :repairs | :western => "Its saucer had thrown a shoe. We fitted a new one, and it rode off into the actual sun."
@@ -63,7 +63,7 @@ table happy_ending(need: Need, costume: Show) -> Str {
   :romance | :soap    => "It has met a night nurse who also hates mornings. They loom together beautifully."
   :family  | :western => "We found its pa, who has been a cactus outside Tucson since 1947. Neither said much. Both leaked."
   :family  | :quiz    => "We called its sister’s name, and she came on down. She has been a weather presenter for years."
-  :family  | :crime   => "We put five grandmothers in a lineup, and it knew her at once. She says to button that coat."
+  :family  | :crime   => "We put five grandmothers in a lineup, and it knew her at once. She has buttoned its coat for it."
   :family  | :cookery => "We traced its mother to a bistro in Ohio. They are already arguing joyfully about salt."
   :family  | :space   => "The rest of the fleet turns out to be its little brother. He was at Lost Property all along."
   :family  | :soap    => "We found its evil twin, who is very nice. They’ve been gasping at each other since lunch."
@@ -100,7 +100,7 @@ table mishap(visa: Need, need: Need) -> Str? {
   :doctor  | :supper  => "Its stomach was making such a noise that we’ve scheduled tests. Nothing by mouth until Tuesday."
   :doctor  | :repairs => "It wasn’t ill, but its saucer was. We put the fin in plaster, and it flies, in circles."
   :doctor  | :romance => "It kept pointing to its heart, so we shaved its chest and put it on a treadmill."
-  :doctor  | :family  => "We asked for its next of kin. It said that was the whole point, or howled something to that effect."
+  :doctor  | :family  => "We asked for its next of kin. It howled for an hour, so we think that may have been the point."
   :doctor  | :work    => "It came in a clean collar, with references. We took those away, and gave it a gown with no back."
   :doctor  | :refuge  => "It begged us to keep things quiet, but it’s such an interesting case. See the cover of this week’s papers."
   :repairs | :party   => "It saw the ramp go up, and thought that the dancing had started. It is still up there with its streamer."
@@ -127,7 +127,7 @@ table mishap(visa: Need, need: Need) -> Str? {
   :work    | :party   => "It arrived with balloons, and was put in Data Entry. They are slowly going down."
   :work    | :supper  => "We got it a job carrying food to other people. It lasted eleven feet."
   :work    | :doctor  => "It called in sick from the interview, while lying on our floor. We’ve had to let it go."
-  :work    | :repairs => "It said that something wasn’t working, so we gave it a job. At this wage, it can buy the part in 2140."
+  :work    | :repairs => "We gathered that something wasn’t working, so we gave it a job. At this wage, it can buy the part in 2140."
   :work    | :romance => "It hoped for a lifelong partnership. It’s now a junior associate, and sighs into the copier."
   :work    | :family  => "We told it that we’re all one big family here. It believed us. It’s been awful."
   :work    | :refuge  => "It only wanted to disappear, so we put it in middle management. It’s dull, but nobody has found it."

@@ -20,6 +20,13 @@ test "each postcard shows where the visa led, and how that suited the visitor" {
   ) == 2
   expect tab.count(css(".star")) == 1 and tab.count(css(".postcard:first-child .star")) == 1
 
+  expect tab.texts(css(".postcard blockquote")) == [
+    "“Say your prayers, and say them quick.”",
+    "“I know where you live, and I know when you’re home.”",
+    "“Bring me your leader, and a large box.”",
+  ]
+  expect tab.texts(css(".sender"))[0] == "Love, Living Color"
+
   written = tab.texts(css(".letter"))
   expect written[0].contains("nineteen plates of beans")
   expect written[1].contains("a great-aunt who knows a nice boy")

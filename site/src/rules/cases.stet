@@ -10,14 +10,20 @@ fn sound_alike(guide: [Episode], visitor: Visitor, prompt: Prompt, one: Need, ot
     == Visitor { ..visitor, need: other }.say(guide, prompt)
 }
 
+// What would be heard from someone with this visitor's passport and costume, if it had this need.
+spec fn heard(guide: [Episode], visitor: Visitor, need: Need, prompt: Prompt) -> Text? {
+  Visitor { world: visitor.world, costume: visitor.costume, need }.say(guide, prompt)
+}
+
 // Each need that the greeting could mean gets its own answer to this question.
 spec fn tells_apart(guide: [Episode], visitor: Visitor, cue: Show) -> Bool {
+  greeting = visitor.say(guide, :greeting)
   every one: Need {
     every other: Need {
       if one != other
-          and sound_alike(guide, visitor, :greeting, one, visitor.need)
-          and sound_alike(guide, visitor, :greeting, other, visitor.need) {
-        not sound_alike(guide, visitor, :cue(cue), one, other)
+          and heard(guide, visitor, one, :greeting) == greeting
+          and heard(guide, visitor, other, :greeting) == greeting {
+        heard(guide, visitor, one, :cue(cue)) != heard(guide, visitor, other, :cue(cue))
       }
     }
   }

@@ -29,6 +29,11 @@ pub fn Visitor.recall(self, guide: [Episode], prompt: Prompt) -> Episode? {
     }
   }
 
+  // It never borrows a twin's scene when it has one about the need itself.
+  claim every other in guide {
+    if is_available(other, self, prompt) and other.subject == @need { result?.subject == @need }
+  }
+
   // It never misleads the player with a scene that has nothing to do with its need.
   claim if result is some(chosen) { chosen.subject == @need or chosen.subject == @need.twin() }
 

@@ -6,6 +6,8 @@ import ./speech { Prompt, Visitor }
 
 // A visitor from the same world, in the same costume, would say the same with either need.
 fn sound_alike(guide: [Episode], visitor: Visitor, prompt: Prompt, one: Need, other: Need) -> Bool {
+  claim result == (heard(guide, visitor, one, prompt) == heard(guide, visitor, other, prompt))
+
   Visitor { ..visitor, need: one }.say(guide, prompt)
     == Visitor { ..visitor, need: other }.say(guide, prompt)
 }
@@ -17,7 +19,7 @@ spec fn heard(guide: [Episode], visitor: Visitor, need: Need, prompt: Prompt) ->
 
 // Each need that the greeting could mean gets its own answer to this question.
 spec fn tells_apart(guide: [Episode], visitor: Visitor, cue: Show) -> Bool {
-  greeting = visitor.say(guide, :greeting)
+  greeting = heard(guide, visitor, visitor.need, :greeting)
   every one: Need {
     every other: Need {
       if one != other
@@ -33,9 +35,19 @@ pub fn separates(guide: [Episode], visitor: Visitor, cue: Show) -> Bool {
   claim result == tells_apart(guide, visitor, cue)
 
   meanings = Need.all.filter(need => sound_alike(guide, visitor, :greeting, need, visitor.need))
-  meanings.all(one => meanings.all(other => {
+  is_clear = meanings.all(one => meanings.all(other => {
     one == other or not sound_alike(guide, visitor, :cue(cue), one, other)
   }))
+
+  prove is_clear == every one: Need {
+    every other: Need {
+      if one != other and meanings.has(one) and meanings.has(other) {
+        not sound_alike(guide, visitor, :cue(cue), one, other)
+      }
+    }
+  }
+
+  is_clear
 }
 
 pub type Case {

@@ -1,12 +1,12 @@
-// Steps that the page tests share. They play edition 42, whose answers were read from its guide.
+// Steps that the page tests share. Most play edition 42, whose answers were read from its guide.
 import test_tabs { BrowserTab, css, open_tab }
 
 pub const ask_crime = "Crime · Mallory After Dark All right, pal, what’s your angle?"
 pub const ask_cookery = "Cookery · Madame Flambé And what are we making today?"
 
-pub fn open_desk() -> BrowserTab {
+pub fn open_desk(edition: Int = 42) -> BrowserTab {
   tab = open_tab("/")
-  tab.type("Edition", "42")
+  tab.type("Edition", "{edition}")
   tab.click("Report for duty")
   tab.click("Open the desk")
   tab

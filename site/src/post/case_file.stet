@@ -10,8 +10,8 @@ fn either(words: [Text]) -> Text {
   "{words[..words.size - 1].join(", ")} or {words[words.size - 1]}"
 }
 
-fn left_open(case: Case, asked: [Show]) -> Text {
-  either(case.meanings(asked).map(need => "{need.label}"))
+fn left_open(outcome: Outcome, asked: [Show]) -> Text {
+  either(outcome.left_open(asked).map(need => "{need.label}"))
 }
 
 fn source(case: Case, prompt: Prompt) -> Text {
@@ -31,11 +31,11 @@ pub view CaseFile(outcome: Outcome) {
     </summary>
     <ol>
       <li>
-        "Its greeting was from {source(case, :greeting)}, and could mean {left_open(case, [])}."
+        "Its greeting was from {source(case, :greeting)}, and could mean {left_open(outcome, [])}."
       </li>
       for index, cue in asked key index {
         <li>
-          "Your {cue.genre} card got {source(case, :cue(cue))}. That left {left_open(case, asked[..index + 1])}."
+          "Your {cue.genre} card got {source(case, :cue(cue))}. That left {left_open(outcome, asked[..index + 1])}."
         </li>
       }
       <li>

@@ -2,10 +2,12 @@
 import ./career { Career, Ruling }
 import ./cases { Case }
 import ./names { visitor_name }
-import ./needs { Fit }
-import ./week { Week }
+import ./needs { Fit, Need }
+import ./shows { Show }
+import ./speech { Prompt, Visitor }
+import ./week { Day, Week, visitors_per_day }
 
-pub data Outcome { key name: Text, case: Case, ruling: Ruling }
+pub data Outcome { key name: Text, day: Day, case: Case, ruling: Ruling }
 
 // Lists the visitors whose postcards have come, in the order that they arrived at the desk.
 pub fn delivered(week: Week, career: Career) -> List<Outcome> {
@@ -14,8 +16,12 @@ pub fn delivered(week: Week, career: Career) -> List<Outcome> {
     outcome.case == week.cases[number] and outcome.ruling == career.rulings[number]
   }
 
+  // A case is judged by the day that it came on, even in Friday's review.
+  claim every number, outcome in result { Int(outcome.day) == number / visitors_per_day }
+
   List.filled_by(career.postcards_delivered(), number => Outcome {
     name: visitor_name(career.edition, number),
+    day: Day.all[number / visitors_per_day],
     case: week.cases[number],
     ruling: career.rulings[number],
   })
@@ -23,10 +29,66 @@ pub fn delivered(week: Week, career: Career) -> List<Outcome> {
 
 pub fn Outcome.fit(self) -> Fit { @case.visitor.need.fit(@ruling.visa) }
 
+// A scene about this need has the line that was spoken, and has reached the visitor's world.
+spec fn turns_up(case: Case, need: Need, prompt: Prompt) -> Bool {
+  any episode in case.guide {
+    episode.line == case.answer(prompt)
+      and episode.subject == need
+      and case.visitor.world.has_received(episode.aired)
+  }
+}
+
+// There was static, and there would have been with this need too.
+spec fn explains_static(case: Case, need: Need, prompt: Prompt) -> Bool {
+  case.answer(prompt) is none and Visitor { ..case.visitor, need }.say(case.guide, prompt) is none
+}
+
+// Lists the needs that the case file leaves open after the greeting and these questions.
+pub fn Outcome.left_open(self, asked: [Show]) -> List<Need> {
+  // On no day is what the visitor really wanted ruled out.
+  claim result.has(@case.visitor.need)
+
+  // On Monday and Tuesday, a line leaves open just the needs that turn up under it.
+  claim if @day is :monday | :tuesday and every cue in asked { @case.cues.has(cue) } {
+    every need: Need {
+      result.has(need)
+        == ((turns_up(@case, need, :greeting) or explains_static(@case, need, :greeting))
+          and every cue in asked {
+            turns_up(@case, need, :cue(cue)) or explains_static(@case, need, :cue(cue))
+          })
+    }
+  }
+
+  // From Wednesday on, it leaves any need that would have got the same answers.
+  claim if @day is not (:monday | :tuesday) { result == @case.meanings(asked) }
+
+  @case.meanings(asked)
+}
+
 // The interview left more than one meaning open.
-pub fn Outcome.was_guess(self) -> Bool { @case.meanings(@ruling.asked).size > 1 }
+pub fn Outcome.was_guess(self) -> Bool { @left_open(@ruling.asked).size > 1 }
 
 // A gold star is for a right visa that one well-chosen question made certain.
 pub fn Outcome.has_star(self) -> Bool {
   @fit() == :exact and @ruling.asked.size == 1 and not @was_guess()
+}
+
+// A player who finds just one need under every line, as Monday's and Tuesday's memos say, is right,
+// and isn't marked down.
+pub proof fn following_the_memos_is_no_guess(outcome: Outcome, found: Need) {
+  spec case = outcome.case
+  spec asked = outcome.ruling.asked
+
+  require outcome.day is :monday | :tuesday
+  require every cue in asked { case.cues.has(cue) }
+  require every need: Need {
+    (need == found)
+      == (turns_up(case, need, :greeting) and every cue in asked {
+        case.answer(:cue(cue)) is none or turns_up(case, need, :cue(cue))
+      })
+  }
+
+  claim found == case.visitor.need
+  claim not outcome.was_guess()
+  claim outcome.has_star() == (outcome.ruling.visa == found and asked.size == 1)
 }

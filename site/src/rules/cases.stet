@@ -70,7 +70,8 @@ pub fn open(guide: [Episode], visitor: Visitor, cues: [Show]) -> Case? {
 
 pub fn Case.answer(self, prompt: Prompt) -> Text? { @visitor.say(@guide, prompt) }
 
-// Lists the needs that agree with the greeting and with the answers to these questions.
+// Lists the needs that agree with the greeting and with the answers to these questions, allowing
+// that a line may be borrowed.
 pub fn Case.meanings(self, asked: [Show]) -> List<Need> {
   // No run of answers can rule out what the visitor really wants.
   claim result.has(@visitor.need)
@@ -82,6 +83,62 @@ pub fn Case.meanings(self, asked: [Show]) -> List<Need> {
 
 fn Case.could_mean(self, need: Need, prompt: Prompt) -> Bool {
   sound_alike(@guide, @visitor, prompt, need, @visitor.need)
+}
+
+// No twin's scene stands in for the greeting, or for the answer to any of this case's cue cards.
+pub spec fn Case.borrows_nothing(self) -> Bool {
+  not borrows(@guide, @visitor, :greeting)
+    and every cue in @cues { not borrows(@guide, @visitor, :cue(cue)) }
+}
+
+spec fn borrows(guide: [Episode], visitor: Visitor, prompt: Prompt) -> Bool {
+  visitor.recall(guide, prompt) is some(source) and source.subject != visitor.need
+}
+
+// A scene about this need has the line that was spoken, and has reached the visitor's world.
+pub spec fn turns_up(case: Case, need: Need, prompt: Prompt) -> Bool {
+  any episode in case.guide {
+    episode.line == case.answer(prompt)
+      and episode.subject == need
+      and case.visitor.world.has_received(episode.aired)
+  }
+}
+
+// There was static, and there would have been with this need too.
+spec fn explains_static(case: Case, need: Need, prompt: Prompt) -> Bool {
+  case.answer(prompt) is none and Visitor { ..case.visitor, need }.say(case.guide, prompt) is none
+}
+
+// The need turns up under every line, and explains any static.
+pub spec fn fits_literally(case: Case, need: Need, asked: [Show]) -> Bool {
+  (turns_up(case, need, :greeting) or explains_static(case, need, :greeting))
+    and every cue in asked {
+      turns_up(case, need, :cue(cue)) or explains_static(case, need, :cue(cue))
+    }
+}
+
+// Lists the needs that are left if no line is taken to be borrowed.
+pub fn Case.literal_meanings(self, asked: [Show]) -> List<Need> {
+  claim every need: Need { result.has(need) == fits_literally(self, need, asked) }
+
+  // A second entry is a second meaning, and not a repeat.
+  claim if result.size > 1 { result[0] != result[1] }
+
+  Need.all.filter(need => {
+    @could_literally_mean(need, :greeting)
+      and asked.all(cue => @could_literally_mean(need, :cue(cue)))
+  })
+}
+
+fn Case.could_literally_mean(self, need: Need, prompt: Prompt) -> Bool {
+  claim result == (turns_up(self, need, prompt) or explains_static(self, need, prompt))
+  claim if need == @visitor.need and not borrows(@guide, @visitor, prompt) { result }
+
+  // Static means the same whether or not lines are borrowed.
+  line = @answer(prompt) else return @could_mean(need, prompt)
+  @guide.any(episode => {
+    episode.subject == need and episode.line == line and @visitor.world.has_received(episode.aired)
+  })
 }
 
 // Lists the cue cards that separate this case's meanings.

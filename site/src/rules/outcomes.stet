@@ -1,13 +1,19 @@
 // How each visitor fared, and how well the player did.
 import ./career { Career, Ruling }
-import ./cases { Case }
+import ./cases { Case, fits_literally, turns_up }
 import ./names { visitor_name }
 import ./needs { Fit, Need }
 import ./shows { Show }
-import ./speech { Prompt, Visitor }
 import ./week { Day, Week, visitors_per_day }
 
-pub data Outcome { key name: Text, day: Day, case: Case, ruling: Ruling }
+pub type Outcome {
+  pub readonly key name: Text,
+  pub readonly day: Day,
+  pub readonly case: Case,
+  pub readonly ruling: Ruling,
+}
+  // This is what makes it safe to take an early visitor's lines literally.
+  claim @day.allows_borrowing() or @case.borrows_nothing()
 
 // Lists the visitors whose postcards have come, in the order that they arrived at the desk.
 pub fn delivered(week: Week, career: Career) -> List<Outcome> {
@@ -29,20 +35,6 @@ pub fn delivered(week: Week, career: Career) -> List<Outcome> {
 
 pub fn Outcome.fit(self) -> Fit { @case.visitor.need.fit(@ruling.visa) }
 
-// A scene about this need has the line that was spoken, and has reached the visitor's world.
-spec fn turns_up(case: Case, need: Need, prompt: Prompt) -> Bool {
-  any episode in case.guide {
-    episode.line == case.answer(prompt)
-      and episode.subject == need
-      and case.visitor.world.has_received(episode.aired)
-  }
-}
-
-// There was static, and there would have been with this need too.
-spec fn explains_static(case: Case, need: Need, prompt: Prompt) -> Bool {
-  case.answer(prompt) is none and Visitor { ..case.visitor, need }.say(case.guide, prompt) is none
-}
-
 // Lists the needs that the case file leaves open after the greeting and these questions.
 pub fn Outcome.left_open(self, asked: [Show]) -> List<Need> {
   // On no day is what the visitor really wanted ruled out.
@@ -50,19 +42,15 @@ pub fn Outcome.left_open(self, asked: [Show]) -> List<Need> {
 
   // On Monday and Tuesday, a line leaves open just the needs that turn up under it.
   claim if @day is :monday | :tuesday and every cue in asked { @case.cues.has(cue) } {
-    every need: Need {
-      result.has(need)
-        == ((turns_up(@case, need, :greeting) or explains_static(@case, need, :greeting))
-          and every cue in asked {
-            turns_up(@case, need, :cue(cue)) or explains_static(@case, need, :cue(cue))
-          })
-    }
+    every need: Need { result.has(need) == fits_literally(@case, need, asked) }
   }
 
   // From Wednesday on, it leaves any need that would have got the same answers.
   claim if @day is not (:monday | :tuesday) { result == @case.meanings(asked) }
 
-  @case.meanings(asked)
+  // A save can name a card that wasn't dealt, whose answer may be borrowed on any day.
+  may_be_borrowed = @day.allows_borrowing() or asked.any(cue => not @case.cues.has(cue))
+  if may_be_borrowed { @case.meanings(asked) } else { @case.literal_meanings(asked) }
 }
 
 // The interview left more than one meaning open.
@@ -91,4 +79,6 @@ pub proof fn following_the_memos_is_no_guess(outcome: Outcome, found: Need) {
   claim found == case.visitor.need
   claim not outcome.was_guess()
   claim outcome.has_star() == (outcome.ruling.visa == found and asked.size == 1)
+
+  prove every need in outcome.left_open(asked) { need == found }
 }

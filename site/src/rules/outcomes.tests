@@ -1,4 +1,5 @@
 import ./samples { small_guide }
+import ./speech { Visitor }
 
 fn outcome_of(asked: List<Show>, visa: Need) -> Outcome {
   visitor = Visitor { world: :arcturus, costume: :western, need: :doctor }
@@ -67,4 +68,20 @@ test "each case is judged by what the memos have taught so far" {
     expect outcome.was_guess() == (suspects.size > 1)
     expect outcome.has_star() == (suspects.size == 1 and outcome.ruling.asked.size == 1)
   }
+}
+
+test "a save that names a card from outside the hand still leaves the true need open" {
+  set_time_limit(120s)
+  var borrowed = 0
+  for outcome in week_of(3, [])[..6] {
+    visitor = outcome.case.visitor
+    for cue in Show.all {
+      expect outcome.left_open([cue]).has(visitor.need)
+      if visitor.recall(outcome.case.guide, :cue(cue))?.subject == visitor.need.twin() {
+        borrowed += 1
+      }
+    }
+  }
+
+  expect borrowed > 0
 }

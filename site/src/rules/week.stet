@@ -25,7 +25,14 @@ pub table Day | label: Str  | questions: Int | nearest: Int | farthest: Int {
   friday      | "Friday"    | 1              | 9            | 37
 }
 
-pub data Week { guide: List<Episode>, cases: List<Case> }
+// Wednesday's memo is the first to say that an answer may be borrowed from the twin need.
+pub fn Day.allows_borrowing(self) -> Bool { Int(self) >= Int(Day.wednesday) }
+
+pub type Week { pub readonly guide: List<Episode>, pub readonly cases: List<Case> }
+  // Nothing is borrowed on Monday or Tuesday.
+  claim every number, case in @cases {
+    if number < 2 * visitors_per_day { case.borrows_nothing() }
+  }
 
 pub fn generate(edition: Edition) -> Week {
   // Visitors quote from the same guide that the player is given.
@@ -46,6 +53,12 @@ fn fill_week(episodes: [Episode], edit rng: Rng) -> List<Case>? {
     every case in all { case.guide == episodes }
   }
 
+  claim if result is some(all) {
+    every number, case in all {
+      if number < 2 * visitors_per_day { case.borrows_nothing() }
+    }
+  }
+
   var found = List<Case>()
   for number in 0..visitors_per_week {
     case = try next_case(episodes, Day.all[number / visitors_per_day], found, edit rng)
@@ -57,6 +70,7 @@ fn fill_week(episodes: [Episode], edit rng: Rng) -> List<Case>? {
 
 fn next_case(episodes: [Episode], day: Day, earlier: [Case], edit rng: Rng) -> Case? {
   claim if result is some(case) { case.guide == episodes }
+  claim if result is some(case) { day.allows_borrowing() or case.borrows_nothing() }
 
   for visitor in shuffled(travelers(day), edit rng) {
     if not is_fresh(visitor, earlier) or not greets_in_costume(episodes, visitor) { continue }

@@ -35,17 +35,31 @@ These are proved for any guide and any visitor.
   checked each time a case is made. What's proved is that the check is right, and that no case can
   exist without passing it. That the dealer finds fifteen such cases is only tested.
 
+These are proved of how a case is judged, in any edition. The gold star, "you were guessing" and
+each "That left …" all go by what the case file leaves open.
+
+- **An answer may be borrowed from the twin need only from Wednesday on.** Monday's and Tuesday's
+  visitors are dealt no greeting or cue card that would make them borrow.
+- **On Monday and Tuesday, a spoken line leaves open just the needs that its scenes are about,**
+  counting only scenes that have reached the visitor's world. So a player who finds one need under
+  every line has the true need, and isn't counted as guessing. This leaves out an edited save that
+  names a card that wasn't dealt, where the case file allows for borrowing.
+- **On no day does a case file rule out what the visitor really wanted,** whatever was asked.
+
 It's also proved that a week's cases all use that week's guide, that every visitor can be asked a
 question, that each gets exactly one visa before the next comes, and that each postcard is paired
-with its own visitor's case and visa.
+with its own visitor's day, case and visa.
 
 ## What's only tested
 
 - A guide has one scene for each need in each show, and each line is in two or three scenes.
 - A greeting has at least two meanings, and each day's cases turn on that day's memo. A separate
   model of the handbook's method solves every case in a sample of editions.
-- Gold stars, searching, saving, and everything that the page draws. Page tests play a whole week,
-  and read back the passport, the answers, the guide, the chart, the postcards and the totals.
+- From Wednesday on, an answer leaves open just the needs that would have got the same one, borrowed
+  or not, and the stars follow from that. On any day, static leaves the needs for which that show
+  has brought neither their own scene nor their twin's. A model of the memos checks both.
+- Searching, saving, and everything that the page draws. Page tests play a whole week, and read back
+  the passport, the answers, the guide, the chart, the postcards, the case files and the totals.
 
 No test can say that a scene's prose suggests the need that it's filed under. Nor does one reach
 the guard that drops a click from a tab that hasn't yet heard of another tab's move.

@@ -22,9 +22,9 @@ fn paragraphs(day: Day) -> List<Text> {
       "Check a show before you hold up its card. If it has the same line for both of your guesses, you’ve wasted a question, and if none of it has arrived, you’ll get only static. The signal chart shows all your notes at a glance.",
     ]
     :wednesday => [
-      "Last night, Desk 4 sent a visitor with appendicitis to a muffler shop. It is recovering, and runs much more quietly.",
+      "Early this morning, Desk 4 sent a visitor with appendicitis to a muffler shop. It is recovering, and runs much more quietly.",
       "If a show’s scene about its need hasn’t arrived, a visitor borrows the scene about the twin need. Party goes with Supper, Doctor with Repairs, Romance with Family, and Work with Refuge.",
-      "Twins sit together in your stamp rack. A greeting always means just what its scene does, but an answer may be borrowed.",
+      "Twins sit together in your stamp rack. A greeting always means just what its scene does, but from today, an answer may be borrowed.",
     ]
     :thursday => [
       "The long-haul flight is in. These visitors have seen very little television, and are still excited about the hula hoop.",

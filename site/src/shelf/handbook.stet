@@ -18,8 +18,8 @@ pub view Handbook() {
         "The answer is the line from that show’s scene about its need. Each show has one such scene."
       </li>
       <li>
-        <strong>"Twins stand in. "</strong>
-        "If that scene hasn’t arrived, it borrows the show’s scene about the twin need. If neither has, you get static."
+        <strong>"From Wednesday, twins stand in. "</strong>
+        "If that scene hasn’t arrived, it borrows the show’s scene about the twin need. No answer is borrowed on Monday or Tuesday. On any day, if neither scene has arrived, you get static."
       </li>
       <li>
         <strong>"You never have to guess. "</strong>

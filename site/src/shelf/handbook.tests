@@ -1,0 +1,17 @@
+import test_tabs { css }
+import ../playing { open_desk, work_day, work_monday }
+
+with test_tabs
+
+test "the handbook and the memo agree that borrowing starts on Wednesday" {
+  tab = open_desk()
+  tab.click("Handbook")
+  expect tab.has_text(css(".handbook"), "From Wednesday, twins stand in.")
+  expect tab.has_text(css(".handbook"), "No answer is borrowed on Monday or Tuesday.")
+
+  work_monday(tab)
+  work_day(tab, [("quiz", "Repairs"), ("quiz", "Family"), ("crime", "Supper")])
+  tab.click("On to tomorrow")
+  expect tab.has_text(css(".memo"), "Wednesday’s memo")
+  expect tab.has_text(css(".memo"), "from today, an answer may be borrowed.")
+}

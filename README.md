@@ -74,10 +74,19 @@ the guard that drops a click from a tab that hasn't yet heard of another tab's m
 | screens/, desk/, shelf/, post/ | The views. |
 | art/ | The drawings. |
 
-A save holds the edition and what the player did, and the week is dealt again from that. So a
-change to how guides or cases are dealt changes any week that's under way. Make such a change with
-a new storage key in game.stet. The page tests' answers for edition 42 will change too.
-
 The page uses Stet's look, tabs, dialog, tooltips and icons. It leaves out data_table, since the
 guide's entries are paragraphs and not columns; combobox, since a search's results are read side by
 side and not picked from; and panes, since the desk rearranges itself to fit the window.
+
+## Changing the dealer
+
+A save holds the edition and what the player did, and the week is dealt again from that. So a
+change to how guides or cases are dealt changes any week that's under way. So does adding to a
+script, reordering it or changing a title, though rewording a scene doesn't.
+
+site/src/rules/editions.txt records how every edition is dealt. `stet test` compares 299 editions
+with it, and `slow/every_edition.sh` compares all 9,999, in about two minutes on four cores. Run that
+after changing the rules, the scripts or the version of Stet.
+
+If you do mean to deal differently, use a new storage key in game.stet, and replace the record with
+the tmp/editions.txt that the script leaves. The page tests' answers will change too.

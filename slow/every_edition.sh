@@ -1,0 +1,11 @@
+#!/bin/sh
+# Checks that each of the 9,999 editions gets its fifteen cases, and is dealt as it always has been.
+# It takes about two minutes on four cores. Run it after any change to the rules or the scripts, or
+# to the version of Stet.
+set -eu
+cd "$(dirname "$0")/.."
+
+stet build slow/deal_all.stet
+tmp/deal_all > tmp/editions.txt
+diff site/src/rules/editions.txt tmp/editions.txt
+echo "Every edition is dealt as recorded."

@@ -60,9 +60,9 @@ with its own visitor's day, case and visa.
   has brought neither their own scene nor their twin's. A model of the memos checks both.
 - Searching, saving, and everything that the page draws. Page tests play a whole week, and read back
   the passport, the answers, the guide, the chart, the postcards, the case files and the totals.
+- A move is dropped if its tab hasn't yet heard of another tab's, and the tab then catches up.
 
-No test can say that a scene's prose suggests the need that it's filed under. Nor does one reach
-the guard that drops a click from a tab that hasn't yet heard of another tab's move.
+No test can say that a scene's prose suggests the need that it's filed under.
 
 ## The code
 

@@ -1,0 +1,69 @@
+import test_tabs { BrowserTab, css, open_tab }
+import ./playing { ask_cookery, ask_crime, open_desk }
+
+with test_tabs
+
+// Saves a game as another tab would, while this one is frozen and hears nothing.
+fn save_unheard(tab: BrowserTab, career: Career?) {
+  tab.store(:local, "arrivals", json.encode(Save { career }), is_heard: false)
+}
+
+fn saved(tab: BrowserTab) -> Save? { json.try_decode<Save>(try tab.stored(:local, "arrivals")) }
+
+// Gives everyone a Party visa, until the visitor with this number has reached this stage.
+fn played_to(edition: Edition, number: Int, stage: career.Stage) -> Career {
+  var played = Career(edition)
+  while played.number < number or played.stage != stage {
+    if played.stage == :interview { played.stamp(:party) } else { played.move_on() }
+  }
+
+  played
+}
+
+fn open_at(career: Career) -> BrowserTab {
+  tab = open_tab("/")
+  tab.store(:local, "arrivals", json.encode(Save { career }))
+  tab
+}
+
+test "a stale tab's question or stamp doesn't land on a later visitor, and the tab catches up" {
+  tab = open_desk()
+  newer = played_to(42, 1, :interview)
+  save_unheard(tab, newer)
+  expect tab.texts(css(".clock")) == ["Monday · visitor 1 of 3"]
+
+  if each(true, false) { tab.click(ask_cookery) } else { playing.stamp(tab, "Supper") }
+  expect saved(tab) == Save { career: newer }
+  expect tab.texts(css(".clock")) == ["Monday · visitor 2 of 3"]
+
+  playing.stamp(tab, "Romance")
+  expect tab.texts(css(".passport .visa strong")) == ["Romance"]
+}
+
+test "a stale tab's stamp is dropped after another question, another edition or a cleared desk" {
+  var questioned = played_to(42, 0, :interview)
+  questioned.ask(:crime)
+  newer: Career? = each(some(questioned), some(played_to(35, 0, :interview)), none)
+
+  tab = open_desk()
+  save_unheard(tab, newer)
+  playing.stamp(tab, "Supper")
+  expect saved(tab) == Save { career: newer }
+}
+
+test "a stale tab's Close the desk doesn't skip the evening's postcards" {
+  tab = open_at(played_to(42, 2, :stamped))
+  save_unheard(tab, played_to(42, 2, :postcards))
+  tab.click("Close the desk")
+  expect tab.is_visible("The evening post")
+}
+
+test "a week can still be played when nothing more can be saved" {
+  tab = open_desk()
+  tab.set_storage_full(true)
+  tab.click(ask_cookery)
+  tab.click(ask_crime)
+  playing.stamp(tab, "Supper")
+  expect tab.count(css(".answer")) == 3
+  expect tab.texts(css(".passport .visa strong")) == ["Supper"]
+}

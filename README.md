@@ -60,7 +60,8 @@ with its own visitor's day, case and visa.
   has brought neither their own scene nor their twin's. A model of the memos checks both.
 - Searching, saving, and everything that the page draws. Page tests play a whole week, and read back
   the passport, the answers, the guide, the chart, the postcards, the case files and the totals.
-- A move is dropped if its tab hasn't yet heard of another tab's, and the tab then catches up.
+- A move is dropped if its tab hasn't yet heard of another tab's, and the tab then catches up. So is
+  starting or clearing a week. Such a tab's pencil note is kept only if the edition is the same.
 
 No test can say that a scene's prose suggests the need that it's filed under.
 

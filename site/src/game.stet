@@ -19,9 +19,11 @@ pub live notes = @save.value.notes
 live edition = @progress?.edition
 pub live dealt = @edition.map(number => week.generate(number))
 
-pub fn start(chosen: Edition) { @save.set(Save { career: Career(chosen) }) }
+pub fn start(chosen: Edition) {
+  change_unless_stale(saved => saved = Save { career: Career(chosen) })
+}
 
-pub fn resign() { @save.set(Save {}) }
+pub fn resign() { change_unless_stale(saved => saved = Save {}) }
 
 pub fn ask(cue: Show) { play(career => career.ask(cue)) }
 
@@ -29,8 +31,11 @@ pub fn stamp(visa: Need) { play(career => career.stamp(visa)) }
 
 pub fn move_on() { play(career => career.move_on()) }
 
+// A note is good all week, so it's only dropped if another tab has left this edition.
 pub fn note(title: Str, need: Need?) {
+  shown = @edition
   @save.change(saved => {
+    if saved.career?.edition != shown { return }
     if need is some(chosen) {
       saved.notes[title] = chosen
     } else {
@@ -39,11 +44,16 @@ pub fn note(title: Str, need: Need?) {
   })
 }
 
-// A step is dropped if another tab has moved the game on, since it was meant for an older screen.
 fn play(step: pure fn(edit Career)) {
+  change_unless_stale(saved => {
+    if edit saved.career is some(career) { step(edit career) }
+  })
+}
+
+// A change is dropped if another tab has moved the game on, since it was meant for an older screen.
+fn change_unless_stale(change: pure fn(edit Save)) {
   shown = copy @progress
   @save.change(saved => {
-    if saved.career != shown { return }
-    if edit saved.career is some(career) { step(edit career) }
+    if saved.career == shown { change(edit saved) }
   })
 }

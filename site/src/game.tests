@@ -58,6 +58,41 @@ test "a stale tab's Close the desk doesn't skip the evening's postcards" {
   expect tab.is_visible("The evening post")
 }
 
+test "a stale title screen doesn't start a week over one that's under way" {
+  tab = open_tab("/")
+  newer = played_to(42, 7, :interview)
+  save_unheard(tab, newer)
+  tab.click("Report for duty")
+  expect saved(tab) == Save { career: newer }
+  expect tab.texts(css(".clock")) == ["Wednesday · visitor 2 of 3"]
+}
+
+test "a stale review doesn't clear away the next week" {
+  tab = open_at(played_to(42, 14, :review))
+  newer = played_to(35, 7, :interview)
+  save_unheard(tab, newer)
+  tab.click("Work another week")
+  expect saved(tab) == Save { career: newer }
+}
+
+test "a stale tab's pencil note goes only in its own edition's guide, and undoes no move" {
+  (chosen, kept) = each((42, 1), (35, 0))
+  tab = open_desk()
+  newer = played_to(chosen, 1, :interview)
+  save_unheard(tab, newer)
+  tab.click("The Biscuit Trail: Supper")
+  expect saved(tab)?.career == newer
+  expect saved(tab)?.notes.size == kept
+}
+
+test "a week can be started over a damaged save" {
+  tab = open_tab("/")
+  tab.store(:local, "arrivals", `{"career":`, is_heard: each(true, false))
+  tab.type("Edition", "42")
+  tab.click("Report for duty")
+  expect saved(tab) == Save { career: Career(42) }
+}
+
 test "a week can still be played when nothing more can be saved" {
   tab = open_desk()
   tab.set_storage_full(true)
@@ -66,4 +101,9 @@ test "a week can still be played when nothing more can be saved" {
   playing.stamp(tab, "Supper")
   expect tab.count(css(".answer")) == 3
   expect tab.texts(css(".passport .visa strong")) == ["Supper"]
+
+  tab.click("Start over")
+  tab.click("Clear the desk")
+  tab.click("Report for duty")
+  expect tab.texts(css(".clock")) == ["Monday · morning"]
 }

@@ -16,6 +16,9 @@ const cues_per_case = 3
 // A visitor is tried with this many hands of cue cards before the next one is.
 const hands_to_try = 8
 
+// About two guides in five can fill a week. No edition needs more than edition 759, with 19.
+const guides_to_try = 100
+
 // A day's visitors live between `nearest` and `farthest` light-years away.
 pub table Day | label: Str  | questions: Int | nearest: Int | farthest: Int {
   monday      | "Monday"    | 3              | 9            | 17
@@ -29,6 +32,7 @@ pub table Day | label: Str  | questions: Int | nearest: Int | farthest: Int {
 pub fn Day.allows_borrowing(self) -> Bool { Int(self) >= Int(Day.wednesday) }
 
 pub type Week { pub readonly guide: List<Episode>, pub readonly cases: List<Case> }
+  claim @cases.size == 15
   // Nothing is borrowed on Monday or Tuesday.
   claim every number, case in @cases {
     if number < 2 * visitors_per_day { case.borrows_nothing() }
@@ -37,20 +41,32 @@ pub type Week { pub readonly guide: List<Episode>, pub readonly cases: List<Case
 pub fn generate(edition: Edition) -> Week {
   // Visitors quote from the same guide that the player is given.
   claim every case in result.cases { case.guide == result.guide }
+  claim terminates
+
+  // slow/every_edition.sh shows that no edition reaches this panic.
+  deal(edition, guides_to_try) else panic("no guide could fill this edition's week")
+}
+
+fn deal(edition: Edition, most_guides: Int) -> Week? {
+  claim if result is some(dealt) {
+    every case in dealt.cases { case.guide == dealt.guide }
+  }
 
   var rng = random.new(edition)
-  loop {
-    // Now and then a guide has no case to suit some day, and another is dealt.
+  for _ in 0..most_guides {
+    // If a guide has no case to suit some day, another is dealt.
     episodes = guide.generate(edit rng)
     if fill_week(episodes, edit rng) is some(found) {
       return Week { guide: episodes, cases: found }
     }
   }
+
+  none
 }
 
 fn fill_week(episodes: [Episode], edit rng: Rng) -> List<Case>? {
   claim if result is some(all) {
-    every case in all { case.guide == episodes }
+    all.size == visitors_per_week and every case in all { case.guide == episodes }
   }
 
   claim if result is some(all) {

@@ -62,3 +62,9 @@ test "a day's visitors differ in world, costume and need" {
     expect Set.of(day.map(case => case.visitor.need)).size == 3
   }
 }
+
+test "the dealer gives up when it has tried as many guides as it may" {
+  set_time_limit(120s)
+  expect deal(759, 18) is none
+  expect deal(759, 19) == generate(759)
+}

@@ -36,3 +36,7 @@ pub fn Show.script(self) -> Script {
     :soap => soap.material
   }
 }
+
+pub proof fn share_no_line(one: Show, other: Show, line: Text) {
+  claim if one.script().lines.has(line) and other.script().lines.has(line) { one == other }
+}

@@ -85,6 +85,13 @@ fn Case.could_mean(self, need: Need, prompt: Prompt) -> Bool {
   sound_alike(@guide, @visitor, prompt, need, @visitor.need)
 }
 
+// The greeting is quoted from a scene about the need itself, in the show that the costume is from.
+pub spec fn Case.greets_plainly(self) -> Bool {
+  @visitor.recall(@guide, :greeting) is some(source)
+    and source.subject == @visitor.need
+    and source.show == @visitor.costume
+}
+
 // No twin's scene stands in for the greeting, or for the answer to any of this case's cue cards.
 pub spec fn Case.borrows_nothing(self) -> Bool {
   not borrows(@guide, @visitor, :greeting)

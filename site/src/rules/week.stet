@@ -1,6 +1,6 @@
 // A week at the desk: one guide, and five days of cases that each teach something new.
 import random { Rng }
-import ./cases { Case }
+import ./cases { Case, turns_up }
 import ./guide { Episode, shuffled }
 import ./needs { Fit, Need }
 import ./shows { Show }
@@ -33,6 +33,8 @@ pub fn Day.allows_borrowing(self) -> Bool { Int(self) >= Int(Day.wednesday) }
 
 pub type Week { pub readonly guide: List<Episode>, pub readonly cases: List<Case> }
   claim @cases.size == 15
+  // A greeting is never borrowed, on any day.
+  claim every case in @cases { case.greets_plainly() }
   // Nothing is borrowed on Monday or Tuesday.
   claim every number, case in @cases {
     if number < 2 * visitors_per_day { case.borrows_nothing() }
@@ -41,6 +43,9 @@ pub type Week { pub readonly guide: List<Episode>, pub readonly cases: List<Case
 pub fn generate(edition: Edition) -> Week {
   // Visitors quote from the same guide that the player is given.
   claim every case in result.cases { case.guide == result.guide }
+
+  // Looking a greeting up always leads to what the visitor wants.
+  claim every case in result.cases { turns_up(case, case.visitor.need, :greeting) }
   claim terminates
 
   // slow/every_edition.sh shows that no edition reaches this panic.
@@ -66,7 +71,8 @@ fn deal(edition: Edition, most_guides: Int) -> Week? {
 
 fn fill_week(episodes: [Episode], edit rng: Rng) -> List<Case>? {
   claim if result is some(all) {
-    all.size == visitors_per_week and every case in all { case.guide == episodes }
+    all.size == visitors_per_week
+      and every case in all { case.guide == episodes and case.greets_plainly() }
   }
 
   claim if result is some(all) {
@@ -85,7 +91,7 @@ fn fill_week(episodes: [Episode], edit rng: Rng) -> List<Case>? {
 }
 
 fn next_case(episodes: [Episode], day: Day, earlier: [Case], edit rng: Rng) -> Case? {
-  claim if result is some(case) { case.guide == episodes }
+  claim if result is some(case) { case.guide == episodes and case.greets_plainly() }
   claim if result is some(case) { day.allows_borrowing() or case.borrows_nothing() }
 
   for visitor in shuffled(travelers(day), edit rng) {

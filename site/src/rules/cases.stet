@@ -13,7 +13,7 @@ fn sound_alike(guide: [Episode], visitor: Visitor, prompt: Prompt, one: Need, ot
 }
 
 // What would be heard from someone with this visitor's passport and costume, if it had this need.
-spec fn heard(guide: [Episode], visitor: Visitor, need: Need, prompt: Prompt) -> Text? {
+pub spec fn heard(guide: [Episode], visitor: Visitor, need: Need, prompt: Prompt) -> Text? {
   Visitor { world: visitor.world, costume: visitor.costume, need }.say(guide, prompt)
 }
 
@@ -76,12 +76,21 @@ pub fn Case.meanings(self, asked: [Show]) -> List<Need> {
   // No run of answers can rule out what the visitor really wants.
   claim result.has(@visitor.need)
 
+  claim every need: Need {
+    result.has(need)
+      == (heard(@guide, @visitor, need, :greeting) == @answer(:greeting) and every cue in asked {
+        heard(@guide, @visitor, need, :cue(cue)) == @answer(:cue(cue))
+      })
+  }
+
   Need.all.filter(
     need => @could_mean(need, :greeting) and asked.all(cue => @could_mean(need, :cue(cue)))
   )
 }
 
 fn Case.could_mean(self, need: Need, prompt: Prompt) -> Bool {
+  claim result == (heard(@guide, @visitor, need, prompt) == @answer(prompt))
+
   sound_alike(@guide, @visitor, prompt, need, @visitor.need)
 }
 
@@ -111,9 +120,13 @@ pub spec fn turns_up(case: Case, need: Need, prompt: Prompt) -> Bool {
   }
 }
 
-// There was static, and there would have been with this need too.
+// There was static, and the show has brought no scene about this need, or about its twin.
 spec fn explains_static(case: Case, need: Need, prompt: Prompt) -> Bool {
-  case.answer(prompt) is none and Visitor { ..case.visitor, need }.say(case.guide, prompt) is none
+  case.answer(prompt) is none and not any episode in case.guide {
+    (prompt == :greeting or prompt == :cue(episode.show))
+      and (episode.subject == need or episode.subject == need.twin())
+      and case.visitor.world.has_received(episode.aired)
+  }
 }
 
 // The need turns up under every line, and explains any static.

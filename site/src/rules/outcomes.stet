@@ -1,8 +1,10 @@
 // How each visitor fared, and how well the player did.
 import ./career { Career, Ruling }
 import ./cases { Case, fits_literally, turns_up }
+import ./guide { is_well_formed }
 import ./names { visitor_name }
 import ./needs { Fit, Need }
+import ./reading { fits_with_twins, meanings_can_be_read }
 import ./shows { Show }
 import ./week { Day, Week, visitors_per_day }
 
@@ -14,6 +16,8 @@ pub type Outcome {
 }
   // This is what makes it safe to take an early visitor's lines literally.
   claim @day.allows_borrowing() or @case.borrows_nothing()
+  // These make it safe to take any day's greeting literally, and to look its answers up.
+  claim @case.greets_plainly() and is_well_formed(@case.guide)
 
 // Lists the visitors whose postcards have come, in the order that they arrived at the desk.
 pub fn delivered(week: Week, career: Career) -> List<Outcome> {
@@ -47,6 +51,13 @@ pub fn Outcome.left_open(self, asked: [Show]) -> List<Need> {
 
   // From Wednesday on, it leaves any need that would have got the same answers.
   claim if @day is not (:monday | :tuesday) { result == @case.meanings(asked) }
+
+  // Those are just the needs that a player reads from the guide, by the handbook.
+  claim if @day is not (:monday | :tuesday) {
+    every need: Need { result.has(need) == fits_with_twins(@case, need, asked) }
+  }
+
+  proof meanings_can_be_read(@case, asked)
 
   // A save can name a card that wasn't dealt, whose answer may be borrowed on any day.
   may_be_borrowed = @day.allows_borrowing() or asked.any(cue => not @case.cues.has(cue))

@@ -34,6 +34,13 @@ pub fn Visitor.recall(self, guide: [Episode], prompt: Prompt) -> Episode? {
     if is_available(other, self, prompt) and other.subject == @need { result?.subject == @need }
   }
 
+  // Of the scenes about its need, it prefers one from the show that it dressed up for.
+  claim every other in guide {
+    if is_available(other, self, prompt) and other.subject == @need and other.show == @costume {
+      result?.show == @costume
+    }
+  }
+
   // It never misleads the player with a scene that has nothing to do with its need.
   claim if result is some(chosen) { chosen.subject == @need or chosen.subject == @need.twin() }
 

@@ -1,7 +1,7 @@
 // A week at the desk: one guide, and five days of cases that each teach something new.
 import random { Rng }
 import ./cases { Case, turns_up }
-import ./guide { Episode, shuffled }
+import ./guide { Episode, is_well_formed, shuffled }
 import ./needs { Fit, Need }
 import ./shows { Show }
 import ./speech { Visitor }
@@ -33,6 +33,9 @@ pub fn Day.allows_borrowing(self) -> Bool { Int(self) >= Int(Day.wednesday) }
 
 pub type Week { pub readonly guide: List<Episode>, pub readonly cases: List<Case> }
   claim @cases.size == 15
+  claim is_well_formed(@guide)
+  // Visitors quote from the same guide that the player is given.
+  claim every case in @cases { case.guide == @guide }
   // A greeting is never borrowed, on any day.
   claim every case in @cases { case.greets_plainly() }
   // Nothing is borrowed on Monday or Tuesday.
@@ -41,9 +44,6 @@ pub type Week { pub readonly guide: List<Episode>, pub readonly cases: List<Case
   }
 
 pub fn generate(edition: Edition) -> Week {
-  // Visitors quote from the same guide that the player is given.
-  claim every case in result.cases { case.guide == result.guide }
-
   // Looking a greeting up always leads to what the visitor wants.
   claim every case in result.cases { turns_up(case, case.visitor.need, :greeting) }
   claim terminates
@@ -53,10 +53,6 @@ pub fn generate(edition: Edition) -> Week {
 }
 
 fn deal(edition: Edition, most_guides: Int) -> Week? {
-  claim if result is some(dealt) {
-    every case in dealt.cases { case.guide == dealt.guide }
-  }
-
   var rng = random.new(edition)
   for _ in 0..most_guides {
     // If a guide has no case to suit some day, another is dealt.

@@ -83,6 +83,8 @@ pub fn Case.meanings(self, asked: [Show]) -> List<Need> {
       })
   }
 
+  claim if result.size > 1 { result[0] != result[1] }
+
   Need.all.filter(
     need => @could_mean(need, :greeting) and asked.all(cue => @could_mean(need, :cue(cue)))
   )

@@ -39,23 +39,27 @@ pub fn delivered(week: Week, career: Career) -> List<Outcome> {
 
 pub fn Outcome.fit(self) -> Fit { @case.visitor.need.fit(@ruling.visa) }
 
+// What a player can read from the guide. Monday's and Tuesday's lines are taken literally, unless
+// an edited save names a card that wasn't dealt. From Wednesday on, an answer may be borrowed.
+spec fn Outcome.could_want(self, need: Need, asked: [Show]) -> Bool {
+  if @day is :monday | :tuesday and every cue in asked { @case.cues.has(cue) } {
+    fits_literally(@case, need, asked)
+  } else {
+    fits_with_twins(@case, need, asked)
+  }
+}
+
 // Lists the needs that the case file leaves open after the greeting and these questions.
 pub fn Outcome.left_open(self, asked: [Show]) -> List<Need> {
   // On no day is what the visitor really wanted ruled out.
   claim result.has(@case.visitor.need)
 
-  // On Monday and Tuesday, a line leaves open just the needs that turn up under it.
-  claim if @day is :monday | :tuesday and every cue in asked { @case.cues.has(cue) } {
-    every need: Need { result.has(need) == fits_literally(@case, need, asked) }
-  }
+  // It leaves just the needs that a player reads from the guide, and a second entry isn't a repeat.
+  claim every need: Need { result.has(need) == @could_want(need, asked) }
+  claim if result.size > 1 { result[0] != result[1] }
 
   // From Wednesday on, it leaves any need that would have got the same answers.
   claim if @day is not (:monday | :tuesday) { result == @case.meanings(asked) }
-
-  // Those are just the needs that a player reads from the guide, by the handbook.
-  claim if @day is not (:monday | :tuesday) {
-    every need: Need { result.has(need) == fits_with_twins(@case, need, asked) }
-  }
 
   proof meanings_can_be_read(@case, asked)
 
@@ -64,12 +68,58 @@ pub fn Outcome.left_open(self, asked: [Show]) -> List<Need> {
   if may_be_borrowed { @case.meanings(asked) } else { @case.literal_meanings(asked) }
 }
 
-// The interview left more than one meaning open.
-pub fn Outcome.was_guess(self) -> Bool { @left_open(@ruling.asked).size > 1 }
+// Going by what the memos have taught so far, the visitor could still want something else.
+spec fn Outcome.is_in_doubt(self) -> Bool {
+  any need: Need {
+    need != @case.visitor.need and @could_want(need, @ruling.asked)
+  }
+}
+
+pub fn Outcome.was_guess(self) -> Bool {
+  claim result == @is_in_doubt()
+
+  open = @left_open(@ruling.asked)
+  prove if open.size > 1 {
+    open.has(open[0]) and open.has(open[1]) and open[0] != open[1]
+  } else {
+    every need: Need {
+      if open.has(need) { need == @case.visitor.need }
+    }
+  }
+
+  open.size > 1
+}
 
 // A gold star is for a right visa that one well-chosen question made certain.
 pub fn Outcome.has_star(self) -> Bool {
+  claim result
+    == (@ruling.visa == @case.visitor.need and @ruling.asked.size == 1 and not @is_in_doubt())
+
   @fit() == :exact and @ruling.asked.size == 1 and not @was_guess()
+}
+
+// No star is out of reach: on any day, each card that the case file recommends would have earned
+// one.
+pub proof fn a_best_card_earns_a_star(outcome: Outcome, cue: Show) {
+  spec case = outcome.case
+
+  require case.best_cues().has(cue)
+  require outcome.ruling.asked == [cue] and outcome.ruling.visa == case.visitor.need
+
+  claim outcome.has_star()
+
+  meanings_can_be_read(case, [cue])
+  prove every need: Need {
+    if fits_with_twins(case, need, [cue]) { need == case.visitor.need }
+  }
+
+  prove every need: Need {
+    if outcome.could_want(need, [cue]) { fits_with_twins(case, need, [cue]) }
+  } by {
+    reading.twins_only_add_meanings(case, need, cue)
+  }
+
+  prove not outcome.is_in_doubt()
 }
 
 // A player who finds just one need under every line, as Monday's and Tuesday's memos say, is right,
@@ -88,6 +138,27 @@ pub proof fn following_the_memos_is_no_guess(outcome: Outcome, found: Need) {
   }
 
   claim found == case.visitor.need
+  claim not outcome.was_guess()
+  claim outcome.has_star() == (outcome.ruling.visa == found and asked.size == 1)
+
+  prove every need: Need {
+    if outcome.could_want(need, asked) { need == found }
+  }
+
+  prove every need in outcome.left_open(asked) { need == found }
+}
+
+// From Wednesday on, a player who follows the handbook to just one need is right, and isn't marked
+// down.
+pub proof fn following_the_handbook_is_no_guess(outcome: Outcome, found: Need) {
+  spec asked = outcome.ruling.asked
+
+  require outcome.day is :wednesday | :thursday | :friday
+  require every need: Need {
+    (need == found) == fits_with_twins(outcome.case, need, asked)
+  }
+
+  claim found == outcome.case.visitor.need
   claim not outcome.was_guess()
   claim outcome.has_star() == (outcome.ruling.visa == found and asked.size == 1)
 

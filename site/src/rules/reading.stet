@@ -1,7 +1,7 @@
 // How a player reads a case from Wednesday on, in the handbook's terms. The reading uses only the
 // guide, the passport and the words that were heard, and is proved to agree with Case.meanings,
 // which asks what a visitor with each need would have said.
-import ./cases { Case, heard, turns_up }
+import ./cases { Case, fits_literally, heard, turns_up }
 import ./guide { Episode, is_well_formed }
 import ./needs { Need }
 import ./shows { Show }
@@ -50,6 +50,20 @@ pub proof fn meanings_can_be_read(case: Case, asked: [Show]) {
     } by {
       answer_can_be_read(case, need, cue)
     }
+  }
+}
+
+pub proof fn twins_only_add_meanings(case: Case, need: Need, cue: Show) {
+  require is_well_formed(case.guide) and case.greets_plainly()
+  claim if fits_literally(case, need, [cue]) { fits_with_twins(case, need, [cue]) }
+
+  prove case.answer(:greeting) is not none
+  prove every episode in case.guide {
+    if episode.line == case.answer(:cue(cue)) { episode.show == cue }
+  }
+
+  prove if turns_up(case, need, :cue(cue)) {
+    has_scene(case, cue, need) and explains_answer(case, need, cue)
   }
 }
 

@@ -18,7 +18,7 @@ pub spec fn heard(guide: [Episode], visitor: Visitor, need: Need, prompt: Prompt
 }
 
 // Each need that the greeting could mean gets its own answer to this question.
-spec fn tells_apart(guide: [Episode], visitor: Visitor, cue: Show) -> Bool {
+pub spec fn tells_apart(guide: [Episode], visitor: Visitor, cue: Show) -> Bool {
   greeting = heard(guide, visitor, visitor.need, :greeting)
   every one: Need {
     every other: Need {
@@ -109,7 +109,7 @@ pub spec fn Case.borrows_nothing(self) -> Bool {
     and every cue in @cues { not borrows(@guide, @visitor, :cue(cue)) }
 }
 
-spec fn borrows(guide: [Episode], visitor: Visitor, prompt: Prompt) -> Bool {
+pub spec fn borrows(guide: [Episode], visitor: Visitor, prompt: Prompt) -> Bool {
   visitor.recall(guide, prompt) is some(source) and source.subject != visitor.need
 }
 
@@ -165,6 +165,10 @@ fn Case.could_literally_mean(self, need: Need, prompt: Prompt) -> Bool {
 
 // Lists the cue cards that separate this case's meanings.
 pub fn Case.best_cues(self) -> List<Show> {
+  claim every cue: Show {
+    result.has(cue) == (@cues.has(cue) and tells_apart(@guide, @visitor, cue))
+  }
+
   // The player is never forced to guess: one question on offer leaves nothing but the truth.
   claim not result.is_empty()
   claim every cue in result {

@@ -1,8 +1,9 @@
 // A week at the desk: one guide, and five days of cases that each teach something new.
 import random { Rng }
-import ./cases { Case, turns_up }
+import ./cases { Case, borrows, tells_apart, turns_up }
 import ./guide { Episode, is_well_formed, shuffled }
 import ./needs { Fit, Need }
+import ./reading { meanings_can_be_read }
 import ./shows { Show }
 import ./speech { Visitor }
 import ./worlds { World }
@@ -42,6 +43,39 @@ pub type Week { pub readonly guide: List<Episode>, pub readonly cases: List<Case
   claim every number, case in @cases {
     if number < 2 * visitors_per_day { case.borrows_nothing() }
   }
+  // Every greeting leaves something to work out, and each memo is true of its day's cases.
+  claim every case in @cases { is_ambiguous(case) }
+  claim every number, case in @cases { bears_out_memo(case, Day.all[number / visitors_per_day]) }
+
+spec fn is_ambiguous(case: Case) -> Bool {
+  any need: Need {
+    need != case.visitor.need and turns_up(case, need, :greeting)
+  }
+}
+
+spec fn bears_out_memo(case: Case, day: Day) -> Bool {
+  match day {
+    // Every card gets a second line.
+    :monday => every cue in case.cues { case.answer(:cue(cue)) is not none }
+    // One of the greeting's scenes has to be left out, since it hasn't arrived.
+    :tuesday => any episode in case.guide {
+      episode.line == case.answer(:greeting)
+        and episode.aired + case.visitor.world.light_years > 1999
+    }
+    // Only a borrowed answer tells every meaning apart.
+    :wednesday => every cue in case.cues {
+      if tells_apart(case.guide, case.visitor, cue) { borrows(case.guide, case.visitor, :cue(cue)) }
+    }
+    // Static can settle the case.
+    :thursday => any cue in case.cues {
+      tells_apart(case.guide, case.visitor, cue) and case.answer(:cue(cue)) is none
+    }
+    // Just one card tells every meaning apart.
+    :friday => any best in case.cues {
+      every cue in case.cues { tells_apart(case.guide, case.visitor, cue) == (cue == best) }
+    }
+  }
+}
 
 pub fn generate(edition: Edition) -> Week {
   // Looking a greeting up always leads to what the visitor wants.
@@ -66,6 +100,7 @@ fn deal(edition: Edition, most_guides: Int) -> Week? {
 }
 
 fn fill_week(episodes: [Episode], edit rng: Rng) -> List<Case>? {
+  proved require is_well_formed(episodes)
   claim if result is some(all) {
     all.size == visitors_per_week
       and every case in all { case.guide == episodes and case.greets_plainly() }
@@ -74,6 +109,12 @@ fn fill_week(episodes: [Episode], edit rng: Rng) -> List<Case>? {
   claim if result is some(all) {
     every number, case in all {
       if number < 2 * visitors_per_day { case.borrows_nothing() }
+    }
+  }
+
+  claim if result is some(all) {
+    every number, case in all {
+      is_ambiguous(case) and bears_out_memo(case, Day.all[number / visitors_per_day])
     }
   }
 
@@ -87,8 +128,10 @@ fn fill_week(episodes: [Episode], edit rng: Rng) -> List<Case>? {
 }
 
 fn next_case(episodes: [Episode], day: Day, earlier: [Case], edit rng: Rng) -> Case? {
+  proved require is_well_formed(episodes)
   claim if result is some(case) { case.guide == episodes and case.greets_plainly() }
   claim if result is some(case) { day.allows_borrowing() or case.borrows_nothing() }
+  claim if result is some(case) { is_ambiguous(case) and bears_out_memo(case, day) }
 
   for visitor in shuffled(travelers(day), edit rng) {
     if not is_fresh(visitor, earlier) or not greets_in_costume(episodes, visitor) { continue }
@@ -96,7 +139,7 @@ fn next_case(episodes: [Episode], day: Day, earlier: [Case], edit rng: Rng) -> C
     for _ in 0..hands_to_try {
       cues = rng.sample(other_shows, cues_per_case).sorted_by(show => Int(show))
       case = cases.open(episodes, visitor, cues) else continue
-      if case.meanings([]).size < 2 { break }
+      if not has_two_meanings(case) { break }
       if teaches(case, day) { return case }
     }
   }
@@ -129,8 +172,20 @@ fn greets_in_costume(episodes: [Episode], visitor: Visitor) -> Bool {
   source.show == visitor.costume and source.subject == visitor.need
 }
 
+fn has_two_meanings(case: Case) -> Bool {
+  proved require is_well_formed(case.guide) and case.greets_plainly()
+  claim if result { is_ambiguous(case) }
+
+  meanings = case.meanings([])
+  proof meanings_can_be_read(case, [])
+  prove if meanings.size >= 2 { meanings.has(meanings[0]) and meanings.has(meanings[1]) }
+  meanings.size >= 2
+}
+
 // Says whether a case turns on what the day's memo explains.
 fn teaches(case: Case, day: Day) -> Bool {
+  claim if result { bears_out_memo(case, day) }
+
   best = case.best_cues()
   match day {
     :monday => case.cues.all(cue => fit_of_answer(case, cue) == :exact)

@@ -19,6 +19,11 @@ pub type Career {
   claim @rulings.size == if @stage is :memo | :interview { @number } else { @number + 1 }
   claim @asked.size <= Day.all[@number / visitors_per_day].questions
   claim if @stage is :postcards | :review { (@number + 1) % visitors_per_day == 0 }
+  // No move changes the edition, or a visa that has been stamped.
+  claim every method {
+    @edition == old @edition
+      and every number, ruling in old @rulings { @rulings.get(number) == ruling }
+  }
 
 pub Career is Json
 
@@ -38,6 +43,17 @@ pub fn Career.can_ask(self, cue: Show) -> Bool {
 }
 
 pub fn Career.ask(edit self, cue: Show) {
+  // A question is spent only on a new card, in an interview that has one left.
+  claim if old @stage == :interview
+      and old @asked.size < old @day().questions
+      and not old @asked.has(cue) {
+    @asked == old @asked + [cue]
+  } else {
+    @asked == old @asked
+  }
+
+  claim @stage == old @stage and @number == old @number
+
   if @can_ask(cue) { @asked.push(cue) }
 }
 
@@ -74,6 +90,13 @@ pub fn Career.move_on(edit self) {
 // Postcards come after closing time, so today's visitors haven't written yet.
 pub fn Career.postcards_delivered(self) -> Int {
   claim 0 <= result <= @rulings.size and result % visitors_per_day == 0
+
+  // None comes early to give an answer away, and none is late.
+  claim if @stage is :postcards | :review {
+    result == @rulings.size
+  } else {
+    result == Int(@day()) * visitors_per_day
+  }
 
   if @stage is :postcards | :review { @number + 1 } else { @number - @number % visitors_per_day }
 }

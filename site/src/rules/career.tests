@@ -41,3 +41,13 @@ test "a save that has skipped a visitor can't be read" {
   expect json.try_decode<Career>(text) == at_desk(1)
   expect json.try_decode<Career>(text.replace(`"number":1`, `"number":2`)) is none
 }
+
+test "there are three questions on Monday, one on Friday, and two in between" {
+  allowed = List.filled_by(15, number => {
+    var career = at_desk(number)
+    for cue in Show.all { career.ask(cue) }
+    career.asked.size
+  })
+
+  expect allowed == [3, 3, 3, 2, 2, 2, 2, 2, 2, 2, 2, 2, 1, 1, 1]
+}

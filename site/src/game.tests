@@ -107,3 +107,26 @@ test "a week can still be played when nothing more can be saved" {
   tab.click("Report for duty")
   expect tab.texts(css(".clock")) == ["Monday · morning"]
 }
+
+// This text stands for the saves that people already have, so don't edit it to suit a change.
+// Edition 759 also takes the page's own dealer through more guides than any other.
+test "a week that was saved on Wednesday comes back with its visitor, visas and notes" {
+  set_time_limit(120s)
+  old_save = `{"career":{"edition":759,"stage":"interview","number":7,"asked":["soap"],"rulings":[`
+    + `{"asked":["space"],"visa":"family"},{"asked":["quiz"],"visa":"party"},`
+    + `{"asked":[],"visa":"work"},{"asked":["crime"],"visa":"supper"},`
+    + `{"asked":["soap"],"visa":"romance"},{"asked":["western","space"],"visa":"work"},`
+    + `{"asked":["cookery"],"visa":"refuge"}]},`
+    + `"notes":{"Two of a Kind":"family","The Hired Hand":"work"}}`
+
+  tab = open_tab("/")
+  tab.store(:local, "arrivals", old_save)
+  tab.reload()
+  expect tab.texts(css(".clock")) == ["Wednesday · visitor 2 of 3"]
+  expect tab.texts(css(".passport dd"))[1..] == ["Vega, 25 light-years", "1974"]
+  expect tab.texts(css(".readings li")) == ["Family", "1967?", "Work"]
+  expect tab.is_visible("It opens its mouth, and static comes out.")
+  expect tab.is_visible("Cue cards · 1 question left")
+  expect tab.attribute(css(".lamps"), "aria-label")
+    == "7 of 15 visas stamped, and 4 known to be right"
+}

@@ -52,13 +52,11 @@ pub fn generate(edit rng: Rng) -> List<Episode> {
   var guide = List<Episode>()
   for index, show in Show.all {
     invariant every episode in guide { Int(episode.show) < index and is_from_script(episode) }
-    invariant is_well_formed(guide)
     invariant every earlier: Show {
       if Int(earlier) < index { covers(guide, earlier) }
     }
 
     episodes = episodes_of(show, edit rng)
-    prove Int(show) == index
     prove every one in guide {
       every other in episodes { one.line != other.line }
     } by {

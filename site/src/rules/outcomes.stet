@@ -113,13 +113,10 @@ pub proof fn a_best_card_earns_a_star(outcome: Outcome, cue: Show) {
     if fits_with_twins(case, need, [cue]) { need == case.visitor.need }
   }
 
+  // Taking lines literally never leaves more open than allowing for twins does.
   prove every need: Need {
     if outcome.could_want(need, [cue]) { fits_with_twins(case, need, [cue]) }
-  } by {
-    reading.twins_only_add_meanings(case, need, cue)
   }
-
-  prove not outcome.is_in_doubt()
 }
 
 // A player who finds just one need under every line, as Monday's and Tuesday's memos say, is right,

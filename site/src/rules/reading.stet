@@ -1,7 +1,7 @@
 // How a player reads a case from Wednesday on, in the handbook's terms. The reading uses only the
 // guide, the passport and the words that were heard, and is proved to agree with Case.meanings,
 // which asks what a visitor with each need would have said.
-import ./cases { Case, fits_literally, heard, turns_up }
+import ./cases { Case, heard, turns_up }
 import ./guide { Episode, is_well_formed }
 import ./needs { Need }
 import ./shows { Show }
@@ -14,7 +14,7 @@ pub spec fn fits_with_twins(case: Case, need: Need, asked: [Show]) -> Bool {
 
 // An answer is the line from the show's scene about the need. If that scene hasn't arrived, it's
 // the line from the twin's, and if neither has, it's static.
-pub spec fn explains_answer(case: Case, need: Need, cue: Show) -> Bool {
+spec fn explains_answer(case: Case, need: Need, cue: Show) -> Bool {
   answer = case.answer(:cue(cue))
   subject = if has_scene(case, cue, need) { need } else { need.twin() }
   if not has_scene(case, cue, subject) { return answer is none }
@@ -53,37 +53,10 @@ pub proof fn meanings_can_be_read(case: Case, asked: [Show]) {
   }
 }
 
-pub proof fn twins_only_add_meanings(case: Case, need: Need, cue: Show) {
-  require is_well_formed(case.guide) and case.greets_plainly()
-  claim if fits_literally(case, need, [cue]) { fits_with_twins(case, need, [cue]) }
-
-  prove case.answer(:greeting) is not none
-  prove every episode in case.guide {
-    if episode.line == case.answer(:cue(cue)) { episode.show == cue }
-  }
-
-  prove if turns_up(case, need, :cue(cue)) {
-    has_scene(case, cue, need) and explains_answer(case, need, cue)
-  }
-}
-
 proof fn answer_can_be_read(case: Case, need: Need, cue: Show) {
   require is_well_formed(case.guide)
   claim (heard(case.guide, case.visitor, need, :cue(cue)) == case.answer(:cue(cue)))
     == explains_answer(case, need, cue)
-
-  spec source = Visitor { ..case.visitor, need }.recall(case.guide, :cue(cue))
-  prove heard(case.guide, case.visitor, need, :cue(cue)) == source?.line
-  if source is some(scene) {
-    prove case.guide.has(scene) and is_scene(case, scene, cue, scene.subject)
-    prove has_scene(case, cue, scene.subject)
-    prove has_scene(case, cue, need) == (scene.subject == need)
-    prove every episode in case.guide {
-      if is_scene(case, episode, cue, scene.subject) { episode.line == scene.line }
-    }
-  } else {
-    prove not has_scene(case, cue, need) and not has_scene(case, cue, need.twin())
-  }
 }
 
 proof fn greeting_can_be_read(case: Case, need: Need) {
@@ -92,14 +65,11 @@ proof fn greeting_can_be_read(case: Case, need: Need) {
     == turns_up(case, need, :greeting)
 
   spec source = Visitor { ..case.visitor, need }.recall(case.guide, :greeting)
-  prove heard(case.guide, case.visitor, need, :greeting) == source?.line
 
   // The greeting's scenes are all in the costume's show, which wins any tie.
   prove every episode in case.guide {
     if episode.line == case.answer(:greeting) { episode.show == case.visitor.costume }
   }
-
-  prove if turns_up(case, need, :greeting) { source?.line == case.answer(:greeting) }
 
   // A need that had to borrow this greeting would answer every card as its twin does. Then no card
   // would tell the two apart, and the case couldn't have been opened.

@@ -33,31 +33,58 @@ These are proved for any guide and any visitor.
   greeting could mean gets a different answer to it, where static counts as an answer. So that
   question leaves just the true need, and no run of answers rules the true need out. This is
   checked each time a case is made. What's proved is that the check is right, and that no case can
-  exist without passing it. That the dealer finds fifteen such cases is only tested.
+  exist without passing it.
 
-These are proved of how a case is judged, in any edition. The gold star, "you were guessing" and
-each "That left …" all go by what the case file leaves open.
+These are proved of every week that's dealt. The dealer tries cases until they suit, and what's
+proved is that no other kind gets through.
 
+- **The dealer always stops, and a week has fifteen cases,** which all use that week's guide. It
+  would panic if 100 guides in a row couldn't fill a week. That no edition does so is only tested,
+  on all 9,999.
+- **Each show has exactly one scene for each need,** and no two shows share a line.
+- **A greeting is never borrowed, on any day.** Among its scenes that have reached the visitor's
+  world, one is about the true need, and at least one is about another.
 - **An answer may be borrowed from the twin need only from Wednesday on.** Monday's and Tuesday's
-  visitors are dealt no greeting or cue card that would make them borrow.
-- **On Monday and Tuesday, a spoken line leaves open just the needs that its scenes are about,**
-  counting only scenes that have reached the visitor's world. So a player who finds one need under
-  every line has the true need, and isn't counted as guessing. This leaves out an edited save that
-  names a card that wasn't dealt, where the case file allows for borrowing.
-- **On no day does a case file rule out what the visitor really wanted,** whatever was asked.
+  visitors are dealt no cue card that would make them borrow.
+- **Each day's cases turn on its memo.** On Monday, no card gets static. On Tuesday, one of the
+  greeting's scenes hasn't arrived. On Wednesday, any card that separates the meanings gets a
+  borrowed answer. On Thursday, one that does gets static. On Friday, just one card does.
 
-It's also proved that a week's cases all use that week's guide, that every visitor can be asked a
-question, that each gets exactly one visa before the next comes, and that each postcard is paired
-with its own visitor's day, case and visa.
+These are proved of how a case is judged, on every day. They're stated in terms of what a player
+has: the guide, the passport and the words heard. Only scenes that have reached the visitor's world
+count.
+
+- **A case file leaves open just the needs that a player reads from the guide,** and so never rules
+  out what the visitor really wanted.
+  - The greeting leaves the needs that its scenes are about.
+  - On Monday and Tuesday, so does a spoken answer.
+  - From Wednesday on, an answer also leaves a need whose own scene in that show hasn't arrived, if
+    its twin's scene has the line. An earlier case is read that way only if an edited save names a
+    card that wasn't dealt.
+  - Static leaves the needs for which that show has brought neither their own scene nor their
+    twin's.
+- **An interview counts as a guess** just when it leaves open some need besides the true one.
+- **A gold star is earned** just when the visa is right, exactly one question was asked, and it
+  wasn't a guess.
+- **A player who follows the memos to one need is right,** and isn't counted as guessing.
+- **No star is out of reach.** A case file recommends just the cards that separate the meanings.
+  There's always one, and any of them earns the star with the right visa.
+
+It's also proved that every visitor can be asked a question, that only a new card spends one, and
+that nobody is asked more than the day allows. Each gets exactly one visa before the next comes, and
+no move changes it. Each postcard comes that evening and no sooner, is paired with its own visitor's
+day, case and visa, and has a mishap written for it just when the visa is wrong.
+
+The proofs stop at the rules' answers. That the page shows those answers, and saves the moves, is
+only tested.
 
 ## What's only tested
 
-- A guide has one scene for each need in each show, and each line is in two or three scenes.
-- A greeting has at least two meanings, and each day's cases turn on that day's memo. A separate
-  model of the handbook's method solves every case in a sample of editions.
-- From Wednesday on, an answer leaves open just the needs that would have got the same one, borrowed
-  or not, and the stars follow from that. On any day, static leaves the needs for which that show
-  has brought neither their own scene nor their twin's. A model of the memos checks both.
+- Every edition can be dealt, and is dealt as it always has been. See "Changing the dealer" below.
+  That runs the dealer as native code. The page's JavaScript is tested on five editions.
+- Each line is in two or three scenes, and each scene is told by a plot that's filed under its need.
+  A day's visitors differ in world, costume and need.
+- The order of a day's screens, how many questions each day allows, and the review's ratings.
 - Searching, saving, and everything that the page draws. Page tests play a whole week, and read back
   the passport, the answers, the guide, the chart, the postcards, the case files and the totals.
 - A move is dropped if its tab hasn't yet heard of another tab's, and the tab then catches up. So is
@@ -69,7 +96,7 @@ No test can say that a scene's prose suggests the need that it's filed under.
 
 | In site/src | |
 |-|-|
-| rules/ | The game, with no vars or views. Start at speech.stet and cases.stet. |
+| rules/ | The game, with no vars or views. Start at speech.stet and cases.stet. reading.stet has the handbook's method, for the proofs. |
 | scripts/ | The six invented shows, and the postcards' letters. |
 | game.stet | The saved week, and the steps that change it. |
 | screens/, desk/, shelf/, post/ | The views. |

@@ -75,6 +75,7 @@ spec fn Outcome.is_in_doubt(self) -> Bool {
   }
 }
 
+// The interview left more than one meaning open.
 pub fn Outcome.was_guess(self) -> Bool {
   claim result == @is_in_doubt()
 
@@ -98,8 +99,7 @@ pub fn Outcome.has_star(self) -> Bool {
   @fit() == :exact and @ruling.asked.size == 1 and not @was_guess()
 }
 
-// No star is out of reach: on any day, each card that the case file recommends would have earned
-// one.
+// No star is out of reach: on any day, each card that the case file recommends earns one.
 pub proof fn a_best_card_earns_a_star(outcome: Outcome, cue: Show) {
   spec case = outcome.case
 

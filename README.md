@@ -40,7 +40,7 @@ proved is that no other kind gets through.
 
 - **The dealer always stops, and a week has fifteen cases,** which all use that week's guide. It
   would panic if 100 guides in a row couldn't fill a week. That no edition does so is only tested,
-  on all 9,999.
+  on all 9,999, by a script that's too slow for `stet test`.
 - **Each show has exactly one scene for each need,** and no two shows share a line.
 - **A greeting is never borrowed, on any day.** Among its scenes that have reached the visitor's
   world, one is about the true need, and at least one is about another.

@@ -35,6 +35,11 @@ pub spec fn is_well_formed(guide: [Episode]) -> Bool {
   }
 }
 
+// Each of the six shows has a scene for each of the eight needs, which leaves no room for a repeat.
+pub spec fn is_complete(guide: [Episode]) -> Bool {
+  guide.size == 6 * 8 and every show: Show { covers(guide, show) }
+}
+
 // The show has a scene for every need.
 spec fn covers(guide: [Episode], show: Show) -> Bool {
   every need: Need {
@@ -47,10 +52,11 @@ spec fn is_from_script(episode: Episode) -> Bool { episode.show.script().lines.h
 // Lists the episodes show by show, oldest first.
 pub fn generate(edit rng: Rng) -> List<Episode> {
   claim is_well_formed(result)
-  claim every show: Show { covers(result, show) }
+  claim is_complete(result)
 
   var guide = List<Episode>()
   for index, show in Show.all {
+    invariant guide.size == 8 * index
     invariant every episode in guide { Int(episode.show) < index and is_from_script(episode) }
     invariant every earlier: Show {
       if Int(earlier) < index { covers(guide, earlier) }
@@ -72,7 +78,7 @@ pub fn generate(edit rng: Rng) -> List<Episode> {
 fn episodes_of(show: Show, edit rng: Rng) -> List<Episode> {
   claim every episode in result { episode.show == show and is_from_script(episode) }
 
-  claim is_well_formed(result) and covers(result, show)
+  claim is_well_formed(result) and covers(result, show) and result.size == 8
 
   material = show.script()
   years = air_years(show, edit rng)

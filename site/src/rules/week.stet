@@ -1,7 +1,7 @@
 // A week at the desk: one guide, and five days of cases that each teach something new.
 import random { Rng }
 import ./cases { Case, borrows, tells_apart, turns_up }
-import ./guide { Episode, is_well_formed, shuffled }
+import ./guide { Episode, is_complete, is_well_formed, shuffled }
 import ./needs { Fit, Need }
 import ./reading { meanings_can_be_read }
 import ./shows { Show }
@@ -34,7 +34,7 @@ pub fn Day.allows_borrowing(self) -> Bool { Int(self) >= Int(Day.wednesday) }
 
 pub type Week { pub readonly guide: List<Episode>, pub readonly cases: List<Case> }
   claim @cases.size == 15
-  claim is_well_formed(@guide)
+  claim is_well_formed(@guide) and is_complete(@guide)
   // Visitors quote from the same guide that the player is given.
   claim every case in @cases { case.guide == @guide }
   // A greeting is never borrowed, on any day.

@@ -75,6 +75,22 @@ test "a stale review doesn't clear away the next week" {
   expect saved(tab) == Save { career: newer }
 }
 
+test "a Start over that was left open doesn't clear away a week that has begun since" {
+  first = open_desk()
+  first.click("Start over")
+
+  second = open_tab("/")
+  second.click("Start over")
+  second.click("Clear the desk")
+  second.type("Edition", "35")
+  second.click("Report for duty")
+  second.click("Open the desk")
+  playing.stamp(second, "Party")
+
+  first.click("Clear the desk")
+  expect saved(second) == Save { career: played_to(35, 0, :stamped) }
+}
+
 test "a stale tab's pencil note goes only in its own edition's guide, and undoes no move" {
   (chosen, kept) = each((42, 1), (35, 0))
   tab = open_desk()

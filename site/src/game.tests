@@ -20,7 +20,7 @@ fn played_to(edition: Edition, number: Int, stage: career.Stage) -> Career {
   played
 }
 
-fn open_at(career: Career) -> BrowserTab {
+fn open_at(career: Career?) -> BrowserTab {
   tab = open_tab("/")
   tab.store(:local, "arrivals", json.encode(Save { career }))
   tab
@@ -89,6 +89,53 @@ test "a Start over that was left open doesn't clear away a week that has begun s
 
   first.click("Clear the desk")
   expect saved(second) == Save { career: played_to(35, 0, :stamped) }
+}
+
+// These are all of the buttons that throw away what's saved.
+table Wipe          | label: Str {
+  report_for_duty   | "Report for duty"
+  clear_the_desk    | "Clear the desk"
+  work_another_week | "Work another week"
+}
+
+type Move = ask(Show) | stamp(Need) | move_on | resign | start(is_same_edition: Bool)
+type Moves = List<Move> where it.size <= 6
+
+fn after_moves(take current: Career?, moves: [Move]) -> Career? {
+  for move in moves {
+    match move {
+      :ask(cue) => if edit current is some(career) { career.ask(cue) }
+      :stamp(visa) => if edit current is some(career) { career.stamp(visa) }
+      :move_on => if edit current is some(career) { career.move_on() }
+      :resign => current = none
+      :start(is_same_edition) => current = Career(if is_same_edition { 42 } else { 35 })
+    }
+  }
+
+  current
+}
+
+test "a game is thrown away only if it's as it was when the player was asked" (
+  wipe: Wipe,
+  elsewhere: Moves,
+  is_heard: Bool,
+) {
+  set_time_limit(120s)
+  asked_about: Career? = match wipe {
+    :report_for_duty => none
+    :clear_the_desk => played_to(42, 0, :interview)
+    :work_another_week => played_to(42, 14, :review)
+  }
+
+  tab = open_at(asked_about)
+  if wipe == :report_for_duty { tab.type("Edition", "42") }
+  if wipe == :clear_the_desk { tab.click("Start over") }
+  newer = after_moves(asked_about, elsewhere)
+  tab.store(:local, "arrivals", json.encode(Save { career: newer }), is_heard: is_heard)
+  if tab.is_visible(wipe.label) { tab.click(wipe.label) }
+
+  wiped: Career? = if wipe == :report_for_duty { Career(42) } else { none }
+  expect saved(tab) == Save { career: if newer == asked_about { wiped } else { newer } }
 }
 
 test "a stale tab's pencil note goes only in its own edition's guide, and undoes no move" {

@@ -89,6 +89,7 @@ only tested.
   the passport, the answers, the guide, the chart, the postcards, the case files and the totals.
 - A move is dropped if its tab hasn't yet heard of another tab's, and the tab then catches up. So is
   starting or clearing a week. Such a tab's pencil note is kept only if the edition is the same.
+  "Clear the desk" is also dropped if another tab has moved since "Start over?" was asked.
 
 No test can say that a scene's prose suggests the need that it's filed under.
 

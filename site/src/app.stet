@@ -44,7 +44,7 @@ view Screen(week: Week, career: Career) {
       outcomes={delivered(week, career).last_items(visitors_per_day)}
       on.done={game.move_on()}
     />
-    :review => <Review edition={career.edition} outcomes={delivered(week, career)}/>
+    :review => <Review career={career} outcomes={delivered(week, career)}/>
     :interview | :stamped => <Desk
       key="{career.edition}-{career.number}"
       case={week.cases[career.number]}

@@ -20,10 +20,11 @@ live edition = @progress?.edition
 pub live dealt = @edition.map(number => week.generate(number))
 
 pub fn start(chosen: Edition) {
-  change_unless_stale(saved => saved = Save { career: Career(chosen) })
+  change_unless_stale(none, saved => saved = Save { career: Career(chosen) })
 }
 
-pub fn resign() { change_unless_stale(saved => saved = Save {}) }
+// Takes the week as it was when the player was asked, since it can move on before they answer.
+pub fn resign(shown: Career) { change_unless_stale(shown, saved => saved = Save {}) }
 
 pub fn ask(cue: Show) { play(career => career.ask(cue)) }
 
@@ -45,14 +46,13 @@ pub fn note(title: Str, need: Need?) {
 }
 
 fn play(step: pure fn(edit Career)) {
-  change_unless_stale(saved => {
+  change_unless_stale(@progress, saved => {
     if edit saved.career is some(career) { step(edit career) }
   })
 }
 
 // A change is dropped if another tab has moved the game on, since it was meant for an older screen.
-fn change_unless_stale(change: pure fn(edit Save)) {
-  shown = copy @progress
+fn change_unless_stale(take shown: Career?, change: pure fn(edit Save)) {
   @save.change(saved => {
     if saved.career == shown { change(edit saved) }
   })

@@ -91,6 +91,18 @@ test "a Start over that was left open doesn't clear away a week that has begun s
   expect saved(second) == Save { career: played_to(35, 0, :stamped) }
 }
 
+test "a Start over that was left open spares a newer visa, and works when it's asked again" {
+  first = open_desk()
+  first.click("Start over")
+  playing.stamp(open_tab("/"), "Refuge")
+  first.click("Clear the desk")
+  expect first.texts(css(".passport .visa strong")) == ["Refuge"]
+
+  first.click("Start over")
+  first.click("Clear the desk")
+  expect saved(first) == Save {}
+}
+
 // These are all of the buttons that throw away what's saved.
 table Wipe          | label: Str {
   report_for_duty   | "Report for duty"

@@ -4,7 +4,7 @@ import ../rules/career { Career }
 import ../rules/outcomes { Outcome }
 import ../rules/week { visitors_per_day, visitors_per_week }
 
-action ask_to_start_over() {
+action ask_to_start_over(career: Career) {
   skip if running
 
   detail = "This week’s visas and postcards will be thrown away."
@@ -14,7 +14,7 @@ action ask_to_start_over() {
     accept: "Clear the desk",
     is_destructive: true,
   ) {
-    game.resign()
+    game.resign(career)
   }
 }
 
@@ -31,7 +31,7 @@ pub view Masthead(career: Career, outcomes: [Outcome]) {
       }
     </p>
     <Lamps outcomes={outcomes} stamped={career.rulings.size}/>
-    <button class="ghost small" on.click={ask_to_start_over()}>"Start over"</button>
+    <button class="ghost small" on.click={ask_to_start_over(career)}>"Start over"</button>
   </header>
 }
 

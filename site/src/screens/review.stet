@@ -1,9 +1,9 @@
 // The end of the week: the supervisor's verdict, and every postcard.
 import ../game
 import ../post/postcard { Postcards, verdict }
+import ../rules/career { Career }
 import ../rules/needs { Fit }
 import ../rules/outcomes { Outcome }
-import ../rules/week { Edition }
 
 table rating(understood: Int, stars: Int) -> (Str, Str) {
   15      | 15 => ("A National Treasure", "Not one question wasted. In nine years, they’ll be quoting you on Sirius.")
@@ -13,13 +13,13 @@ table rating(understood: Int, stars: Int) -> (Str, Str) {
   _       | _  => ("Canceled", "The convent has asked us to stop. So has the garage. Please hand in your stamps.")
 }
 
-pub view Review(edition: Edition, outcomes: [Outcome]) {
+pub view Review(career: Career, outcomes: [Outcome]) {
   stars = outcomes.count(outcome => outcome.has_star())
   (title, remark) = rating(outcomes.count(outcome => outcome.fit() == :exact), stars)
 
   <main class="spread">
     <section class="review">
-      <p class="eyebrow">"Your review · edition {edition}"</p>
+      <p class="eyebrow">"Your review · edition {career.edition}"</p>
       <h2>"{title}"</h2>
       <p class="remark">"“{remark}” — M. Okafor"</p>
       <dl>
@@ -31,7 +31,7 @@ pub view Review(edition: Edition, outcomes: [Outcome]) {
         }
         <div><dt>"Gold stars"</dt><dd>"{stars}"</dd></div>
       </dl>
-      <button class="go" on.click={game.resign()}>"Work another week"</button>
+      <button class="go" on.click={game.resign(career)}>"Work another week"</button>
     </section>
     <Postcards outcomes={outcomes}/>
   </main>

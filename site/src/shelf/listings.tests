@@ -25,6 +25,12 @@ test "a show's page marks what hasn't reached the visitor, and costs no question
   expect tab.is_visible("Cue cards · 3 questions left")
 }
 
+test "a title is found without its hyphen" {
+  tab = open_desk(edition: 1)
+  tab.type("Search the guide", "sixty four dollar kiss")
+  expect tab.texts(css(".episode h3")) == ["The Sixty-Four Dollar Kiss"]
+}
+
 test "a search forgives punctuation, and says when it finds nothing" {
   tab = open_desk()
   tab.type("Search the guide", "this town aint")

@@ -1,4 +1,5 @@
 import text_search
+import unicode
 import ./guide { Episode }
 
 // Finds the episodes whose line or title has these words in it.
@@ -7,11 +8,13 @@ pub fn find_episodes(guide: [Episode], typed: Str) -> List<Episode> {
   guide.filter(episode => bare(episode.line).contains(words) or bare(episode.title).contains(words))
 }
 
-// Nobody types a quotation with its capitals, commas and curly apostrophes just so.
+// Nobody types a quotation with its capitals and punctuation just so.
 fn bare(text: Str) -> Text {
   var letters = ""
   for char in text_search.fold(text).chars {
-    if char is not '.' | ',' | '!' | '?' | '\'' | '’' | '"' | '“' | '”' { letters.push_char(char) }
+    // An apostrophe is inside a word, however it's typed, and any other mark is between two.
+    if char is '\'' | '’' | '`' | '´' { continue }
+    letters.push_char(if unicode.is_punctuation_or_symbol(char) { ' ' } else { char })
   }
 
   letters.words().list().join(" ")

@@ -12,6 +12,17 @@ test "the desk and the postcards fit a narrow screen" {
   expect not tab.overflows_horizontally(css("html"))
 }
 
+test "the smallest phone shows all of the Soap button and the Handbook's tab" {
+  set_time_limit(120s)
+  tab = open_desk()
+  tab.resize(320, 640)
+  for control in ["Soap", "Handbook"] {
+    box = tab.bounding_box(control)
+    shelf = tab.bounding_box(css(".shelf"))
+    expect box.x + box.width <= shelf.x + shelf.width
+  }
+}
+
 test "a phone scrolls down to a line's scenes, and back up to the next visitor" {
   set_time_limit(120s)
   tab = open_desk()

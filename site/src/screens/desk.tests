@@ -1,5 +1,6 @@
 import test_tabs { css, wait }
 import ../playing { open_desk, stamp, work_monday }
+import ../shelf/shelf { Book }
 
 with test_tabs
 
@@ -12,14 +13,31 @@ test "the desk and the postcards fit a narrow screen" {
   expect not tab.overflows_horizontally(css("html"))
 }
 
+test "no part of the desk is cut off, in any book, at either end of any layout's widths" {
+  set_time_limit(120s)
+  tab = open_desk()
+  parts =
+    css("html, header, .talk > *, .answer, .cue, .papers > *, [role=tablist], .book, .episodes")
+  var cut_off = List<(Int, Text)>()
+  for width in [320, 480, 481, 740, 741, 1100, 1101, 1920] {
+    tab.resize(width, 740)
+    for book in Book.all {
+      tab.click(book.label)
+      if tab.overflows_horizontally(parts) { cut_off.push((width, "{book.label}")) }
+    }
+  }
+
+  expect cut_off == []
+}
+
 test "the smallest phone shows all of the Soap button and the Handbook's tab" {
   set_time_limit(120s)
   tab = open_desk()
   tab.resize(320, 640)
   for control in ["Soap", "Handbook"] {
     box = tab.bounding_box(control)
-    shelf = tab.bounding_box(css(".shelf"))
-    expect box.x + box.width <= shelf.x + shelf.width
+    frame = tab.bounding_box(css(".shelf"))
+    expect box.x + box.width <= frame.x + frame.width
   }
 }
 

@@ -1,6 +1,6 @@
 .finder { display: grid; gap: 0.5rem; padding: 0.8rem 1rem 0.5rem; border-bottom: 3px double var(--ink); }
 input { width: 100%; background-color: #fffdf4; }
-.channels { display: flex; gap: 0.25rem; }
+.channels { display: flex; flex-wrap: wrap; gap: 0.25rem; }
 .channels button {
   flex: auto; justify-content: center; padding: 0.3rem 0.2rem; font-size: 0.8rem; font-weight: 700; text-align: center;
   color: var(--show); border: 1.5px solid; border-radius: 0.6rem / 0.8rem;

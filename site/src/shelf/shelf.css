@@ -1,7 +1,8 @@
 .shelf { position: sticky; top: 0.5rem; display: flex; flex-direction: column; height: calc(100dvh - 4.7rem); min-height: 26rem; outline: none; }
 .shelf :global([role="tablist"]) { flex: none; gap: 0.25rem; margin: 0; border: 0; box-shadow: none; }
 .shelf :global([role="tab"]) {
-  margin: 0; padding: 0.45rem 0.8rem; font: 700 0.9rem var(--font-sans); color: var(--paper);
+  flex: initial; height: auto; margin: 0; padding: 0.45rem 0.8rem; white-space: normal;
+  font: 700 0.9rem var(--font-sans); color: var(--paper);
   background: var(--teal); border: 0; border-radius: 0.6rem 0.6rem 0 0; box-shadow: none; outline-offset: -3px;
 }
 .shelf :global([role="tab"][aria-selected="true"]) { color: var(--tomato); background: var(--paper); }

@@ -28,10 +28,11 @@ test "Monday's notes come back on Tuesday, less the scene that a farther world h
   expect tab.texts(css(".readings li")) == ["Family", "1961?", "1971 not seen"]
 }
 
-test "a new week has a clean guide" {
+test "a new week has a clean guide, and Start over warns of that" {
   tab = open_desk()
   tab.click("Two of a Kind: Family")
   tab.click("Start over")
+  expect tab.has_text(css("dialog"), "pencil notes")
   tab.click("Clear the desk")
   expect open_desk().is_checked("Two of a Kind: Not sure")
 }

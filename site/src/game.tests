@@ -150,6 +150,23 @@ test "a game is thrown away only if it's as it was when the player was asked" (
   expect saved(tab) == Save { career: if newer == asked_about { wiped } else { newer } }
 }
 
+// What a player would call each field of a save.
+fn contents(field: Str) -> List<Text> {
+  match field {
+    "career" => ["visas", "postcards"]
+    "notes" => ["pencil notes"]
+    else => panic("a save has a new field, which Start over has to warn of")
+  }
+}
+
+test "Start over warns of everything that a save holds" {
+  tab = open_desk()
+  tab.click("Start over")
+  stored = tab.stored(:local, "arrivals") else panic("nothing was saved")
+  held = json.decode<Map<Text, json.Tree>>(stored).keys().flat_map(field => contents(field))
+  expect held.filter(name => tab.has_text(css("dialog"), name)) == held
+}
+
 test "a stale tab's pencil note goes only in its own edition's guide, and undoes no move" {
   (chosen, kept) = each((42, 1), (35, 0))
   tab = open_desk()

@@ -7,7 +7,7 @@ import ../rules/week { visitors_per_day, visitors_per_week }
 action ask_to_start_over(career: Career) {
   skip if running
 
-  detail = "This week’s visas and postcards will be thrown away."
+  detail = "This week’s visas, postcards and pencil notes will be thrown away."
   if await dialog.confirm(
     "Start over?",
     detail: detail,

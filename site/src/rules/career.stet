@@ -24,6 +24,16 @@ pub type Career {
     @edition == old @edition
       and every number, ruling in old @rulings { @rulings.get(number) == ruling }
   }
+  // No move takes back a question, which would let a visitor be asked more than the day allows.
+  claim every method {
+    if @number == old @number {
+      every place, cue in old @asked { @asked.get(place) == cue }
+    }
+  }
+  // No day ends without its postcards.
+  claim every method {
+    if @number / visitors_per_day != old @number / visitors_per_day { old @stage == :postcards }
+  }
 
 pub Career is Json
 
@@ -58,8 +68,9 @@ pub fn Career.ask(edit self, cue: Show) {
 }
 
 pub fn Career.stamp(edit self, visa: Need) {
+  // The case will be judged by the questions that were really asked.
   claim if old @stage == :interview {
-    @rulings == old @rulings + [Ruling { asked: @asked, visa }]
+    @rulings == old @rulings + [Ruling { asked: old @asked, visa }]
   } else {
     identical(self, old self)
   }
@@ -72,7 +83,14 @@ pub fn Career.stamp(edit self, visa: Need) {
 // Goes on to whatever comes next. Only a stamp ends an interview.
 pub fn Career.move_on(edit self) {
   claim @rulings == old @rulings
-  claim if @number != old @number { @asked.is_empty() }
+  claim if @number != old @number { @asked.is_empty() } else { @asked == old @asked }
+
+  // Closing the desk brings the postcards, and only an interview or the review stays put.
+  claim if old @stage == :stamped {
+    (@stage == :postcards) == (@rulings.size % visitors_per_day == 0)
+  }
+
+  claim (@stage == old @stage) == (old @stage is :interview | :review)
 
   match @stage {
     :memo => @stage = :interview

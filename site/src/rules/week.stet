@@ -37,6 +37,8 @@ pub type Week { pub readonly guide: List<Episode>, pub readonly cases: List<Case
   claim is_well_formed(@guide) and is_complete(@guide)
   // Visitors quote from the same guide that the player is given.
   claim every case in @cases { case.guide == @guide }
+  // The player always has a choice of questions.
+  claim every case in @cases { is_full_hand(case.cues) }
   // A greeting is never borrowed, on any day.
   claim every case in @cases { case.greets_plainly() }
   // Nothing is borrowed on Monday or Tuesday.
@@ -46,6 +48,10 @@ pub type Week { pub readonly guide: List<Episode>, pub readonly cases: List<Case
   // Every greeting leaves something to work out, and each memo is true of its day's cases.
   claim every case in @cases { is_ambiguous(case) }
   claim every number, case in @cases { bears_out_memo(case, Day.all[number / visitors_per_day]) }
+
+spec fn is_full_hand(cues: [Show]) -> Bool {
+  cues is [first, second, third] and first != second and second != third and first != third
+}
 
 spec fn is_ambiguous(case: Case) -> Bool {
   any need: Need {
@@ -104,6 +110,7 @@ fn fill_week(episodes: [Episode], edit rng: Rng) -> List<Case>? {
   claim if result is some(all) {
     all.size == visitors_per_week
       and every case in all { case.guide == episodes and case.greets_plainly() }
+      and every case in all { is_full_hand(case.cues) }
   }
 
   claim if result is some(all) {
@@ -130,14 +137,14 @@ fn fill_week(episodes: [Episode], edit rng: Rng) -> List<Case>? {
 fn next_case(episodes: [Episode], day: Day, earlier: [Case], edit rng: Rng) -> Case? {
   proved require is_well_formed(episodes)
   claim if result is some(case) { case.guide == episodes and case.greets_plainly() }
+  claim if result is some(case) { is_full_hand(case.cues) }
   claim if result is some(case) { day.allows_borrowing() or case.borrows_nothing() }
   claim if result is some(case) { is_ambiguous(case) and bears_out_memo(case, day) }
 
   for visitor in shuffled(travelers(day), edit rng) {
     if not is_fresh(visitor, earlier) or not greets_in_costume(episodes, visitor) { continue }
-    other_shows = Show.all.filter(show => show != visitor.costume)
     for _ in 0..hands_to_try {
-      cues = rng.sample(other_shows, cues_per_case).sorted_by(show => Int(show))
+      cues = deal_hand(visitor.costume, edit rng)
       case = cases.open(episodes, visitor, cues) else continue
       if not has_two_meanings(case) { break }
       if teaches(case, day) { return case }
@@ -145,6 +152,16 @@ fn next_case(episodes: [Episode], day: Day, earlier: [Case], edit rng: Rng) -> C
   }
 
   none
+}
+
+fn deal_hand(costume: Show, edit rng: Rng) -> List<Show> {
+  claim is_full_hand(result)
+
+  var hand = rng.sample(Show.all.filter(show => show != costume), cues_per_case)
+  spec drawn = hand
+  hand.sort_by(show => Int(show))
+  proof permutation_distinct(hand, drawn, show => show)
+  hand
 }
 
 fn travelers(day: Day) -> List<Visitor> {

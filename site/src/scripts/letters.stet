@@ -27,6 +27,13 @@ pub table host(visa: Need) -> Str {
 }
 
 pub fn letter(visitor: Visitor, visa: Need) -> Text {
+  // A wrong visa gets the mishap for that visa and need, and a right one gets its happy ending.
+  claim if visa == visitor.need {
+    result == happy_ending(visa, visitor.costume)
+  } else {
+    mishap(visa, visitor.need) is some(story) and result == story
+  }
+
   mishap(visa, visitor.need) else happy_ending(visitor.need, visitor.costume)
 }
 

@@ -19,6 +19,25 @@ It's written in Stet, whose pages are experimental. This one has been tried only
     stet test           # runs the tests, a few of which need Chromium
     stet release        # writes the site to site/dist
 
+## Questions for the owner
+
+The spec doesn't settle these.
+
+1. **Should a case file's last line go by the day's own rule?** It names the cards that would tell
+   every meaning apart if answers could be borrowed, even on Monday and Tuesday. In about half of
+   all editions, that leaves out a card that works. In edition 35, Crime earns the first star, and
+   the line names only Space.
+2. **Should a week outlast a browser that's killed?** One can lose its last minute of moves and
+   notes. Stet's `:unsent` storage would keep them, but the saves would have to be moved there.
+3. **Should the page say when a save can't be read?** It opens at the title screen without a word.
+4. **Should a save that's been edited by hand be refused?** One can repeat a card, name one that
+   wasn't dealt, spend the questions before an interview, or end the week early. The page plays on.
+5. **Should "Work another week" ask first?** It throws away the postcards and notes at once.
+6. **Should the edition show during the week?** It's only on the title screen and in the review, so
+   a player who didn't note it can't give it to a friend until Friday.
+7. **Should a search take words in any order, or a show's name?** It looks for a phrase in a line or
+   an episode's title, ignoring capitals and punctuation. "prayers quick" and "Dry Gulch" find nothing.
+
 ## The rules, and what's proved
 
 These are proved for any guide and any visitor.
@@ -38,9 +57,9 @@ These are proved for any guide and any visitor.
 These are proved of every week that's dealt. The dealer tries cases until they suit, and what's
 proved is that no other kind gets through.
 
-- **The dealer always stops, and a week has fifteen cases,** which all use that week's guide. It
-  would panic if 100 guides in a row couldn't fill a week. That no edition does so is only tested,
-  on all 9,999, by a script that's too slow for `stet test`.
+- **The dealer always stops, and a week has fifteen cases,** which all use that week's guide and
+  have three different cue cards. It would panic if 100 guides in a row couldn't fill a week. That
+  no edition does so is only tested, on all 9,999, by a script that's too slow for `stet test`.
 - **Each show has exactly one scene for each need,** and no two shows share a line.
 - **A greeting is never borrowed, on any day.** Among its scenes that have reached the visitor's
   world, one is about the true need, and at least one is about another.
@@ -67,26 +86,31 @@ count.
 - **A gold star is earned** just when the visa is right, exactly one question was asked, and it
   wasn't a guess.
 - **A player who follows the memos to one need is right,** and isn't counted as guessing.
-- **No star is out of reach.** A case file recommends just the cards that separate the meanings.
-  There's always one, and any of them earns the star with the right visa.
+- **No star is out of reach.** A case file recommends just the cards that separate the meanings when
+  an answer may be borrowed. There's always one, and any of them earns the star with the right visa.
+  Another card may earn it too.
 
-It's also proved that every visitor can be asked a question, that only a new card spends one, and
-that nobody is asked more than the day allows. Each gets exactly one visa before the next comes, and
-no move changes it. Each postcard comes that evening and no sooner, is paired with its own visitor's
-day, case and visa, and has a mishap written for it just when the visa is wrong.
+It's also proved that a visitor who hasn't been asked a question can be, that only a new card spends
+one, that no move takes one back, and that nobody is asked more than the day allows. Each gets
+exactly one visa before the next comes, which is recorded with the questions asked, and no move
+changes it. Each postcard comes that evening and no sooner, is paired with its own visitor's day,
+case and visa, and tells of a mishap just when the visa is wrong.
 
-The proofs stop at the rules' answers. That the page shows those answers, and saves the moves, is
-only tested.
+The proofs stop at the rules' answers. That the page shows those answers, offers only the cards that
+were dealt, and saves the moves, is only tested.
 
 ## What's only tested
 
 - Every edition can be dealt, and is dealt as it always has been. See "Changing the dealer" below.
-  That runs the dealer as native code. The page's JavaScript is tested on five editions.
+  That runs the dealer as native code. The page's JavaScript is tested on six editions, and
+  `stet test --js site/src/rules/editions.tests` tries it on 299.
 - Each line is in two or three scenes, and each scene is told by a plot that's filed under its need.
   A day's visitors differ in world, costume and need.
-- The order of a day's screens, how many questions each day allows, and the review's ratings.
+- How a week starts, that a day opens with its memo, how many questions each day allows, and the
+  review's ratings.
 - Searching, saving, and everything that the page draws. Page tests play a whole week, and read back
   the passport, the answers, the guide, the chart, the postcards, the case files and the totals.
+  The desk fits windows from 320 pixels wide.
 - A move is dropped if its tab hasn't yet heard of another tab's, and the tab then catches up. So is
   starting or clearing a week. Such a tab's pencil note is kept only if the edition is the same.
   "Clear the desk" is also dropped if another tab has moved since "Start over?" was asked.

@@ -28,11 +28,25 @@ fn evening_after(edition: Int, number: Int, cards: [Show], visa: Str) -> Browser
   tab
 }
 
+// Goes on from Monday evening, and gives everyone a Party visa.
+fn skip_to_review(tab: BrowserTab) {
+  for _ in 0..4 {
+    tab.click("On to tomorrow")
+    tab.click("Open the desk")
+    for next in ["Next visitor", "Next visitor", "Close the desk"] {
+      stamp(tab, "Party")
+      tab.click(next)
+    }
+  }
+
+  tab.click("See your review")
+}
+
 // Reads a postcard's verdict, any star, its case file's title, and how each card's line ends.
 fn marks(tab: BrowserTab, position: Int) -> List<Text> {
   card = ".postcard:nth-child({position})"
   tab.click(css("{card} summary"))
-  lines = tab.texts(css("{card} li")).filter(line => line.starts_with("Your "))
+  lines = tab.texts(css("{card} li")).filter(line => line.contains(" card got "))
   tab.texts(css("{card} .verdict strong"))
     + List.filled(tab.count(css("{card} .star")), "Gold star")
     + tab.texts(css("{card} summary"))
@@ -44,16 +58,7 @@ test "one need under every line earns a star on Monday, in the evening and in th
   tab = evening_after(35, 0, [:crime], "Romance")
   expect marks(tab, 1) == ["Delighted.", "Gold star", "Case file", "That left Romance."]
 
-  for _ in 0..4 {
-    tab.click("On to tomorrow")
-    tab.click("Open the desk")
-    for next in ["Next visitor", "Next visitor", "Close the desk"] {
-      stamp(tab, "Party")
-      tab.click(next)
-    }
-  }
-
-  tab.click("See your review")
+  skip_to_review(tab)
   expect marks(tab, 1) == ["Delighted.", "Gold star", "Case file", "That left Romance."]
   expect tab.texts(css(".review dd")).last() == "1"
 }
@@ -103,4 +108,44 @@ test "a week that was saved in mid-interview goes on, and earns its star" {
   }
 
   expect marks(tab, 1) == ["Delighted.", "Gold star", "Case file", "That left Romance."]
+}
+
+fn ending(tab: BrowserTab, position: Int) -> Text? {
+  card = ".postcard:nth-child({position})"
+  tab.click(css("{card} summary"))
+  tab.texts(css("{card} li")).last()
+}
+
+test "a card that's right by Monday's memo is praised, in the evening and in the review" {
+  set_time_limit(120s)
+  tab = evening_after(35, 0, [:crime], "Romance")
+  expect ending(tab, 1) == "Your Crime card told every meaning apart."
+  skip_to_review(tab)
+  expect ending(tab, 1) == "Your Crime card told every meaning apart."
+}
+
+test "without a star, Monday's case file names every card that works that day" {
+  (card, visa) = each((Show.soap, "Romance"), (Show.crime, "Work"))
+  tab = evening_after(35, 0, [card], visa)
+  expect tab.count(css(".star")) == 0
+  expect ending(tab, 1) == "The card to tell every meaning apart was Crime or Space."
+}
+
+test "without a star, Tuesday's case file names every card that works that day" {
+  tab = evening_after(3, 5, [:soap], "Supper")
+  expect tab.count(css(".star")) == 0
+  expect ending(tab, 3) == "The card to tell every meaning apart was Cookery or Space."
+}
+
+test "a star from a card that could have left doubt is called enough this time" {
+  tab = evening_after(35, 6, [:cookery], "Refuge")
+  expect tab.count(css(".postcard:first-child .star")) == 1
+  expect ending(tab, 1)
+    == "Your Cookery card was enough this time. Soap would have told every meaning apart."
+}
+
+test "Wednesday's case file leaves out a card that a borrowed answer would spoil" {
+  tab = evening_after(5, 6, [:space], "Doctor")
+  expect tab.count(css(".star")) == 0
+  expect ending(tab, 1) == "The card to tell every meaning apart was Soap."
 }

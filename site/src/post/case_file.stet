@@ -39,7 +39,7 @@ pub view CaseFile(outcome: Outcome) {
         </li>
       }
       <li>
-        "The card to tell every meaning apart was {either(case.best_cues().map(cue => "{cue.genre}"))}."
+        "The card to tell every meaning apart was {either(outcome.recommended_cues().map(cue => "{cue.genre}"))}."
       </li>
     </ol>
   </details>

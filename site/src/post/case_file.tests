@@ -1,5 +1,9 @@
+import json
+import sim
 import test_tabs { BrowserTab, css, open_tab }
 import ../playing { open_desk, stamp }
+import ../rules/career { Career }
+import ../rules/week { Edition }
 
 with test_tabs
 
@@ -148,4 +152,62 @@ test "Wednesday's case file leaves out a card that a borrowed answer would spoil
   tab = evening_after(5, 6, [:space], "Doctor")
   expect tab.count(css(".star")) == 0
   expect ending(tab, 1) == "The card to tell every meaning apart was Soap."
+}
+
+// This is each day's rule, written without the code that visitors speak by or are judged by.
+fn cards_that_count(case: Case, may_borrow: Bool) -> List<Show> {
+  seen = case.guide.filter(episode => 1999 - episode.aired >= case.visitor.world.light_years)
+  meanings =
+    seen.filter(episode => episode.line == case.answer(:greeting)).map(episode => episode.subject)
+  case.cues.filter(cue => {
+    lines = Map.of(
+      seen.filter(episode => episode.show == cue),
+      episode => (episode.subject, episode.line),
+    )
+    compared = meanings.filter(need => may_borrow or lines.has(need) or not lines.has(need.twin()))
+    answers = compared.map(need => "{lines.get(need) else lines.get(need.twin()) else "static"}")
+    Set.of(answers).size == answers.size
+  })
+}
+
+fn expected_ending(counting: [Show], starred: Show?) -> Text {
+  names = match counting {
+    [only] => "{only.genre}"
+    [first, second] => "{first.genre} or {second.genre}"
+    [first, second, third] => "{first.genre}, {second.genre} or {third.genre}"
+    else => panic("one to three cards should count")
+  }
+
+  card = starred else return "The card to tell every meaning apart was {names}."
+  if counting.has(card) { return "Your {card.genre} card told every meaning apart." }
+  "Your {card.genre} card was enough this time. {names} would have told every meaning apart."
+}
+
+// Each visitor is shown one card, which may not have been dealt, and usually gets the right visa.
+fn play_at_random(edition: Edition, dealt: [Case]) -> Career {
+  var played = Career(edition)
+  for case in dealt {
+    while played.stage != :interview { played.move_on() }
+    played.ask(sim.one_of(case.cues + [sim.one_of(Show.all)]))
+    need = case.visitor.need
+    played.stamp(sim.one_of([need, need, need.twin()]))
+  }
+
+  while played.stage != :review { played.move_on() }
+  played
+}
+
+test "every case file in any review ends with the cards that count on its own day" (
+  edition: Edition,
+) {
+  set_time_limit(120s)
+  dealt = week.generate(edition).cases
+  played = play_at_random(edition, dealt)
+  tab = open_tab("/")
+  tab.store(:local, "arrivals", "\{\"career\":{json.encode(played)}}")
+  for number, case in dealt {
+    has_star = tab.count(css(".postcard:nth-child({number + 1}) .star")) == 1
+    starred: Show? = if has_star { played.rulings[number].asked[0] } else { none }
+    expect ending(tab, number + 1) == expected_ending(cards_that_count(case, number >= 6), starred)
+  }
 }

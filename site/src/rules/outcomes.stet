@@ -1,10 +1,10 @@
 // How each visitor fared, and how well the player did.
 import ./career { Career, Ruling }
-import ./cases { Case, fits_literally, turns_up }
+import ./cases { Case, fits_literally, tells_apart, turns_up }
 import ./guide { is_well_formed }
 import ./names { visitor_name }
 import ./needs { Fit, Need }
-import ./reading { fits_with_twins, meanings_can_be_read }
+import ./reading { fits_with_twins, meanings_can_be_read, share_an_answer, tells_apart_literally }
 import ./shows { Show }
 import ./week { Day, Week, visitors_per_day }
 
@@ -99,11 +99,46 @@ pub fn Outcome.has_star(self) -> Bool {
   @fit() == :exact and @ruling.asked.size == 1 and not @was_guess()
 }
 
+// Lists the cards that the case file recommends, which tell every meaning apart by the day's rule.
+pub fn Outcome.recommended_cues(self) -> List<Show> {
+  claim every cue: Show {
+    result.has(cue)
+      == (@case.cues.has(cue)
+        and if @day is :monday | :tuesday {
+          tells_apart_literally(@case, cue)
+        } else {
+          tells_apart(@case.guide, @case.visitor, cue)
+        })
+  }
+
+  claim not result.is_empty()
+
+  @case.best_cues()
+}
+
+// A player who earned a star with a dealt card isn't corrected, unless that card really would have
+// confused two of the greeting's other meanings.
+pub proof fn an_early_star_is_corrected_only_for_cause(outcome: Outcome, cue: Show) {
+  spec case = outcome.case
+
+  require outcome.day is :monday | :tuesday
+  require outcome.has_star() and outcome.ruling.asked == [cue] and case.cues.has(cue)
+
+  claim outcome.recommended_cues().has(cue) or any one in outcome.left_open([]) {
+    any other in outcome.left_open([]) {
+      one != other
+        and one != case.visitor.need
+        and other != case.visitor.need
+        and share_an_answer(case, one, other, cue)
+    }
+  }
+}
+
 // No star is out of reach: on any day, each card that the case file recommends earns one.
 pub proof fn a_best_card_earns_a_star(outcome: Outcome, cue: Show) {
   spec case = outcome.case
 
-  require case.best_cues().has(cue)
+  require outcome.recommended_cues().has(cue)
   require outcome.ruling.asked == [cue] and outcome.ruling.visa == case.visitor.need
 
   claim outcome.has_star()

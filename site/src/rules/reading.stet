@@ -1,6 +1,6 @@
-// How a player reads a case from Wednesday on, in the handbook's terms. The reading uses only the
-// guide, the passport and the words that were heard, and is proved to agree with Case.meanings,
-// which asks what a visitor with each need would have said.
+// How a player reads a case, in the handbook's terms. The reading uses only the guide, the passport
+// and the words that were heard, and is proved to agree with Case's methods, which ask what a
+// visitor with each need would have said.
 import ./cases { Case, heard, turns_up }
 import ./guide { Episode, is_well_formed }
 import ./needs { Need }
@@ -21,6 +21,33 @@ spec fn explains_answer(case: Case, need: Need, cue: Show) -> Bool {
   any episode in case.guide {
     is_scene(case, episode, cue, subject) and episode.line == answer
   }
+}
+
+// No two needs that turn up under the greeting get the same answer to this card, if nobody borrows.
+pub spec fn tells_apart_literally(case: Case, cue: Show) -> Bool {
+  every one: Need {
+    every other: Need {
+      if one != other and turns_up(case, one, :greeting) and turns_up(case, other, :greeting) {
+        not share_an_answer(case, one, other, cue)
+      }
+    }
+  }
+}
+
+// Both needs get static, or their own scenes have the same line. So a need that could answer only
+// by borrowing shares an answer with no other.
+pub spec fn share_an_answer(case: Case, one: Need, other: Need, cue: Show) -> Bool {
+  (gets_static(case, one, cue) and gets_static(case, other, cue)) or any first in case.guide {
+    any second in case.guide {
+      is_scene(case, first, cue, one)
+        and is_scene(case, second, cue, other)
+        and first.line == second.line
+    }
+  }
+}
+
+spec fn gets_static(case: Case, need: Need, cue: Show) -> Bool {
+  not has_scene(case, cue, need) and not has_scene(case, cue, need.twin())
 }
 
 spec fn has_scene(case: Case, show: Show, subject: Need) -> Bool {

@@ -86,9 +86,13 @@ count.
 - **A gold star is earned** just when the visa is right, exactly one question was asked, and it
   wasn't a guess.
 - **A player who follows the memos to one need is right,** and isn't counted as guessing.
-- **No star is out of reach.** A case file recommends just the cards that separate the meanings when
-  an answer may be borrowed. There's always one, and any of them earns the star with the right visa.
-  Another card may earn it too.
+- **A case file recommends just the dealt cards that tell every meaning apart by the day's rule,**
+  and there's always one. A card does so if no two of the greeting's meanings get the same answer
+  to it, where static counts as an answer. On Monday and Tuesday, a meaning that could answer only
+  by borrowing is left out of the comparison.
+- **No star is out of reach.** Any recommended card, asked alone, earns it with the right visa.
+  Another card may earn it too. On Monday and Tuesday, a dealt card that does goes unrecommended
+  only if it would have confused two of the other meanings.
 
 It's also proved that a visitor who hasn't been asked a question can be, that only a new card spends
 one, that no move takes one back, and that nobody is asked more than the day allows. Each gets
@@ -108,6 +112,9 @@ were dealt, and saves the moves, is only tested.
   A day's visitors differ in world, costume and need.
 - How a week starts, that a day opens with its memo, how many questions each day allows, and the
   review's ratings.
+- Which sentence ends a case file. Without a star, it names the recommended cards. With one, it
+  praises the player's card if that's among them, and otherwise says that it was enough this time,
+  and names them.
 - Searching, saving, and everything that the page draws. Page tests play a whole week, and read back
   the passport, the answers, the guide, the chart, the postcards, the case files and the totals.
   The desk fits windows from 320 pixels wide.

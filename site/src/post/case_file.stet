@@ -21,6 +21,15 @@ fn source(case: Case, prompt: Prompt) -> Text {
   "{billing}, a borrowed {episode.subject.label} scene"
 }
 
+fn last_line(outcome: Outcome) -> Text {
+  recommended = outcome.recommended_cues()
+  names = either(recommended.map(cue => "{cue.genre}"))
+  if not outcome.has_star() { return "The card to tell every meaning apart was {names}." }
+  held_up = outcome.ruling.asked[0]
+  if recommended.has(held_up) { return "Your {held_up.genre} card told every meaning apart." }
+  "Your {held_up.genre} card was enough this time. {names} would have told every meaning apart."
+}
+
 pub view CaseFile(outcome: Outcome) {
   case = outcome.case
   asked = outcome.ruling.asked
@@ -38,9 +47,7 @@ pub view CaseFile(outcome: Outcome) {
           "Your {cue.genre} card got {source(case, :cue(cue))}. That left {left_open(outcome, asked[..index + 1])}."
         </li>
       }
-      <li>
-        "The card to tell every meaning apart was {either(outcome.recommended_cues().map(cue => "{cue.genre}"))}."
-      </li>
+      <li>{last_line(outcome)}</li>
     </ol>
   </details>
 }

@@ -211,3 +211,23 @@ test "every case file in any review ends with the cards that count on its own da
     expect ending(tab, number + 1) == expected_ending(cards_that_count(case, number >= 6), starred)
   }
 }
+
+test "a card that wasn't dealt can be enough, but never counts" {
+  set_time_limit(120s)
+  dealt = week.generate(35)
+  card = each(Show.all)
+  var played = Career(35)
+  for case in dealt.cases {
+    while played.stage != :interview { played.move_on() }
+    played.ask(card)
+    played.stamp(case.visitor.need)
+  }
+
+  played.move_on()
+  starred = outcomes.delivered(dealt, played)
+    .filter(outcome => outcome.has_star() and not outcome.case.cues.has(card))
+  expect not starred.is_empty()
+  for outcome in starred {
+    expect last_line(outcome).starts_with("Your {card.genre} card was enough this time.")
+  }
+}

@@ -177,3 +177,22 @@ pub fn Case.best_cues(self) -> List<Show> {
 
   @cues.filter(cue => separates(@guide, @visitor, cue))
 }
+
+// Says whether this card separates the case's meanings on a day when nobody borrows.
+pub fn Case.separates_literally(self, cue: Show) -> Bool {
+  meanings = @meanings([])
+  meanings.all(
+    one => meanings.all(other => one == other or not @confuses_literally(one, other, cue))
+  )
+}
+
+// A need that could answer only by borrowing is left out of the comparison.
+pub fn Case.confuses_literally(self, one: Need, other: Need, cue: Show) -> Bool {
+  not @would_borrow(one, cue)
+    and not @would_borrow(other, cue)
+    and sound_alike(@guide, @visitor, :cue(cue), one, other)
+}
+
+fn Case.would_borrow(self, need: Need, cue: Show) -> Bool {
+  Visitor { ..@visitor, need }.recall(@guide, :cue(cue)) is some(source) and source.subject != need
+}

@@ -4,7 +4,10 @@ import ./cases { Case, fits_literally, tells_apart, turns_up }
 import ./guide { is_well_formed }
 import ./names { visitor_name }
 import ./needs { Fit, Need }
-import ./reading { fits_with_twins, meanings_can_be_read, share_an_answer, tells_apart_literally }
+import ./reading {
+  a_literal_answer_leaves_its_sharers, fits_with_twins, literal_cards_can_be_read,
+  meanings_can_be_read, share_an_answer, tells_apart_literally,
+}
 import ./shows { Show }
 import ./week { Day, Week, visitors_per_day }
 
@@ -113,7 +116,14 @@ pub fn Outcome.recommended_cues(self) -> List<Show> {
 
   claim not result.is_empty()
 
-  @case.best_cues()
+  if @day.allows_borrowing() { return @case.best_cues() }
+  prove every cue: Show {
+    @case.separates_literally(cue) == tells_apart_literally(@case, cue)
+  } by {
+    literal_cards_can_be_read(@case, cue)
+  }
+
+  @case.cues.filter(cue => @case.separates_literally(cue))
 }
 
 // A player who earned a star with a dealt card isn't corrected, unless that card really would have
@@ -132,6 +142,18 @@ pub proof fn an_early_star_is_corrected_only_for_cause(outcome: Outcome, cue: Sh
         and share_an_answer(case, one, other, cue)
     }
   }
+
+  a_literal_answer_leaves_its_sharers(case, cue)
+  prove every need: Need {
+    outcome.left_open([]).has(need) == turns_up(case, need, :greeting)
+  }
+
+  prove every need: Need {
+    if need != case.visitor.need and turns_up(case, need, :greeting) {
+      not share_an_answer(case, need, case.visitor.need, cue)
+        and not share_an_answer(case, case.visitor.need, need, cue)
+    }
+  }
 }
 
 // No star is out of reach: on any day, each card that the case file recommends earns one.
@@ -143,14 +165,10 @@ pub proof fn a_best_card_earns_a_star(outcome: Outcome, cue: Show) {
 
   claim outcome.has_star()
 
-  meanings_can_be_read(case, [cue])
-  prove every need: Need {
-    if fits_with_twins(case, need, [cue]) { need == case.visitor.need }
-  }
-
-  // Taking lines literally never leaves more open than allowing for twins does.
-  prove every need: Need {
-    if outcome.could_want(need, [cue]) { fits_with_twins(case, need, [cue]) }
+  if outcome.day.allows_borrowing() {
+    meanings_can_be_read(case, [cue])
+  } else {
+    a_literal_answer_leaves_its_sharers(case, cue)
   }
 }
 

@@ -1,7 +1,7 @@
 // How a player reads a case, in the handbook's terms. The reading uses only the guide, the passport
 // and the words that were heard, and is proved to agree with Case's methods, which ask what a
 // visitor with each need would have said.
-import ./cases { Case, heard, turns_up }
+import ./cases { Case, borrows, fits_literally, heard, turns_up }
 import ./guide { Episode, is_well_formed }
 import ./needs { Need }
 import ./shows { Show }
@@ -77,6 +77,35 @@ pub proof fn meanings_can_be_read(case: Case, asked: [Show]) {
     } by {
       answer_can_be_read(case, need, cue)
     }
+  }
+}
+
+pub proof fn literal_cards_can_be_read(case: Case, cue: Show) {
+  require is_well_formed(case.guide) and case.greets_plainly()
+  claim case.separates_literally(cue) == tells_apart_literally(case, cue)
+
+  meanings_can_be_read(case, [])
+  prove every one: Need {
+    every other: Need {
+      share_an_answer(case, one, other, cue) == case.confuses_literally(one, other, cue)
+    }
+  } by {
+    shared_answer_can_be_read(case, one, other, cue)
+  }
+}
+
+proof fn shared_answer_can_be_read(case: Case, one: Need, other: Need, cue: Show) {
+  require is_well_formed(case.guide)
+  claim share_an_answer(case, one, other, cue) == case.confuses_literally(one, other, cue)
+}
+
+// An answer that isn't borrowed leaves the meanings that share it with the true need.
+pub proof fn a_literal_answer_leaves_its_sharers(case: Case, cue: Show) {
+  require is_well_formed(case.guide) and case.greets_plainly()
+  require not borrows(case.guide, case.visitor, :cue(cue))
+  claim every need: Need {
+    fits_literally(case, need, [cue])
+      == (turns_up(case, need, :greeting) and share_an_answer(case, need, case.visitor.need, cue))
   }
 }
 

@@ -19,24 +19,11 @@ It's written in Stet, whose pages are experimental. This one has been tried only
     stet test           # runs the tests, a few of which need Chromium
     stet release        # writes the site to site/dist
 
-## Questions for the owner
+## Limits
 
-The spec doesn't settle these.
-
-1. **Should a case file's last line go by the day's own rule?** It names the cards that would tell
-   every meaning apart if answers could be borrowed, even on Monday and Tuesday. In about half of
-   all editions, that leaves out a card that works. In edition 35, Crime earns the first star, and
-   the line names only Space.
-2. **Should a week outlast a browser that's killed?** One can lose its last minute of moves and
-   notes. Stet's `:unsent` storage would keep them, but the saves would have to be moved there.
-3. **Should the page say when a save can't be read?** It opens at the title screen without a word.
-4. **Should a save that's been edited by hand be refused?** One can repeat a card, name one that
-   wasn't dealt, spend the questions before an interview, or end the week early. The page plays on.
-5. **Should "Work another week" ask first?** It throws away the postcards and notes at once.
-6. **Should the edition show during the week?** It's only on the title screen and in the review, so
-   a player who didn't note it can't give it to a friend until Friday.
-7. **Should a search take words in any order, or a show's name?** It looks for a phrase in a line or
-   an episode's title, ignoring capitals and punctuation. "prayers quick" and "Dry Gulch" find nothing.
+- A browser that's killed may lose its last minute of play.
+- A save that was edited by hand, and can still be read, is played on. A card that wasn't dealt is
+  judged with borrowing allowed, and is never one that a case file recommends.
 
 ## The rules, and what's proved
 
@@ -117,7 +104,14 @@ were dealt, and saves the moves, is only tested.
   and names them.
 - Searching, saving, and everything that the page draws. Page tests play a whole week, and read back
   the passport, the answers, the guide, the chart, the postcards, the case files and the totals.
-  The desk fits windows from 320 pixels wide.
+  Every screen of the week shows its edition, and fits windows from 320 pixels wide.
+- A search lists the episodes that have the typed phrase in their line or title. If there are none,
+  it lists those that have every typed word, in any order, among their line, their title and their
+  show's title. Part of a word matches, and capitals and punctuation are ignored. A whole line from
+  the guide lists just the episodes with that line.
+- If a save can't be read, the title screen says so, and the save is left as it is until the player
+  reports for duty.
+- "Start over" asks first, and "Work another week" doesn't.
 - A move is dropped if its tab hasn't yet heard of another tab's, and the tab then catches up. So is
   starting or clearing a week. Such a tab's pencil note is kept only if the edition is the same.
   "Clear the desk" is also dropped if another tab has moved since "Start over?" was asked.

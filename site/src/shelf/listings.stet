@@ -25,7 +25,7 @@ pub view Listings(episodes: [Episode], world: World, edit words: Text, edit show
     <input
       type="search"
       aria-label="Search the guide"
-      placeholder="Search for a line or a title"
+      placeholder="Words from a line, title or show"
       value={edit @words}
     />
     <div class="channels" role="group" aria-label="Shows">
@@ -41,7 +41,7 @@ pub view Listings(episodes: [Episode], world: World, edit words: Text, edit show
     </div>
     <p class="tally" role="status">
       if @listed.is_empty() {
-        "No line or title has those words. Try fewer, or pick a show."
+        "No episode has all those words in its line, title or show. Try fewer, or pick a show."
       } else {
         <strong>
           if @is_searching { "Found" } else { "{@show.title}" } ": "

@@ -1,4 +1,4 @@
-import test_tabs { css }
+import test_tabs { BrowserTab, css }
 import ../playing { open_desk }
 
 with test_tabs
@@ -36,5 +36,33 @@ test "a search forgives punctuation, and says when it finds nothing" {
   tab.type("Search the guide", "this town aint")
   expect tab.texts(css(".episode .year")) == ["1977", "1979"]
   tab.type("Search the guide", "beam me up")
-  expect tab.is_visible("No line or title has those words. Try fewer, or pick a show.")
+  expect tab.is_visible(
+    "No episode has all those words in its line, title or show. Try fewer, or pick a show."
+  )
+}
+
+fn titles_found(tab: BrowserTab, typed: Str) -> List<Text> {
+  tab.type("Search the guide", typed)
+  tab.texts(css(".episode h3"))
+}
+
+test "a search takes words in any order, from a line, a title or a show" {
+  tab = open_desk()
+  tab.click("Western")
+  westerns = tab.texts(css(".episode h3"))
+  expect titles_found(tab, "prayers quick")
+    == ["Two of a Kind", "The Biscuit Trail", "Lie Low, Sweet Outlaw"]
+  expect titles_found(tab, "Dry Gulch") == westerns and westerns.size == 8
+  expect titles_found(tab, "shov gulch")
+    == ["Tin Star, Part Time", "Thirty Candles at Noon", "The Lonesome Heart"]
+  expect titles_found(tab, "prayers shovel") == []
+}
+
+test "a phrase that's found isn't joined by lines that only have its words" {
+  tab = open_desk()
+  tab.type("Search the guide", "you know")
+  expect tab.texts(css(".episode mark"))
+    == List.filled(3, "“Wrong answer, and you know what that means!”")
+  tab.type("Search the guide", "know you")
+  expect tab.has_text(css(".episode mark"), "I know where you live")
 }

@@ -1,5 +1,5 @@
 import test_tabs { BrowserTab, css, open_tab }
-import ./playing { ask_cookery, ask_crime, open_desk }
+import ./playing { ask_cookery, ask_crime, open_at, open_desk, played_to }
 
 with test_tabs
 
@@ -9,22 +9,6 @@ fn save_unheard(tab: BrowserTab, career: Career?) {
 }
 
 fn saved(tab: BrowserTab) -> Save? { json.try_decode<Save>(try tab.stored(:local, "arrivals")) }
-
-// Gives everyone a Party visa, until the visitor with this number has reached this stage.
-fn played_to(edition: Edition, number: Int, stage: career.Stage) -> Career {
-  var played = Career(edition)
-  while played.number < number or played.stage != stage {
-    if played.stage == :interview { played.stamp(:party) } else { played.move_on() }
-  }
-
-  played
-}
-
-fn open_at(career: Career?) -> BrowserTab {
-  tab = open_tab("/")
-  tab.store(:local, "arrivals", json.encode(Save { career }))
-  tab
-}
 
 test "a stale tab's question or stamp doesn't land on a later visitor, and the tab catches up" {
   tab = open_desk()

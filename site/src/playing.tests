@@ -1,5 +1,8 @@
 // Steps that the page tests share. Most play edition 42, whose answers were read from its guide.
+import json
 import test_tabs { BrowserTab, css, open_tab }
+import ./rules/career { Career, Stage }
+import ./rules/week { Edition }
 
 pub const ask_crime = "Crime · Mallory After Dark All right, pal, what’s your angle?"
 pub const ask_cookery = "Cookery · Madame Flambé And what are we making today?"
@@ -9,6 +12,22 @@ pub fn open_desk(edition: Int = 42) -> BrowserTab {
   tab.type("Edition", "{edition}")
   tab.click("Report for duty")
   tab.click("Open the desk")
+  tab
+}
+
+// Gives everyone a Party visa, until the visitor with this number has reached this stage.
+pub fn played_to(edition: Edition, number: Int, stage: Stage) -> Career {
+  var played = Career(edition)
+  while played.number < number or played.stage != stage {
+    if played.stage == :interview { played.stamp(:party) } else { played.move_on() }
+  }
+
+  played
+}
+
+pub fn open_at(career: Career?) -> BrowserTab {
+  tab = open_tab("/")
+  tab.store(:local, "arrivals", `{"career":` + json.encode(career) + `}`)
   tab
 }
 

@@ -1,7 +1,6 @@
-import json
 import sim
 import test_tabs { BrowserTab, css, open_tab }
-import ../playing { open_desk, stamp }
+import ../playing { open_at, open_desk, stamp }
 import ../rules/career { Career }
 import ../rules/week { Edition }
 
@@ -203,8 +202,7 @@ test "every case file in any review ends with the cards that count on its own da
   set_time_limit(120s)
   dealt = week.generate(edition).cases
   played = play_at_random(edition, dealt)
-  tab = open_tab("/")
-  tab.store(:local, "arrivals", "\{\"career\":{json.encode(played)}}")
+  tab = open_at(played)
   for number, case in dealt {
     has_star = tab.count(css(".postcard:nth-child({number + 1}) .star")) == 1
     starred: Show? = if has_star { played.rulings[number].asked[0] } else { none }

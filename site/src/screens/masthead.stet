@@ -21,15 +21,18 @@ action ask_to_start_over(career: Career) {
 pub view Masthead(career: Career, outcomes: [Outcome]) {
   <header id="masthead" tabindex="-1">
     <h1>"Arrivals From the Reruns"</h1>
-    <p class="eyebrow clock">
-      "{career.day().label} · "
-      match career.stage {
-        :memo => "morning"
-        :interview
-          | :stamped => "visitor {career.number % visitors_per_day + 1} of {visitors_per_day}"
-        :postcards | :review => "evening"
-      }
-    </p>
+    <div class="dateline">
+      <p class="eyebrow clock">
+        "{career.day().label} · "
+        match career.stage {
+          :memo => "morning"
+          :interview
+            | :stamped => "visitor {career.number % visitors_per_day + 1} of {visitors_per_day}"
+          :postcards | :review => "evening"
+        }
+      </p>
+      <p class="eyebrow edition">"Edition {career.edition}"</p>
+    </div>
     <Lamps outcomes={outcomes} stamped={career.rulings.size}/>
     <button class="ghost small" on.click={ask_to_start_over(career)}>"Start over"</button>
   </header>

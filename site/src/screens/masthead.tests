@@ -1,0 +1,26 @@
+import test_tabs { css }
+import ../playing { open_at, played_to }
+import ../rules/career { Stage }
+
+with test_tabs
+
+test "every screen of the week shows its edition" {
+  tab = open_at(played_to(35, 0, each(Stage.all)))
+  expect tab.texts(css(".edition")) == ["Edition 35"]
+}
+
+test "the longest edition can be read in full, on any screen, at either end of any layout's widths" {
+  set_time_limit(120s)
+
+  // Monday comes first, and Wednesday has the longest name.
+  tab = open_at(played_to(9999, each(0, 6), each(Stage.all)))
+  for width in [320, 480, 481, 740, 741, 1100, 1101, 1920] {
+    tab.resize(width, 740)
+    expect tab.texts(css(".edition")) == ["Edition 9999"]
+    expect not tab.overflows_horizontally(css("html, header, .edition, main, .postcard"))
+    box = tab.bounding_box(css(".edition"))
+    expect 0.0 <= box.x and box.x + box.width <= F64(width)
+    expect not tab.bounding_boxes(css("h1, .clock, .lamps, header button, main"))
+      .any(other => other.overlaps(box))
+  }
+}

@@ -110,7 +110,8 @@ were dealt, and saves the moves, is only tested.
   show's title. Part of a word matches, and capitals and punctuation are ignored. A whole line from
   the guide lists just the episodes with that line.
 - If a save can't be read, the title screen says so, and the save is left as it is until the player
-  reports for duty.
+  reports for duty. A tab that had the week open goes to the title screen too, unless it holds moves
+  that it couldn't save.
 - "Start over" asks first, and "Work another week" doesn't.
 - A move is dropped if its tab hasn't yet heard of another tab's, and the tab then catches up. So is
   starting or clearing a week. Such a tab's pencil note is kept only if the edition is the same.

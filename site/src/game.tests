@@ -169,6 +169,101 @@ test "a week can be started over a damaged save" {
   expect saved(tab) == Save { career: Career(42) }
 }
 
+const cut_short = `{"career":{"edition":42,"stage":"inter`
+const lost_week = "Your saved week couldn't be read. Reporting for duty will replace it."
+
+test "a save that can't be read is reported, and kept until the player reports for duty" {
+  damaged = each(
+    cut_short,
+    "",
+    `{"career":{"edition":0,"stage":"memo","number":0,"asked":[],"rulings":[]}}`,
+    `{"career":{"edition":42,"stage":"review","number":14,"asked":[],"rulings":[]}}`,
+  )
+
+  tab = open_tab("/")
+  expect not tab.is_visible(lost_week)
+  tab.store(:local, "arrivals", damaged, is_heard: false)
+  for _ in 0..2 {
+    tab.reload()
+    tab.type("Edition", "35")
+    expect tab.is_visible(lost_week)
+    expect tab.stored(:local, "arrivals") == damaged
+  }
+
+  tab.click("Report for duty")
+  expect saved(tab) == Save { career: Career(35) }
+  tab.click("Start over")
+  tab.click("Clear the desk")
+  expect tab.is_visible("Report for duty") and not tab.is_visible(lost_week)
+  tab.reload()
+  expect tab.is_visible("Report for duty") and not tab.is_visible(lost_week)
+}
+
+type Late = question | visa | note | clearing
+
+test "nothing that's done in a stale tab replaces a save that can't be read" {
+  tab = open_desk()
+  tab.store(:local, "arrivals", cut_short, is_heard: false)
+  match each(Late.all) {
+    :question => tab.click(ask_cookery)
+    :visa => playing.stamp(tab, "Supper")
+    :note => tab.click("The Biscuit Trail: Supper")
+    :clearing => {
+      tab.click("Start over")
+      tab.click("Clear the desk")
+    }
+  }
+
+  expect tab.stored(:local, "arrivals") == cut_short
+  expect tab.is_visible(lost_week)
+
+  tab.type("Edition", "35")
+  tab.click("Report for duty")
+  expect saved(tab) == Save { career: Career(35) }
+}
+
+test "a tab that still tells of an unreadable save spares the week that has replaced it" {
+  tab = open_tab("/")
+  tab.store(:local, "arrivals", cut_short)
+  newer = played_to(42, 1, :interview)
+  save_unheard(tab, newer)
+  tab.click("Report for duty")
+  expect saved(tab) == Save { career: newer }
+  expect tab.texts(css(".clock")) == ["Monday · visitor 2 of 3"]
+}
+
+test "a tab with moves that it couldn't save plays on, and leaves an unreadable save alone" {
+  tab = open_desk()
+  tab.set_storage_full(true)
+  tab.click(ask_cookery)
+  tab.set_storage_full(false)
+  tab.store(:local, "arrivals", cut_short, is_heard: false)
+  tab.click(ask_crime)
+  playing.stamp(tab, "Supper")
+  expect tab.stored(:local, "arrivals") == cut_short
+  expect tab.texts(css(".passport .visa strong")) == ["Supper"]
+}
+
+test "a Start over that was left open doesn't replace a save that can't be read" {
+  tab = open_desk()
+  tab.click("Start over")
+  tab.store(:local, "arrivals", cut_short)
+  tab.click("Clear the desk")
+  expect tab.stored(:local, "arrivals") == cut_short
+  expect tab.is_visible(lost_week)
+}
+
+test "clearing the desk brings no word of an unreadable save, even if nothing more can be saved" {
+  tab = open_tab("/")
+  tab.store(:local, "arrivals", cut_short)
+  tab.set_storage_full(true)
+  expect tab.is_visible(lost_week)
+  tab.click("Report for duty")
+  tab.click("Start over")
+  tab.click("Clear the desk")
+  expect tab.is_visible("Report for duty") and not tab.is_visible(lost_week)
+}
+
 test "a week can still be played when nothing more can be saved" {
   tab = open_desk()
   tab.set_storage_full(true)

@@ -10,6 +10,7 @@ h1 {
 }
 h1 small { display: block; margin: 0.2em 0; font-size: 0.36em; color: var(--paper); text-shadow: none; }
 q { font-family: var(--font-heading); font-style: italic; color: var(--mustard); }
+.lost-week { padding: 0.7rem 1rem; font-size: 1rem; color: var(--ink); background: var(--paper); border-left: 6px solid var(--tomato); }
 form { display: flex; flex-flow: row wrap; gap: 1rem 1.5rem; align-items: center; margin-top: 0.5rem; }
 label { display: flex; gap: 0.6rem; align-items: center; color: inherit; }
 input { width: 5.5rem; font-family: var(--typewriter); font-weight: 700; color: var(--ink); background: var(--paper); }

@@ -87,6 +87,10 @@ exactly one visa before the next comes, which is recorded with the questions ask
 changes it. Each postcard comes that evening and no sooner, is paired with its own visitor's day,
 case and visa, and tells of a mishap just when the visa is wrong.
 
+A search for a whole line from the guide is proved to list every episode with that line, and only
+episodes that have it as a phrase in their line or title. That no other line or title has it is only
+tested, on all of the scripts.
+
 The proofs stop at the rules' answers. That the page shows those answers, offers only the cards that
 were dealt, and saves the moves, is only tested.
 
@@ -107,8 +111,7 @@ were dealt, and saves the moves, is only tested.
   Every screen of the week shows its edition, and fits windows from 320 pixels wide.
 - A search lists the episodes that have the typed phrase in their line or title. If there are none,
   it lists those that have every typed word, in any order, among their line, their title and their
-  show's title. Part of a word matches, and capitals and punctuation are ignored. A whole line from
-  the guide lists just the episodes with that line.
+  show's title. Part of a word matches, and capitals and punctuation are ignored.
 - If a save can't be read, the title screen says so, and the save is left as it is until the player
   reports for duty. A tab that had the week open goes to the title screen too, unless it holds moves
   that it couldn't save.

@@ -97,7 +97,7 @@ were dealt, and saves the moves, is only tested.
 ## What's only tested
 
 - Every edition can be dealt, and is dealt as it always has been. See "Changing the dealer" below.
-  That runs the dealer as native code. The page's JavaScript is tested on six editions, and
+  That runs the dealer as native code. The page's JavaScript is tested on a sample of them, and
   `stet test --js site/src/rules/editions.tests` tries it on 299.
 - Each line is in two or three scenes, and each scene is told by a plot that's filed under its need.
   A day's visitors differ in world, costume and need.

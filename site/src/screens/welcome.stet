@@ -19,7 +19,9 @@ pub view Welcome() {
         " it may just want a birthday party. Look up the scene, ask the right question, and stamp the right visa."
       </p>
       if game.is_save_unreadable {
-        <p class="lost-week" role="alert">"Your saved week couldn't be read. Reporting for duty will replace it."</p>
+        <p class="lost-week" role="alert">
+          "Your saved week couldn't be read. Reporting for duty will replace it."
+        </p>
       }
       <form on.submit={if @edition is some(chosen) { game.start(chosen) }}>
         <button class="go" disabled={@edition is none}>"Report for duty"</button>

@@ -19,6 +19,27 @@ It's written in Stet, whose pages are experimental. This one has been tried only
     stet test           # runs the tests, a few of which need Chromium
     stet release        # writes the site to site/dist
 
+## Saturday overtime
+
+Friday's review offers "Work Saturday", once. Saturday has a memo, three more visitors and their
+postcards, and uses the week's guide and pencil notes.
+
+- **A smudged passport names two homes,** nearer first, and one is true. The visitor speaks from its
+  true home by Wednesday's rules, and wears a quarantine suit until its postcard shows its face.
+- **A meaning is a need and a home,** such as Supper from Vega. A greeting has one for each of its
+  scenes that has reached each home: at least one at the farther, and more at the nearer. An answer
+  leaves the meanings that would have given it. Nothing else at the desk tells them apart.
+- **There are two questions and three cards,** none for the costume's show. Just one card gets a
+  different answer for every meaning.
+- **The edition alone sets the visitors.** They wear as many different costumes as the guide allows,
+  and no two share both greeting and pair of homes. Each of a greeting's meanings is as likely to be
+  the true one, whoever else comes that day, so two visitors may share a need or a home.
+- **A visa and a home are stamped together.** The verdict and the letter go by the visa, and the
+  luggage goes to the home. A gold star takes both right, exactly one question and no guessing.
+- **Overtime is counted apart.** The review gains Saturday's postcards, and a tally of right visas,
+  right homes and gold stars. The masthead gains three lamps, which go by the visa. The week's
+  rating and totals stay as they were.
+
 ## Limits
 
 - A browser that's killed may lose its last minute of play.

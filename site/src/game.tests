@@ -170,7 +170,7 @@ test "a week can be started over a damaged save" {
 }
 
 const cut_short = `{"career":{"edition":42,"stage":"inter`
-const lost_week = "Your saved week couldn't be read. Reporting for duty will replace it."
+const lost_week = "Your saved week couldn’t be read. Reporting for duty will replace it."
 
 test "a save that can't be read is reported, and kept until the player reports for duty" {
   damaged = each(

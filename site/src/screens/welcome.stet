@@ -20,7 +20,7 @@ pub view Welcome() {
       </p>
       if game.is_save_unreadable {
         <p class="lost-week" role="alert">
-          "Your saved week couldn't be read. Reporting for duty will replace it."
+          "Your saved week couldn’t be read. Reporting for duty will replace it."
         </p>
       }
       <form on.submit={if @edition is some(chosen) { game.start(chosen) }}>

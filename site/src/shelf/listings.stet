@@ -6,6 +6,11 @@ import ../rules/shows { Show }
 import ../rules/worlds { World }
 import ./pencil { Pencil }
 
+// A title that ends in its own punctuation takes no colon.
+fn lead_in(title: Str) -> Text {
+  if title.ends_with("!") { title } else { "{title}:" }
+}
+
 pub view Listings(episodes: [Episode], world: World, edit words: Text, edit show: Show) {
   live is_searching = not @words.is_blank()
   live listed = if @is_searching {
@@ -44,7 +49,7 @@ pub view Listings(episodes: [Episode], world: World, edit words: Text, edit show
         "No episode has all those words in its line, title or show. Try fewer, or pick a show."
       } else {
         <strong>
-          if @is_searching { "Found" } else { "{@show.title}" } ": "
+          if @is_searching { "Found: " } else { "{lead_in(@show.title)} " }
         </strong>
         "{@listed.size.with_noun("episode", "episodes")}. {world.label} has received {@received}."
       }

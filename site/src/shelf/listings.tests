@@ -25,6 +25,12 @@ test "a show's page marks what hasn't reached the visitor, and costs no question
   expect tab.is_visible("Cue cards · 3 questions left")
 }
 
+test "a show's exclamation mark isn't followed by a colon" {
+  tab = open_desk()
+  tab.click("Quiz")
+  expect tab.texts(css(".tally")) == ["Bet the Farm! 8 episodes. Sirius has received 8."]
+}
+
 test "a title is found without its hyphen" {
   tab = open_desk(edition: 1)
   tab.type("Search the guide", "sixty four dollar kiss")

@@ -32,6 +32,13 @@ pub view Desk(case: Case, career: Career) {
     <div class="window">
       <Booth visitor={case.visitor} mood={mood_at_desk(case, career)} waiting={@waiting}/>
     </div>
+    <div class="papers">
+      <Passport
+        name={visitor_name(career.edition, career.number)}
+        world={case.visitor.world}
+        issued={@issued}
+      />
+    </div>
     <div id="talk" class="talk">
       <Interview
         case={case}
@@ -47,12 +54,7 @@ pub view Desk(case: Case, career: Career) {
         "Back to the interview"
       </button>
     </div>
-    <div class="papers">
-      <Passport
-        name={visitor_name(career.edition, career.number)}
-        world={case.visitor.world}
-        issued={@issued}
-      />
+    <div class="blotter">
       <Stamps issued={@issued} is_last_today={@waiting == 0}/>
     </div>
   </main>

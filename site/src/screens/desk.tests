@@ -1,5 +1,5 @@
 import test_tabs { css, wait }
-import ../playing { open_desk, stamp, work_monday }
+import ../playing { open_at, open_desk, played_to, stamp, work_monday }
 import ../shelf/shelf { Book }
 
 with test_tabs
@@ -16,8 +16,9 @@ test "the desk and the postcards fit a narrow screen" {
 test "no part of the desk is cut off, in any book, at either end of any layout's widths" {
   set_time_limit(120s)
   tab = open_desk()
-  parts =
-    css("html, header, .talk > *, .answer, .cue, .papers > *, [role=tablist], .book, .episodes")
+  parts = css(
+    "html, header, .talk > *, .answer, .cue, .passport, .stamps, [role=tablist], .book, .episodes"
+  )
   var cut_off = List<(Int, Text)>()
   for width in [320, 480, 481, 740, 741, 1100, 1101, 1920] {
     tab.resize(width, 740)
@@ -52,4 +53,18 @@ test "a phone scrolls down to a line's scenes, and back up to the next visitor" 
   tab.click("Next visitor")
   wait(1s)
   expect 0.0 <= tab.bounding_box(css(".window")).y < 200.0
+}
+
+test "a phone has the passport between the visitor and the cue cards, every day" {
+  set_time_limit(120s)
+  tab = open_at(played_to(42, each(0, 3, 6, 9, 12), :interview))
+  for width in [320, 740] {
+    tab.resize(width, 740)
+    boxes = [".window", ".passport", ".cues", ".shelf", ".stamps"].map(
+      part => tab.bounding_box(css(part))
+    )
+    for below in 1..boxes.size {
+      expect boxes[below - 1].y + boxes[below - 1].height <= boxes[below].y
+    }
+  }
 }

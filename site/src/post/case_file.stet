@@ -11,7 +11,7 @@ fn either(words: [Text]) -> Text {
 }
 
 fn left_open(outcome: Outcome, asked: [Show]) -> Text {
-  either(outcome.left_open(asked).map(need => "{need.label}"))
+  either(outcome.left_open(asked).map(meaning => "{meaning.need.label}"))
 }
 
 fn source(case: Case, prompt: Prompt) -> Text {

@@ -2,8 +2,9 @@
 import ./career { Career, Ruling }
 import ./cases { Case, fits_literally, tells_apart, turns_up }
 import ./guide { is_well_formed }
+import ./meanings { Meaning, is_in_order }
 import ./names { visitor_name }
-import ./needs { Fit, Need }
+import ./needs { Fit }
 import ./reading {
   a_literal_answer_leaves_its_sharers, fits_with_twins, literal_cards_can_be_read,
   meanings_can_be_read, share_an_answer, tells_apart_literally,
@@ -20,7 +21,7 @@ pub type Outcome {
   // This is what makes it safe to take an early visitor's lines literally.
   claim @day.allows_borrowing() or @case.borrows_nothing()
   // These make it safe to take any day's greeting literally, and to look its answers up.
-  claim @case.greets_plainly() and is_well_formed(@case.guide)
+  claim is_well_formed(@case.guide)
 
 // Lists the visitors whose postcards have come, in the order that they arrived at the desk.
 pub fn delivered(week: Week, career: Career) -> List<Outcome> {
@@ -44,24 +45,24 @@ pub fn Outcome.fit(self) -> Fit { @case.visitor.need.fit(@ruling.visa) }
 
 // What a player can read from the guide. Monday's and Tuesday's lines are taken literally, unless
 // an edited save names a card that wasn't dealt. From Wednesday on, an answer may be borrowed.
-spec fn Outcome.could_want(self, need: Need, asked: [Show]) -> Bool {
+spec fn Outcome.could_want(self, meaning: Meaning, asked: [Show]) -> Bool {
   if @day is :monday | :tuesday and every cue in asked { @case.cues.has(cue) } {
-    fits_literally(@case, need, asked)
+    fits_literally(@case, meaning, asked)
   } else {
-    fits_with_twins(@case, need, asked)
+    fits_with_twins(@case, meaning, asked)
   }
 }
 
-// Lists the needs that the case file leaves open after the greeting and these questions.
-pub fn Outcome.left_open(self, asked: [Show]) -> List<Need> {
+// Lists the meanings that the case file leaves open after the greeting and these questions.
+pub fn Outcome.left_open(self, asked: [Show]) -> List<Meaning> {
   // On no day is what the visitor really wanted ruled out.
-  claim result.has(@case.visitor.need)
+  claim result.has(@case.visitor.meaning())
 
-  // It leaves just the needs that a player reads from the guide, and a second entry isn't a repeat.
-  claim every need: Need { result.has(need) == @could_want(need, asked) }
-  claim if result.size > 1 { result[0] != result[1] }
+  // It leaves just the meanings that a player reads from the guide, in order and with no repeat.
+  claim every meaning: Meaning { result.has(meaning) == @could_want(meaning, asked) }
+  claim is_in_order(result)
 
-  // From Wednesday on, it leaves any need that would have got the same answers.
+  // From Wednesday on, it leaves any meaning that would have got the same answers.
   claim if @day is not (:monday | :tuesday) { result == @case.meanings(asked) }
 
   proof meanings_can_be_read(@case, asked)
@@ -73,8 +74,8 @@ pub fn Outcome.left_open(self, asked: [Show]) -> List<Need> {
 
 // Going by what the memos have taught so far, the visitor could still want something else.
 spec fn Outcome.is_in_doubt(self) -> Bool {
-  any need: Need {
-    need != @case.visitor.need and @could_want(need, @ruling.asked)
+  any meaning: Meaning {
+    meaning != @case.visitor.meaning() and @could_want(meaning, @ruling.asked)
   }
 }
 
@@ -86,8 +87,8 @@ pub fn Outcome.was_guess(self) -> Bool {
   prove if open.size > 1 {
     open.has(open[0]) and open.has(open[1]) and open[0] != open[1]
   } else {
-    every need: Need {
-      if open.has(need) { need == @case.visitor.need }
+    every meaning: Meaning {
+      if open.has(meaning) { meaning == @case.visitor.meaning() }
     }
   }
 
@@ -110,7 +111,7 @@ pub fn Outcome.recommended_cues(self) -> List<Show> {
         and if @day is :monday | :tuesday {
           tells_apart_literally(@case, cue)
         } else {
-          tells_apart(@case.guide, @case.visitor, cue)
+          tells_apart(@case.guide, @case.visitor, @case.homes, cue)
         })
   }
 
@@ -137,21 +138,21 @@ pub proof fn an_early_star_is_corrected_only_for_cause(outcome: Outcome, cue: Sh
   claim outcome.recommended_cues().has(cue) or any one in outcome.left_open([]) {
     any other in outcome.left_open([]) {
       one != other
-        and one != case.visitor.need
-        and other != case.visitor.need
+        and one != case.visitor.meaning()
+        and other != case.visitor.meaning()
         and share_an_answer(case, one, other, cue)
     }
   }
 
   a_literal_answer_leaves_its_sharers(case, cue)
-  prove every need: Need {
-    outcome.left_open([]).has(need) == turns_up(case, need, :greeting)
+  prove every meaning: Meaning {
+    outcome.left_open([]).has(meaning) == turns_up(case, meaning, :greeting)
   }
 
-  prove every need: Need {
-    if need != case.visitor.need and turns_up(case, need, :greeting) {
-      not share_an_answer(case, need, case.visitor.need, cue)
-        and not share_an_answer(case, case.visitor.need, need, cue)
+  prove every meaning: Meaning {
+    if meaning != case.visitor.meaning() and turns_up(case, meaning, :greeting) {
+      not share_an_answer(case, meaning, case.visitor.meaning(), cue)
+        and not share_an_answer(case, case.visitor.meaning(), meaning, cue)
     }
   }
 }
@@ -174,43 +175,43 @@ pub proof fn a_best_card_earns_a_star(outcome: Outcome, cue: Show) {
 
 // A player who finds just one need under every line, as Monday's and Tuesday's memos say, is right,
 // and isn't marked down.
-pub proof fn following_the_memos_is_no_guess(outcome: Outcome, found: Need) {
+pub proof fn following_the_memos_is_no_guess(outcome: Outcome, found: Meaning) {
   spec case = outcome.case
   spec asked = outcome.ruling.asked
 
   require outcome.day is :monday | :tuesday
   require every cue in asked { case.cues.has(cue) }
-  require every need: Need {
-    (need == found)
-      == (turns_up(case, need, :greeting) and every cue in asked {
-        case.answer(:cue(cue)) is none or turns_up(case, need, :cue(cue))
+  require every meaning: Meaning {
+    (meaning == found)
+      == (turns_up(case, meaning, :greeting) and every cue in asked {
+        case.answer(:cue(cue)) is none or turns_up(case, meaning, :cue(cue))
       })
   }
 
-  claim found == case.visitor.need
+  claim found == case.visitor.meaning()
   claim not outcome.was_guess()
-  claim outcome.has_star() == (outcome.ruling.visa == found and asked.size == 1)
+  claim outcome.has_star() == (outcome.ruling.visa == found.need and asked.size == 1)
 
-  prove every need: Need {
-    if outcome.could_want(need, asked) { need == found }
+  prove every meaning: Meaning {
+    if outcome.could_want(meaning, asked) { meaning == found }
   }
 
-  prove every need in outcome.left_open(asked) { need == found }
+  prove every meaning in outcome.left_open(asked) { meaning == found }
 }
 
-// From Wednesday on, a player who follows the handbook to just one need is right, and isn't marked
-// down.
-pub proof fn following_the_handbook_is_no_guess(outcome: Outcome, found: Need) {
+// From Wednesday on, a player who follows the handbook to just one meaning is right, and isn't
+// marked down.
+pub proof fn following_the_handbook_is_no_guess(outcome: Outcome, found: Meaning) {
   spec asked = outcome.ruling.asked
 
   require outcome.day is :wednesday | :thursday | :friday
-  require every need: Need {
-    (need == found) == fits_with_twins(outcome.case, need, asked)
+  require every meaning: Meaning {
+    (meaning == found) == fits_with_twins(outcome.case, meaning, asked)
   }
 
-  claim found == outcome.case.visitor.need
+  claim found == outcome.case.visitor.meaning()
   claim not outcome.was_guess()
-  claim outcome.has_star() == (outcome.ruling.visa == found and asked.size == 1)
+  claim outcome.has_star() == (outcome.ruling.visa == found.need and asked.size == 1)
 
-  prove every need in outcome.left_open(asked) { need == found }
+  prove every meaning in outcome.left_open(asked) { meaning == found }
 }

@@ -1,9 +1,11 @@
+import ./needs { Need }
 import ./samples { small_guide }
 import ./speech { Visitor }
 
 fn outcome_of(asked: List<Show>, visa: Need) -> Outcome {
   visitor = Visitor { world: :arcturus, costume: :western, need: :doctor }
-  case = cases.open(small_guide(), visitor, [:quiz, :crime]) else panic("the case is unfair")
+  case = cases.open(small_guide(), visitor, [:arcturus], [:quiz, :crime])
+    else panic("the case is unfair")
   Outcome { name: "Stay Tuned", day: :wednesday, case, ruling: Ruling { asked, visa } }
 }
 
@@ -63,7 +65,7 @@ test "each case is judged by what the memos have taught so far" {
   expect outcomes.size == 15
   for number, outcome in outcomes {
     suspects = still_suspected(outcome, number >= 6)
-    expect outcome.left_open(outcome.ruling.asked) == suspects
+    expect outcome.left_open(outcome.ruling.asked).map(meaning => meaning.need) == suspects
     expect suspects.has(outcome.case.visitor.need)
     expect outcome.was_guess() == (suspects.size > 1)
     expect outcome.has_star() == (suspects.size == 1 and outcome.ruling.asked.size == 1)
@@ -76,7 +78,7 @@ test "a save that names a card from outside the hand still leaves the true need 
   for outcome in week_of(3, [])[..6] {
     visitor = outcome.case.visitor
     for cue in Show.all {
-      expect outcome.left_open([cue]).has(visitor.need)
+      expect outcome.left_open([cue]).has(visitor.meaning())
       if visitor.recall(outcome.case.guide, :cue(cue))?.subject == visitor.need.twin() {
         borrowed += 1
       }

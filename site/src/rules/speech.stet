@@ -1,10 +1,17 @@
 // How a visitor decides what to say.
 import ./guide { Episode }
+import ./meanings { Meaning }
 import ./needs { Need }
 import ./shows { Show }
 import ./worlds { World, this_year }
 
 pub data Visitor { world: World, costume: Show, need: Need }
+
+pub fn Visitor.new(costume: Show, meaning: Meaning) -> Visitor {
+  Visitor { world: meaning.home, costume, need: meaning.need }
+}
+
+pub fn Visitor.meaning(self) -> Meaning { Meaning { need: @need, home: @world } }
 
 // A greeting may come from any show. A cue card asks for an answer from one in particular.
 pub type Prompt = greeting | cue(Show)

@@ -1,9 +1,9 @@
 // A week at the desk: one guide, and five days of cases that each teach something new.
 import random { Rng }
-import ./cases { Case, borrows, tells_apart, turns_up }
+import ./cases { Case, borrows, greets_in_costume, greets_plainly, heard, tells_apart, turns_up }
 import ./guide { Episode, is_complete, is_well_formed, shuffled }
+import ./meanings { Meaning }
 import ./needs { Fit, Need }
-import ./reading { meanings_can_be_read }
 import ./shows { Show }
 import ./speech { Visitor }
 import ./worlds { World }
@@ -40,7 +40,8 @@ pub type Week { pub readonly guide: List<Episode>, pub readonly cases: List<Case
   // The player always has a choice of questions.
   claim every case in @cases { is_full_hand(case.cues) }
   // A greeting is never borrowed, on any day.
-  claim every case in @cases { case.greets_plainly() }
+  claim every case in @cases { greets_plainly(case.guide, case.visitor) }
+  claim every case in @cases { hides_no_need(case) }
   // Nothing is borrowed on Monday or Tuesday.
   claim every number, case in @cases {
     if number < 2 * visitors_per_day { case.borrows_nothing() }
@@ -54,8 +55,18 @@ spec fn is_full_hand(cues: [Show]) -> Bool {
 }
 
 spec fn is_ambiguous(case: Case) -> Bool {
-  any need: Need {
-    need != case.visitor.need and turns_up(case, need, :greeting)
+  any meaning: Meaning {
+    meaning.need != case.visitor.need and turns_up(case, meaning, :greeting)
+  }
+}
+
+// There's one home, and any need that would be greeted with the same line there turns up under it.
+spec fn hides_no_need(case: Case) -> Bool {
+  case.homes == [case.visitor.world] and every need: Need {
+    meaning = Meaning { need, home: case.visitor.world }
+    if heard(case.guide, case.visitor.costume, meaning, :greeting) == case.answer(:greeting) {
+      turns_up(case, meaning, :greeting)
+    }
   }
 }
 
@@ -70,22 +81,26 @@ spec fn bears_out_memo(case: Case, day: Day) -> Bool {
     }
     // Only a borrowed answer tells every meaning apart.
     :wednesday => every cue in case.cues {
-      if tells_apart(case.guide, case.visitor, cue) { borrows(case.guide, case.visitor, :cue(cue)) }
+      if tells_apart(case.guide, case.visitor, case.homes, cue) {
+        borrows(case.guide, case.visitor, :cue(cue))
+      }
     }
     // Static can settle the case.
     :thursday => any cue in case.cues {
-      tells_apart(case.guide, case.visitor, cue) and case.answer(:cue(cue)) is none
+      tells_apart(case.guide, case.visitor, case.homes, cue) and case.answer(:cue(cue)) is none
     }
     // Just one card tells every meaning apart.
     :friday => any best in case.cues {
-      every cue in case.cues { tells_apart(case.guide, case.visitor, cue) == (cue == best) }
+      every cue in case.cues {
+        tells_apart(case.guide, case.visitor, case.homes, cue) == (cue == best)
+      }
     }
   }
 }
 
 pub fn generate(edition: Edition) -> Week {
   // Looking a greeting up always leads to what the visitor wants.
-  claim every case in result.cases { turns_up(case, case.visitor.need, :greeting) }
+  claim every case in result.cases { turns_up(case, case.visitor.meaning(), :greeting) }
   claim terminates
 
   // slow/every_edition.sh shows that no edition reaches this panic.
@@ -106,10 +121,9 @@ fn deal(edition: Edition, most_guides: Int) -> Week? {
 }
 
 fn fill_week(episodes: [Episode], edit rng: Rng) -> List<Case>? {
-  proved require is_well_formed(episodes)
   claim if result is some(all) {
     all.size == visitors_per_week
-      and every case in all { case.guide == episodes and case.greets_plainly() }
+      and every case in all { case.guide == episodes and hides_no_need(case) }
       and every case in all { is_full_hand(case.cues) }
   }
 
@@ -135,8 +149,7 @@ fn fill_week(episodes: [Episode], edit rng: Rng) -> List<Case>? {
 }
 
 fn next_case(episodes: [Episode], day: Day, earlier: [Case], edit rng: Rng) -> Case? {
-  proved require is_well_formed(episodes)
-  claim if result is some(case) { case.guide == episodes and case.greets_plainly() }
+  claim if result is some(case) { case.guide == episodes and hides_no_need(case) }
   claim if result is some(case) { is_full_hand(case.cues) }
   claim if result is some(case) { day.allows_borrowing() or case.borrows_nothing() }
   claim if result is some(case) { is_ambiguous(case) and bears_out_memo(case, day) }
@@ -145,7 +158,8 @@ fn next_case(episodes: [Episode], day: Day, earlier: [Case], edit rng: Rng) -> C
     if not is_fresh(visitor, earlier) or not greets_in_costume(episodes, visitor) { continue }
     for _ in 0..hands_to_try {
       cues = deal_hand(visitor.costume, edit rng)
-      case = cases.open(episodes, visitor, cues) else continue
+      case = cases.open(episodes, visitor, [visitor.world], cues) else continue
+      if case.lends_greeting() { continue }
       if not has_two_meanings(case) { break }
       if teaches(case, day) { return case }
     }
@@ -184,19 +198,10 @@ fn is_fresh(visitor: Visitor, earlier: [Case]) -> Bool {
     })
 }
 
-fn greets_in_costume(episodes: [Episode], visitor: Visitor) -> Bool {
-  source = visitor.recall(episodes, :greeting) else return false
-  source.show == visitor.costume and source.subject == visitor.need
-}
-
 fn has_two_meanings(case: Case) -> Bool {
-  proved require is_well_formed(case.guide) and case.greets_plainly()
   claim if result { is_ambiguous(case) }
 
-  meanings = case.meanings([])
-  proof meanings_can_be_read(case, [])
-  prove if meanings.size >= 2 { meanings.has(meanings[0]) and meanings.has(meanings[1]) }
-  meanings.size >= 2
+  case.meanings([]).any(meaning => meaning.need != case.visitor.need)
 }
 
 // Says whether a case turns on what the day's memo explains.

@@ -28,7 +28,7 @@ test "a player with the guide and the handbook can solve every case with one que
   expect week.cases.size == 15
   for case in week.cases {
     suspects = subjects_of_greeting(case)
-    expect suspects.size >= 2 and suspects == case.meanings([])
+    expect suspects.size >= 2 and suspects == case.meanings([]).map(meaning => meaning.need)
     for cue in case.cues {
       expect case.answer(:cue(cue)) == expected_answer(case, case.visitor.need, cue)
     }

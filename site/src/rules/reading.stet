@@ -17,9 +17,7 @@ spec fn explains_answer(case: Case, meaning: Meaning, cue: Show) -> Bool {
   answer = case.answer(:cue(cue))
   subject = if has_scene(case, cue, meaning) { meaning } else { meaning.twin() }
   if not has_scene(case, cue, subject) { return answer is none }
-  any episode in case.guide {
-    is_scene(episode, cue, subject) and episode.line == answer
-  }
+  any episode in case.guide { is_scene(episode, cue, subject) and episode.line == answer }
 }
 
 // No two meanings that turn up under the greeting get the same answer to this card, if nobody
@@ -39,9 +37,7 @@ pub spec fn tells_apart_literally(case: Case, cue: Show) -> Bool {
 pub spec fn share_an_answer(case: Case, one: Meaning, other: Meaning, cue: Show) -> Bool {
   (gets_static(case, one, cue) and gets_static(case, other, cue)) or any first in case.guide {
     any second in case.guide {
-      is_scene(first, cue, one)
-        and is_scene(second, cue, other)
-        and first.line == second.line
+      is_scene(first, cue, one) and is_scene(second, cue, other) and first.line == second.line
     }
   }
 }

@@ -50,7 +50,7 @@ pub type Week { pub readonly guide: List<Episode>, pub readonly cases: List<Case
   claim every case in @cases { is_ambiguous(case) }
   claim every number, case in @cases { bears_out_memo(case, Day.all[number / visitors_per_day]) }
 
-spec fn is_full_hand(cues: [Show]) -> Bool {
+pub spec fn is_full_hand(cues: [Show]) -> Bool {
   cues is [first, second, third] and first != second and second != third and first != third
 }
 

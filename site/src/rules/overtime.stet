@@ -1,0 +1,137 @@
+// Saturday's dealer. It has to make do with the week's guide, so it can look at every greeting with
+// every pair of homes.
+import random { Rng }
+import ./cases { Case, answers_differ, tells_apart, turns_up }
+import ./guide { Episode, shuffled }
+import ./meanings { Meaning, meanings_of }
+import ./shows { Show }
+import ./speech { Visitor }
+import ./week { is_full_hand, visitors_per_day }
+import ./worlds { World }
+
+// All that's known of a visitor when it comes to the desk.
+data Arrival { costume: Show, greeting: Text, nearer: World, farther: World }
+
+pub spec fn suits_saturday(case: Case) -> Bool {
+  is_smudged(case)
+    and is_full_hand(case.cues)
+    and not case.cues.has(case.visitor.costume)
+    // Just one card tells every meaning apart.
+    and any best in case.cues {
+      every cue in case.cues {
+        tells_apart(case.guide, case.visitor, case.homes, cue) == (cue == best)
+      }
+    }
+}
+
+// There are two homes, nearer first. The greeting has a meaning at the farther, and more at the
+// nearer.
+spec fn is_smudged(case: Case) -> Bool {
+  case.homes is [nearer, farther]
+    and nearer.light_years < farther.light_years
+    and any meaning: Meaning {
+      meaning.home == farther and turns_up(case, meaning, :greeting)
+    }
+    and any meaning: Meaning {
+      meaning.home == nearer
+        and turns_up(case, meaning, :greeting)
+        and not turns_up(case, Meaning { ..meaning, home: farther }, :greeting)
+    }
+}
+
+// No two share both their greeting and their homes.
+pub spec fn are_all_different(dealt: [Case]) -> Bool {
+  every later in 0..dealt.size {
+    every earlier in 0..later {
+      dealt[earlier].answer(:greeting) != dealt[later].answer(:greeting)
+        or dealt[earlier].homes != dealt[later].homes
+    }
+  }
+}
+
+pub fn fill_saturday(episodes: [Episode], edit rng: Rng) -> List<Case>? {
+  claim if result is some(all) {
+    all.size == visitors_per_day
+      and are_all_different(all)
+      and every case in all { case.guide == episodes and suits_saturday(case) }
+  }
+
+  queue = shuffled(arrivals(episodes), edit rng)
+  var found = List<Case>()
+  for _ in 0..visitors_per_day {
+    case = try next_case(episodes, queue, found, edit rng)
+    found.push(case)
+  }
+
+  found
+}
+
+fn arrivals(episodes: [Episode]) -> List<Arrival> {
+  var all = List<Arrival>()
+  for (costume, greeting) in Set.of(episodes.map(episode => (episode.show, episode.line))) {
+    for nearer in World.all {
+      for farther in World.all { all.push(Arrival { costume, greeting, nearer, farther }) }
+    }
+  }
+
+  all
+}
+
+fn next_case(episodes: [Episode], queue: [Arrival], earlier: [Case], edit rng: Rng) -> Case? {
+  claim if result is some(case) {
+    case.guide == episodes and suits_saturday(case) and not repeats(case, earlier)
+  }
+
+  // A costume comes again only once every other has been tried.
+  worn = earlier.map(case => case.visitor.costume)
+  for arrival in queue.sorted_by(arrival => worn.has(arrival.costume)) {
+    case = arrival.admit(episodes, edit rng) else continue
+    if not repeats(case, earlier) { return case }
+  }
+
+  none
+}
+
+fn repeats(case: Case, earlier: [Case]) -> Bool {
+  earlier.any(
+    other => other.answer(:greeting) == case.answer(:greeting) and other.homes == case.homes
+  )
+}
+
+// Returns none if this greeting and these homes don't suit Saturday.
+fn Arrival.admit(self, episodes: [Episode], edit rng: Rng) -> Case? {
+  claim if result is some(case) { case.guide == episodes and suits_saturday(case) }
+
+  if @nearer.light_years >= @farther.light_years { return none }
+  homes: List<World> = [@nearer, @farther]
+  possible = meanings_of(@greeting, episodes, homes)
+  if not possible.any(meaning => meaning.home == @farther) { return none }
+  if possible.all(meaning => possible.has(Meaning { ..meaning, home: @farther })) { return none }
+  cues = try deal_hand(episodes, @costume, possible, edit rng)
+
+  // The truth is drawn last, so that neither the cards nor the day's other visitors hint at it.
+  truth = try rng.choice(possible)
+  cases.open(episodes, Visitor(@costume, truth), homes, cues)
+}
+
+// Deals one card that tells these meanings apart and two that don't, in the order of the shows.
+fn deal_hand(
+  episodes: [Episode],
+  costume: Show,
+  possible: [Meaning],
+  edit rng: Rng,
+) -> List<Show>? {
+  claim if result is some(hand) {
+    is_full_hand(hand) and not hand.has(costume) and any best in hand {
+      every cue in hand {
+        answers_differ(episodes, costume, possible, cue) == (cue == best)
+      }
+    }
+  }
+
+  others = Show.all.filter(show => show != costume)
+  telling = others.filter(cue => answers_differ(episodes, costume, possible, cue))
+  best = try rng.choice(telling)
+  [first, second] = rng.sample(others.filter(cue => not telling.has(cue)), 2) else return none
+  [best, first, second].sorted_by(show => Int(show))
+}

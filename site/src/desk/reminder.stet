@@ -20,6 +20,7 @@ fn advice(career: Career) -> Text {
       "Static is an answer: that show has brought it nothing about its need, or about the twin."
     :friday =>
       "One question only. Find the show that has a different answer for each of your guesses."
+    :saturday => "Two homes, so work out what each need would say from each. The farther one may have to borrow, or give static."
   }
 }
 

@@ -200,7 +200,7 @@ test "every case file in any review ends with the cards that count on its own da
   edition: Edition,
 ) {
   set_time_limit(120s)
-  dealt = week.generate(edition).cases
+  dealt = week.generate(edition).cases[..15].list()
   played = play_at_random(edition, dealt)
   tab = open_at(played)
   for number, case in dealt {
@@ -215,7 +215,7 @@ test "a card that wasn't dealt can be enough, but never counts" {
   dealt = week.generate(35)
   card = each(Show.all)
   var played = Career(35)
-  for case in dealt.cases {
+  for case in dealt.cases[..15] {
     while played.stage != :interview { played.move_on() }
     played.ask(card)
     played.stamp(case.visitor.need)

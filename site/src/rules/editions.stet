@@ -1,13 +1,14 @@
-// Fingerprints of how the editions are dealt, for comparing with the record in editions.txt. A save
-// is only an edition and moves, so a week under way changes if its fingerprint does. The page
-// doesn't use this file.
+// Fingerprints of how the editions are dealt, for comparing with the records in editions.txt and
+// saturdays.txt. A save is only an edition and moves, so a week under way changes if its
+// fingerprint does. The page doesn't use this file.
 import codec
 import sha256 { Sha256 }
 import ./cases { Case }
 import ./guide { Episode }
 import ./names { visitor_name }
+import ./overtime_model
 import ./speech { Prompt }
-import ./week { Edition }
+import ./week { Edition, visitors_per_week }
 
 const editions_per_batch = 100
 
@@ -24,14 +25,34 @@ pub fn fingerprint(batch: [Edition]) -> Text {
   for edition in batch {
     dealt = week.generate(edition)
     for episode in dealt.guide { hash.add("{describe_episode(episode)}\n") }
-    for number, case in dealt.cases {
+    weekdays = dealt.cases[..visitors_per_week]
+    for number, case in weekdays {
       hash.add("{visitor_name(edition, number)}: {describe_case(case)}\n")
     }
 
-    case_count += dealt.cases.size
+    case_count += weekdays.size
   }
 
   "{batch[0]} to {batch[batch.size - 1]}: {case_count} cases, {codec.hex(hash.digest()[..8])}"
+}
+
+// Deals these editions, and returns their line of the record of Saturdays.
+pub fn saturday_fingerprint(batch: [Edition]) -> Text {
+  var hash = Sha256(), case_count = 0, fault_count = 0, farther_count = 0
+  for edition in batch {
+    dealt = week.generate(edition)
+    saturday = dealt.cases[visitors_per_week..]
+    for case in saturday {
+      hash.add("{case.homes.map(home => home.name).join(" or ")}: {describe_case(case)}\n")
+    }
+
+    case_count += saturday.size
+    fault_count += overtime_model.faults(dealt.guide, saturday).size
+    farther_count += saturday.count(case => case.homes.last() == case.visitor.world)
+  }
+
+  counts = "{case_count} cases, {fault_count} faults, {farther_count} farther"
+  "{batch[0]} to {batch[batch.size - 1]}: {counts}, {codec.hex(hash.digest()[..8])}"
 }
 
 // A scene's prose goes by its place in the script, so mending a typo changes no fingerprint. The

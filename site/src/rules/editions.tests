@@ -1,6 +1,7 @@
 // If one of these fails, the change would alter weeks that people have saved. See "Changing the
 // dealer" in README.md before recording anything anew.
 const record: Str = embed "editions.txt"
+const saturdays: Str = embed "saturdays.txt"
 
 test "editions are dealt as they always have been" {
   set_time_limit(180s)
@@ -19,7 +20,7 @@ test "the record covers every edition that can be chosen, with fifteen cases for
 
 // A fingerprint only says that something changed. This shows what.
 test "edition 42 has the visitors, cards and answers that it always has had" {
-  expect week.generate(42).cases.map(describe_case) == [
+  expect week.generate(42).cases[..15].map(describe_case) == [
     "sirius supper, western 1961: crime 1957, cookery 1970, soap 1980",
     "altair romance, crime 1965: western 1975, quiz 1976, cookery 1974",
     "tau_ceti work, space 1969: quiz 1958, crime 1983, soap 1974",
@@ -36,4 +37,24 @@ test "edition 42 has the visitors, cards and answers that it always has had" {
     "groombridge refuge, crime 1959: western 1957, space 1963, soap static",
     "sirius work, soap 1974: crime 1983, cookery 1984, space 1969",
   ]
+}
+
+test "Saturdays are dealt as they always have been" {
+  set_time_limit(180s)
+
+  // The second of these has edition 4662, whose guide allows only two costumes.
+  index = each(0, 46, 99)
+  expect saturday_fingerprint(batches()[index]) == saturdays.lines()[index]
+}
+
+fn recorded_total(noun: Str) -> Int {
+  saturdays.lines().sum(line => {
+    figure = line.cut_text(" {noun},").0.words().list().last() else panic("the line is blank")
+    figure.to_int() else panic("the record doesn't count that")
+  })
+}
+
+test "all 9,999 Saturdays keep the rules, and a quarter to a half come from the farther home" {
+  expect recorded_total("cases") == 3 * 9999 and recorded_total("faults") == 0
+  expect 3 * 9999 / 4 < recorded_total("farther") < 3 * 9999 / 2
 }

@@ -24,7 +24,7 @@ test "a lucky guess pleases the visitor, but earns no star" {
 fn week_of(edition: Int, places: [Int]) -> List<Outcome> {
   dealt = week.generate(edition)
   var played = Career(edition)
-  for case in dealt.cases {
+  for case in dealt.cases[..15] {
     while played.stage != :interview { played.move_on() }
     for place in places { played.ask(case.cues[place]) }
     played.stamp(case.visitor.need)

@@ -1,9 +1,11 @@
-// A week at the desk: one guide, and five days of cases that each teach something new.
+// A week at the desk: one guide, and six days of cases that each teach something new. The sixth is
+// overtime.
 import random { Rng }
 import ./cases { Case, borrows, greets_in_costume, greets_plainly, heard, tells_apart, turns_up }
 import ./guide { Episode, is_complete, is_well_formed, shuffled }
 import ./meanings { Meaning }
 import ./needs { Fit, Need }
+import ./overtime { are_all_different, fill_saturday, suits_saturday }
 import ./shows { Show }
 import ./speech { Visitor }
 import ./worlds { World }
@@ -12,6 +14,7 @@ pub type Edition = Int where 1 <= it <= 9999, "Choose an edition from 1 to 9999.
 
 pub const visitors_per_day = 3
 pub const visitors_per_week = 15
+pub const visitors_with_overtime = 18
 const cues_per_case = 3
 
 // A visitor is tried with this many hands of cue cards before the next one is.
@@ -27,13 +30,14 @@ pub table Day | label: Str  | questions: Int | nearest: Int | farthest: Int {
   wednesday   | "Wednesday" | 2              | 12           | 34
   thursday    | "Thursday"  | 2              | 25           | 37
   friday      | "Friday"    | 1              | 9            | 37
+  saturday    | "Saturday"  | 2              | 9            | 37
 }
 
 // Wednesday's memo is the first to say that an answer may be borrowed from the twin need.
 pub fn Day.allows_borrowing(self) -> Bool { Int(self) >= Int(Day.wednesday) }
 
 pub type Week { pub readonly guide: List<Episode>, pub readonly cases: List<Case> }
-  claim @cases.size == 15
+  claim @cases.size == 18
   claim is_well_formed(@guide) and is_complete(@guide)
   // Visitors quote from the same guide that the player is given.
   claim every case in @cases { case.guide == @guide }
@@ -41,7 +45,9 @@ pub type Week { pub readonly guide: List<Episode>, pub readonly cases: List<Case
   claim every case in @cases { is_full_hand(case.cues) }
   // A greeting is never borrowed, on any day.
   claim every case in @cases { greets_plainly(case.guide, case.visitor) }
-  claim every case in @cases { hides_no_need(case) }
+  claim every number, case in @cases {
+    if number < visitors_per_week { hides_no_need(case) }
+  }
   // Nothing is borrowed on Monday or Tuesday.
   claim every number, case in @cases {
     if number < 2 * visitors_per_day { case.borrows_nothing() }
@@ -49,6 +55,7 @@ pub type Week { pub readonly guide: List<Episode>, pub readonly cases: List<Case
   // Every greeting leaves something to work out, and each memo is true of its day's cases.
   claim every case in @cases { is_ambiguous(case) }
   claim every number, case in @cases { bears_out_memo(case, Day.all[number / visitors_per_day]) }
+  claim are_all_different(@cases[visitors_per_week..])
 
 pub spec fn is_full_hand(cues: [Show]) -> Bool {
   cues is [first, second, third] and first != second and second != third and first != third
@@ -95,6 +102,7 @@ spec fn bears_out_memo(case: Case, day: Day) -> Bool {
         tells_apart(case.guide, case.visitor, case.homes, cue) == (cue == best)
       }
     }
+    :saturday => suits_saturday(case)
   }
 }
 
@@ -113,7 +121,9 @@ fn deal(edition: Edition, most_guides: Int) -> Week? {
     // If a guide has no case to suit some day, another is dealt.
     episodes = guide.generate(edit rng)
     if fill_week(episodes, edit rng) is some(found) {
-      return Week { guide: episodes, cases: found }
+      // Saturday comes last and never asks for another guide, so it has no effect on the other
+      // days.
+      return Week { guide: episodes, cases: found + try fill_saturday(episodes, edit rng) }
     }
   }
 
@@ -217,6 +227,8 @@ fn teaches(case: Case, day: Day) -> Bool {
     :wednesday => best.all(cue => fit_of_answer(case, cue) == :close)
     :thursday => best.any(cue => fit_of_answer(case, cue) == :unrelated)
     :friday => best.size == 1
+    // No passport with one home does, so Saturday has a dealer of its own.
+    :saturday => false
   }
 }
 

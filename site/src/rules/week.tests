@@ -22,11 +22,11 @@ fn subjects_of_greeting(case: Case) -> List<Need> {
   scenes.map(episode => episode.subject).sorted_by(need => Int(need))
 }
 
-test "a player with the guide and the handbook can solve every case with one question" {
+test "a player with the guide and the handbook can solve every weekday case with one question" {
   set_time_limit(120s)
   week = generate(each(1, 2, 3, 42, 500, 1999, 4321, 9999))
-  expect week.cases.size == 15
-  for case in week.cases {
+  expect week.cases.size == 18
+  for case in week.cases[..15] {
     suspects = subjects_of_greeting(case)
     expect suspects.size >= 2 and suspects == case.meanings([]).map(meaning => meaning.need)
     for cue in case.cues {
@@ -55,8 +55,8 @@ test "each day's cases turn on its lesson, and nothing is borrowed before Wednes
   }
 }
 
-test "a day's visitors differ in world, costume and need" {
-  for day in generate(each(1..=4)).cases.chunks(3) {
+test "a weekday's visitors differ in world, costume and need" {
+  for day in generate(each(1..=4)).cases[..15].chunks(3) {
     expect Set.of(day.map(case => case.visitor.world)).size == 3
     expect Set.of(day.map(case => case.visitor.costume)).size == 3
     expect Set.of(day.map(case => case.visitor.need)).size == 3
@@ -67,4 +67,15 @@ test "the dealer gives up when it has tried as many guides as it may" {
   set_time_limit(120s)
   expect deal(759, 18) is none
   expect deal(759, 19) == generate(759)
+}
+
+test "edition 35's Saturday has three different costumes" {
+  expect Set.of(generate(35).cases[15..].map(case => case.visitor.costume)).size == 3
+}
+
+test "in edition 4662, the two who share a greeting have different pairs of homes" {
+  saturday = generate(4662).cases[15..].list()
+  expect saturday.size == 3
+  expect Set.of(saturday.map(case => case.answer(:greeting))).size == 2
+  expect Set.of(saturday.map(case => (case.answer(:greeting), case.homes))).size == 3
 }

@@ -7,6 +7,7 @@ table subject(day: Day) -> Str {
   :wednesday => "The next best thing"
   :thursday  => "Dead air"
   :friday    => "Cutbacks"
+  :saturday  => "The smudged passports"
 }
 
 fn paragraphs(day: Day) -> List<Text> {
@@ -35,6 +36,11 @@ fn paragraphs(day: Day) -> List<Text> {
       "The Treasury has discovered that questions cost money. You may ask each visitor one.",
       "Of your three cue cards, just one gets a different answer for everything that the greeting could mean. Work out which before you hold it up.",
       "Your review is at five. There is no use in locking the door. (Forgive me. It’s catching.)",
+    ]
+    :saturday => [
+      "Thank you for coming in. Quarantine has hosed down today’s flight, passports and all. Each now seems to name two homes, of which one is true. Their owners are in sealed suits, so don’t expect to know them by their faces.",
+      "One line means different things on different worlds. A greeting has a meaning for each of its scenes that has reached each home: Supper from Vega is one, and Supper from Pollux is another. The farther home has seen less, so it may borrow an answer, or give static, where the nearer has a line of its own.",
+      "You have two questions, and just one card gets a different answer for every meaning. Pick a visa for the visitor and a home for its luggage, and stamp them together. A gold star takes both, with one question and no guessing.",
     ]
   }
 }

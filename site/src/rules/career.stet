@@ -2,11 +2,14 @@
 import json { Json }
 import ./needs { Need }
 import ./shows { Show }
-import ./week { Day, Edition, visitors_per_day, visitors_per_week }
+import ./week { Day, Edition, visitors_per_day, visitors_per_week, visitors_with_overtime }
+import ./worlds { World }
 
 pub type Stage = memo | interview | stamped | postcards | review
-pub type CaseNumber = Int where 0 <= it < visitors_per_week
-pub data Ruling { asked: List<Show>, visa: Need }
+pub type CaseNumber = Int where 0 <= it < visitors_with_overtime
+
+// A home is stamped only where the passport is smudged.
+pub data Ruling { asked: List<Show>, visa: Need, home: World? = none }
 
 pub type Career {
   pub readonly edition: Edition,
@@ -19,6 +22,8 @@ pub type Career {
   claim @rulings.size == if @stage is :memo | :interview { @number } else { @number + 1 }
   claim @asked.size <= Day.all[@number / visitors_per_day].questions
   claim if @stage is :postcards | :review { (@number + 1) % visitors_per_day == 0 }
+  // Every Saturday visa is stamped with a home, and no other is.
+  claim every number, ruling in @rulings { (ruling.home is none) == (number < visitors_per_week) }
   // No move changes the edition, or a visa that has been stamped.
   claim every method {
     @edition == old @edition
@@ -30,10 +35,17 @@ pub type Career {
       every place, cue in old @asked { @asked.get(place) == cue }
     }
   }
-  // No day ends without its postcards.
+  // No day ends without its postcards, though the review comes between Friday's and Saturday.
   claim every method {
-    if @number / visitors_per_day != old @number / visitors_per_day { old @stage == :postcards }
+    if @number / visitors_per_day != old @number / visitors_per_day {
+      if @number < visitors_per_week { old @stage == :postcards } else { old @stage == :review }
+    }
   }
+  claim every method {
+    if @stage == :review { old @stage is :postcards | :review }
+  }
+  // No move goes back to an earlier visitor, so Saturday can't be worked twice.
+  claim every method { @number >= old @number }
 
 pub Career is Json
 
@@ -67,16 +79,16 @@ pub fn Career.ask(edit self, cue: Show) {
   if @can_ask(cue) { @asked.push(cue) }
 }
 
-pub fn Career.stamp(edit self, visa: Need) {
+pub fn Career.stamp(edit self, visa: Need, home: World? = none) {
   // The case will be judged by the questions that were really asked.
-  claim if old @stage == :interview {
-    @rulings == old @rulings + [Ruling { asked: old @asked, visa }]
+  claim if old @stage == :interview and (home is not none) == (old @day() == :saturday) {
+    @rulings == old @rulings + [Ruling { asked: old @asked, visa, home }]
   } else {
     identical(self, old self)
   }
 
-  if @stage != :interview { return }
-  @rulings.push(Ruling { asked: @asked, visa })
+  if @stage != :interview or (home is none) == (@day() == :saturday) { return }
+  @rulings.push(Ruling { asked: @asked, visa, home })
   @stage = :stamped
 }
 
@@ -95,7 +107,7 @@ pub fn Career.move_on(edit self) {
   match @stage {
     :memo => @stage = :interview
     :stamped if (@number + 1) % visitors_per_day == 0 => @stage = :postcards
-    :postcards if @number + 1 == visitors_per_week => @stage = :review
+    :postcards if @number + 1 >= visitors_per_week => @stage = :review
     :stamped | :postcards => {
       @stage = if @stage == :stamped { :interview } else { :memo }
       @number += 1
@@ -103,6 +115,22 @@ pub fn Career.move_on(edit self) {
     }
     :interview | :review => {}
   }
+}
+
+pub fn Career.can_work_saturday(self) -> Bool { @stage == :review and @day() == :friday }
+
+pub fn Career.work_saturday(edit self) {
+  // Only Friday's review leads to Saturday's memo.
+  claim if old @stage == :review and old @rulings.size == 15 {
+    @stage == :memo and @day() == :saturday and @asked.is_empty() and @rulings == old @rulings
+  } else {
+    identical(self, old self)
+  }
+
+  if not @can_work_saturday() { return }
+  @stage = :memo
+  @number += 1
+  @asked = []
 }
 
 // Postcards come after closing time, so today's visitors haven't written yet.

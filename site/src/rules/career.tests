@@ -51,3 +51,46 @@ test "there are three questions on Monday, one on Friday, and two in between" {
 
   expect allowed == [3, 3, 3, 2, 2, 2, 2, 2, 2, 2, 2, 2, 1, 1, 1]
 }
+
+fn at_review() -> Career {
+  var career = at_desk(14)
+  career.stamp(:party)
+  while career.stage != :review { career.move_on() }
+  career
+}
+
+test "Saturday is a memo, three visitors and their postcards, and then the review for good" {
+  var career = at_review(), seen = List<(Stage, Int)>()
+  for _ in 0..10 {
+    career.work_saturday()
+    seen.push((career.stage, career.postcards_delivered()))
+    if career.stage == :interview { career.stamp(:work, home: :vega) } else { career.move_on() }
+  }
+
+  visit: List<(Stage, Int)> = [(:interview, 15), (:stamped, 15)]
+  ending: List<(Stage, Int)> = [(:postcards, 18), (:review, 18), (:review, 18)]
+  expect seen == [(Stage.memo, 15)] + visit.repeat(3) + ending
+}
+
+test "Saturday allows two questions, and takes no visa without a home" {
+  var career = at_review()
+  career.work_saturday()
+  career.move_on()
+  for cue in Show.all { career.ask(cue) }
+  career.stamp(:work)
+  expect career.stage == :interview
+  career.stamp(:work, home: :vega)
+  expect career.rulings.last() == Ruling { asked: [:western, :quiz], visa: :work, home: :vega }
+
+  text = json.encode(career)
+  expect json.try_decode<Career>(text) == career
+  expect json.try_decode<Career>(text.replace(`"vega"`, "null")) is none
+}
+
+test "a weekday takes no home, and has no way to Saturday" {
+  before = at_desk(each(0, 14))
+  var career = copy before
+  career.stamp(:work, home: :vega)
+  career.work_saturday()
+  expect career == before
+}

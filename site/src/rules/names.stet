@@ -17,5 +17,5 @@ pub fn visitor_name(edition: Edition, number: CaseNumber) -> Text {
 }
 
 test "a week's visitors all have different names" (edition: Edition) {
-  expect Set.of(List.filled_by(15, number => visitor_name(edition, number))).size == 15
+  expect Set.of(List.filled_by(18, number => visitor_name(edition, number))).size == 18
 }

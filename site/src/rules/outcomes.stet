@@ -20,8 +20,9 @@ pub type Outcome {
 }
   // This is what makes it safe to take an early visitor's lines literally.
   claim @day.allows_borrowing() or @case.borrows_nothing()
-  // These make it safe to take any day's greeting literally, and to look its answers up.
+  // This makes it safe to look its answers up.
   claim is_well_formed(@case.guide)
+  claim (@ruling.home is not none) == (@day == :saturday)
 
 // Lists the visitors whose postcards have come, in the order that they arrived at the desk.
 pub fn delivered(week: Week, career: Career) -> List<Outcome> {
@@ -42,6 +43,9 @@ pub fn delivered(week: Week, career: Career) -> List<Outcome> {
 }
 
 pub fn Outcome.fit(self) -> Fit { @case.visitor.need.fit(@ruling.visa) }
+
+// Only Saturday's visas are stamped with a home.
+pub fn Outcome.has_right_home(self) -> Bool { @ruling.home == @case.visitor.world }
 
 // What a player can read from the guide. Monday's and Tuesday's lines are taken literally, unless
 // an edited save names a card that wasn't dealt. From Wednesday on, an answer may be borrowed.
@@ -95,11 +99,16 @@ pub fn Outcome.was_guess(self) -> Bool {
   open.size > 1
 }
 
-// A gold star is for a right visa that one well-chosen question made certain.
+// A gold star is for a right visa, and on Saturday a right home, that one well-chosen question made
+// certain.
 pub fn Outcome.has_star(self) -> Bool {
   claim result
-    == (@ruling.visa == @case.visitor.need and @ruling.asked.size == 1 and not @is_in_doubt())
+    == (@ruling.visa == @case.visitor.need
+      and (@day != :saturday or @ruling.home == @case.visitor.world)
+      and @ruling.asked.size == 1
+      and not @is_in_doubt())
 
+  if @day == :saturday and not @has_right_home() { return false }
   @fit() == :exact and @ruling.asked.size == 1 and not @was_guess()
 }
 
@@ -163,6 +172,7 @@ pub proof fn a_best_card_earns_a_star(outcome: Outcome, cue: Show) {
 
   require outcome.recommended_cues().has(cue)
   require outcome.ruling.asked == [cue] and outcome.ruling.visa == case.visitor.need
+  require outcome.day != :saturday or outcome.ruling.home == case.visitor.world
 
   claim outcome.has_star()
 
@@ -204,14 +214,17 @@ pub proof fn following_the_memos_is_no_guess(outcome: Outcome, found: Meaning) {
 pub proof fn following_the_handbook_is_no_guess(outcome: Outcome, found: Meaning) {
   spec asked = outcome.ruling.asked
 
-  require outcome.day is :wednesday | :thursday | :friday
+  require outcome.day is :wednesday | :thursday | :friday | :saturday
   require every meaning: Meaning {
     (meaning == found) == fits_with_twins(outcome.case, meaning, asked)
   }
 
   claim found == outcome.case.visitor.meaning()
   claim not outcome.was_guess()
-  claim outcome.has_star() == (outcome.ruling.visa == found.need and asked.size == 1)
+  claim outcome.has_star()
+    == (outcome.ruling.visa == found.need
+      and (outcome.day != :saturday or outcome.ruling.home == found.home)
+      and asked.size == 1)
 
   prove every meaning in outcome.left_open(asked) { meaning == found }
 }

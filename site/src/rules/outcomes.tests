@@ -1,6 +1,9 @@
+import sim
 import ./needs { Need }
+import ./overtime_model { expected_answer, expected_meanings }
 import ./samples { small_guide }
 import ./speech { Visitor }
+import ./worlds { World }
 
 fn outcome_of(asked: List<Show>, visa: Need) -> Outcome {
   visitor = Visitor { world: :arcturus, costume: :western, need: :doctor }
@@ -86,4 +89,73 @@ test "a save that names a card from outside the hand still leaves the true need 
   }
 
   expect borrowed > 0
+}
+
+// The ticket's Saturday visitors use edition 35's guide, but aren't the ones that it deals.
+fn smudged(visitor: Visitor, homes: [World], cues: [Show]) -> Case {
+  cases.open(week.generate(35).guide, visitor, homes, cues) else panic("the case is unfair")
+}
+
+pub fn cowboy(need: Need, world: World) -> Case {
+  smudged(Visitor { world, costume: :western, need }, [:vega, :pollux], [:quiz, :crime, :cookery])
+}
+
+pub fn captain(need: Need, world: World) -> Case {
+  smudged(Visitor { world, costume: :space, need }, [:altair, :pollux], [:quiz, :crime, :soap])
+}
+
+pub fn on_saturday(case: Case, asked: [Show], visa: Need, home: World) -> Outcome {
+  Outcome { name: "Stay Tuned", day: :saturday, case, ruling: Ruling { asked, visa, home } }
+}
+
+test "a Saturday star takes the right visa and the right home, which also count apart" {
+  case = cowboy(:supper, :pollux)
+  (visa, home, marks) = each(
+    (Need.supper, World.pollux, (Fit.exact, true, true)),
+    (Need.supper, World.vega, (Fit.exact, false, false)),
+    (Need.party, World.pollux, (Fit.close, true, false)),
+  )
+
+  outcome = on_saturday(case, [:cookery], visa, home)
+  expect (outcome.fit(), outcome.has_right_home(), outcome.has_star()) == marks
+  expect not outcome.was_guess()
+}
+
+test "knowing the need but not the home is a guess" {
+  outcome = on_saturday(cowboy(:supper, :pollux), [:crime], :supper, :pollux)
+  expect outcome.fit() == :exact and outcome.has_right_home()
+  expect outcome.was_guess() and not outcome.has_star()
+}
+
+test "a Saturday visitor speaks from its true home" {
+  for case in [cowboy(:supper, :vega), cowboy(:work, :vega), cowboy(:supper, :pollux)] {
+    expect case.answer(:greeting) == "This town ain’t big enough for the both of us."
+  }
+
+  expect cowboy(:supper, :pollux).answer(:cue(:cookery))
+    == "Soon everything you see will be in flames."
+  expect cowboy(:supper, :vega).answer(:cue(:cookery))
+    == "There will be nothing left but the bones."
+  expect cowboy(:supper, :pollux).answer(:cue(:crime)) is none
+  expect cowboy(:work, :vega).answer(:cue(:crime))
+    == "I know where you live, and I know when you’re home."
+  expect captain(:refuge, :pollux).answer(:greeting) == "The rest of the fleet is right behind me."
+}
+
+test "any Saturday is judged as the plain model says" (edition: week.Edition) {
+  set_time_limit(120s)
+  for case in week.generate(edition).cases[15..] {
+    asked = sim.one_of([[], [0], [1], [2], [0, 1], [2, 0], [1, 2]]).map(place => case.cues[place])
+    possible =
+      expected_meanings(case.guide, case.visitor.costume, case.answer(:greeting), case.homes)
+    left = possible.filter(meaning => {
+      asked.all(cue => expected_answer(case.guide, meaning, cue) == case.answer(:cue(cue)))
+    })
+
+    for stamped in possible {
+      outcome = on_saturday(case, asked, stamped.need, stamped.home)
+      expect outcome.left_open(asked) == left and outcome.was_guess() == (left.size > 1)
+      expect outcome.has_star() == (left == [stamped] and asked.size == 1)
+    }
+  }
 }

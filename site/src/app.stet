@@ -2,6 +2,7 @@ import widgets/dialog
 import widgets/tooltips
 import ./game
 import ./rules/career { Career, Stage }
+import ./rules/evidence
 import ./rules/outcomes { delivered }
 import ./rules/week { Week, visitors_per_day }
 import ./screens/desk { Desk }
@@ -47,7 +48,7 @@ view Screen(week: Week, career: Career) {
     :review => <Review career={career} outcomes={delivered(week, career)}/>
     :interview | :stamped => <Desk
       key="{career.edition}-{career.number}"
-      case={week.cases[career.number]}
+      seen={evidence.gather(week.cases[career.number], career.asked)}
       career={career}
     />
   }

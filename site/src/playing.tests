@@ -16,10 +16,16 @@ pub fn open_desk(edition: Int = 42) -> BrowserTab {
 }
 
 // Gives everyone a Party visa, until the visitor with this number has reached this stage.
+// Saturday's luggage all goes to Vega.
 pub fn played_to(edition: Edition, number: Int, stage: Stage) -> Career {
   var played = Career(edition)
   while played.number < number or played.stage != stage {
-    if played.stage == :interview { played.stamp(:party) } else { played.move_on() }
+    match played.stage {
+      :interview if played.day() == :saturday => played.stamp(:party, home: :vega)
+      :interview => played.stamp(:party)
+      :review => played.work_saturday()
+      else => played.move_on()
+    }
   }
 
   played
@@ -30,6 +36,9 @@ pub fn open_at(career: Career?) -> BrowserTab {
   tab.store(:local, "arrivals", `{"career":` + json.encode(career) + `}`)
   tab
 }
+
+// The first of these visitors is a cowboy from Vega or Pollux, who means Work from Vega.
+pub fn open_saturday() -> BrowserTab { open_at(played_to(35, 15, :interview)) }
 
 pub fn stamp(tab: BrowserTab, visa: Str) {
   tab.click(css(".rack button", text: visa))

@@ -1,12 +1,16 @@
 // The view through the desk's window: the spaceport, the queue and the visitor.
-import ../rules/speech { Visitor }
+import ../rules/shows { Show }
+import ../rules/worlds { World }
 import ./alien { Alien, Mood }
+import ./quarantine { QuarantineSuit }
 
-pub view Booth(visitor: Visitor, mood: Mood, waiting: Int) {
+pub view Booth(homes: [World], costume: Show, mood: Mood, waiting: Int) {
+  origin = if homes is [only] { "from {only.label}" } else { "in a quarantine suit" }
+
   <svg
     viewBox="0 0 400 320"
     role="img"
-    aria-label="A visitor from {visitor.world.label}, dressed as {visitor.costume.costume}"
+    aria-label="A visitor {origin}, dressed as {costume.costume}"
   >
     <Spaceport/>
     for place in 0..waiting {
@@ -20,7 +24,11 @@ pub view Booth(visitor: Visitor, mood: Mood, waiting: Int) {
     }
     <g class="arrival">
       <g transform="translate(200 156)">
-        <Alien world={visitor.world} costume={visitor.costume} mood={mood}/>
+        if homes is [world] {
+          <Alien world={world} costume={costume} mood={mood}/>
+        } else {
+          <QuarantineSuit costume={costume} mood={mood}/>
+        }
       </g>
     </g>
     <g stroke="#1c1a24" stroke-width="3" stroke-linejoin="round">

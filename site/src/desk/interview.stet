@@ -2,19 +2,25 @@
 import icons { Icon }
 import ../game
 import ../rules/career { Career }
-import ../rules/cases { Case }
+import ../rules/evidence { Evidence }
 import ../rules/shows { Show }
 import ../rules/speech { Prompt }
 import ./readings { Readings }
 
-pub view Interview(case: Case, career: Career, on.look_up: Text, on.browse: Show) {
+pub view Interview(seen: Evidence, career: Career, on.look_up: Text, on.browse: Show) {
   <section class="interview" aria-label="Interview" tabindex="-1">
     <ol class="transcript" aria-live="polite">
-      <Exchange case={case} prompt={:greeting} on.look_up={on.look_up(value)}/>
-      for cue in career.asked {
+      <Exchange
+        seen={seen}
+        prompt={:greeting}
+        answer={seen.greeting}
+        on.look_up={on.look_up(value)}
+      />
+      for place, cue in career.asked key place {
         <Exchange
-          case={case}
+          seen={seen}
           prompt={:cue(cue)}
+          answer={seen.answers[place]}
           on.look_up={on.look_up(value)}
           on.browse={on.browse(cue)}
         />
@@ -25,7 +31,7 @@ pub view Interview(case: Case, career: Career, on.look_up: Text, on.browse: Show
         "Cue cards · {career.questions_left().with_noun("question", "questions")} left"
       </h2>
       <ul class="cues">
-        for cue in case.cues {
+        for cue in seen.cues {
           if career.can_ask(cue) { <CueCard show={cue} on.browse={on.browse(cue)}/> }
         }
       </ul>
@@ -33,7 +39,7 @@ pub view Interview(case: Case, career: Career, on.look_up: Text, on.browse: Show
   </section>
 }
 
-view Exchange(case: Case, prompt: Prompt, on.look_up: Text, on.browse) {
+view Exchange(seen: Evidence, prompt: Prompt, answer: Text?, on.look_up: Text, on.browse) {
   <li>
     <p class="question">
       match prompt {
@@ -42,12 +48,12 @@ view Exchange(case: Case, prompt: Prompt, on.look_up: Text, on.browse) {
       }
     </p>
     <div class="answer">
-      if case.answer(prompt) is some(line) {
+      if answer is some(line) {
         <blockquote>"“{line}”"</blockquote>
         <button class="link" aria-label="Look up “{line}”" on.click={on.look_up(line)}>
           <Icon name={icons.search}/>"Look up"
         </button>
-        <Readings case={case} line={line}/>
+        <Readings seen={seen} line={line}/>
       } else {
         <p class="static">"It opens its mouth, and static comes out."</p>
         <button class="link" on.click={on.browse()}>

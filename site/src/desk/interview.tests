@@ -1,5 +1,5 @@
 import test_tabs { css }
-import ../playing { ask_cookery, ask_crime, open_desk, stamp, work_monday }
+import ../playing { ask_cookery, ask_crime, open_desk, open_saturday, stamp, work_monday }
 
 with test_tabs
 
@@ -48,8 +48,34 @@ test "on Tuesday a far visitor can answer with static, and there's no third ques
   tab.click("Next visitor")
   tab.click(ask_cookery)
   expect tab.is_visible("It opens its mouth, and static comes out.")
+  expect tab.count(css(".alien[data-mood=blank]")) == 1
   tab.click("See what it missed")
   expect tab.texts(css(".tally")) == ["Madame Flambé: 8 episodes. Groombridge has received 2."]
   tab.click(css(".show-quiz .ask"))
+  expect tab.is_visible("Cue cards · 0 questions left") and tab.count(css(".ask")) == 0
+}
+
+test "Saturday's visitor has two homes in its passport, and a suit over its face" {
+  tab = open_saturday()
+  expect tab.texts(css(".clock")) == ["Saturday · visitor 1 of 3"]
+  expect tab.texts(css(".passport dd"))[1..]
+    == ["Vega, 25 light-years", "TV up to 1974", "Pollux, 34 light-years", "TV up to 1965"]
+  expect tab.count(css(".alien, [data-world]")) == 0
+  expect tab.count(css(".suit[data-costume=western]")) == 1
+  expect tab.attribute(css(".window svg"), "aria-label")
+    == "A visitor in a quarantine suit, dressed as a cowboy"
+  expect tab.texts(css(".answer blockquote"))
+    == ["“This town ain’t big enough for the both of us.”"]
+}
+
+test "Saturday offers three cards, and no third question" {
+  tab = open_saturday()
+  expect tab.is_visible("Cue cards · 2 questions left") and tab.count(css(".ask")) == 3
+  tab.click(css(".show-quiz .ask"))
+  tab.click(css(".show-space .ask"))
+  expect tab.texts(css(".answer blockquote"))[1..] == [
+    "“You are about to lose everything you own!”",
+    "“The rest of the fleet is right behind me.”",
+  ]
   expect tab.is_visible("Cue cards · 0 questions left") and tab.count(css(".ask")) == 0
 }

@@ -8,6 +8,8 @@ dl > div { display: block; }
 dt { font-size: 0.62rem; color: var(--teal); }
 dd { font: 700 0.92rem / 1.2 var(--typewriter); }
 dd span { white-space: nowrap; }
+.smudged { background: radial-gradient(ellipse 42% 50% at 40% 50%, #27479a38, transparent); }
+.latest { font-weight: 400; }
 .unstamped { display: grid; place-content: center; width: 6.2rem; height: 6.2rem; color: var(--teal); border: 2px dashed; border-radius: 50%; }
 
 @media (prefers-reduced-motion: no-preference) {

@@ -5,20 +5,19 @@ import ../desk/passport { Passport }
 import ../desk/reminder { Reminder }
 import ../desk/stamps { Stamps }
 import ../rules/career { Career }
-import ../rules/cases { Case }
+import ../rules/evidence { Evidence }
 import ../rules/names { visitor_name }
 import ../rules/week { visitors_per_day }
 import ../shelf/shelf { Bookmark, Shelf }
 
 // Any visa delights a visitor, who can't read it. The truth comes out in the postcard.
-fn mood_at_desk(case: Case, career: Career) -> Mood {
+fn mood_at_desk(seen: Evidence, career: Career) -> Mood {
   if career.stage == :stamped { return :happy }
-  cue = career.asked.last() else return :talking
-  if case.answer(:cue(cue)) is none { :blank } else { :talking }
+  if seen.answers.last() is some(none) { :blank } else { :talking }
 }
 
-pub view Desk(case: Case, career: Career) {
-  var bookmark = Bookmark { show: case.visitor.costume }
+pub view Desk(seen: Evidence, career: Career) {
+  var bookmark = Bookmark { show: seen.costume }
   live issued = career.rulings.get(career.number)?.visa
   live waiting = visitors_per_day - 1 - career.number % visitors_per_day
 
@@ -30,18 +29,23 @@ pub view Desk(case: Case, career: Career) {
 
   <main class="desk">
     <div class="window">
-      <Booth visitor={case.visitor} mood={mood_at_desk(case, career)} waiting={@waiting}/>
+      <Booth
+        homes={seen.homes}
+        costume={seen.costume}
+        mood={mood_at_desk(seen, career)}
+        waiting={@waiting}
+      />
     </div>
     <div class="papers">
       <Passport
         name={visitor_name(career.edition, career.number)}
-        world={case.visitor.world}
+        homes={seen.homes}
         issued={@issued}
       />
     </div>
     <div id="talk" class="talk">
       <Interview
-        case={case}
+        seen={seen}
         career={career}
         on.look_up={open_guide(Bookmark { show: @bookmark.show, words: value })}
         on.browse={open_guide(Bookmark { show: value })}
@@ -49,7 +53,7 @@ pub view Desk(case: Case, career: Career) {
       <Reminder career={career}/>
     </div>
     <div class="books">
-      <Shelf episodes={case.guide} world={case.visitor.world} bookmark={edit @bookmark}/>
+      <Shelf episodes={seen.guide} world={seen.homes[0]} bookmark={edit @bookmark}/>
       <button class="link return" on.click={Window.scroll_into_view("talk")}>
         "Back to the interview"
       </button>

@@ -5,6 +5,7 @@ import ./rules/career { Career }
 import ./rules/needs { Need }
 import ./rules/shows { Show }
 import ./rules/week { Edition }
+import ./rules/worlds { World }
 
 // The notes are the player's pencil marks in the guide, by the episode's title.
 data Save { career: Career? = none, notes: Map<Text, Need> = Map() }
@@ -38,7 +39,7 @@ pub fn resign(shown: Career) { change_unless_stale(shown, saved => saved = Save 
 
 pub fn ask(cue: Show) { play(career => career.ask(cue)) }
 
-pub fn stamp(visa: Need) { play(career => career.stamp(visa)) }
+pub fn stamp(visa: Need, home: World?) { play(career => career.stamp(visa, home: home)) }
 
 pub fn move_on() { play(career => career.move_on()) }
 

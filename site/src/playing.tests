@@ -45,6 +45,12 @@ pub fn stamp(tab: BrowserTab, visa: Str) {
   tab.click("Stamp the {visa} visa")
 }
 
+pub fn stamp_with_home(tab: BrowserTab, visa: Str, home: Str) {
+  tab.click(css(".rack button", text: visa))
+  tab.click(css(".tags button", text: home))
+  tab.click("Stamp {visa} and {home}")
+}
+
 // The first visitor gets the right visa for a gold star, the second its twin, and the third
 // neither.
 pub fn work_monday(tab: BrowserTab) {

@@ -10,6 +10,7 @@ dd { font: 700 0.92rem / 1.2 var(--typewriter); }
 dd span { white-space: nowrap; }
 .smudged { background: radial-gradient(ellipse 42% 50% at 40% 50%, #27479a38, transparent); }
 .latest { font-weight: 400; }
+.luggage { width: 6.2rem; margin-top: 0.3rem; font: 700 0.75rem / 1.2 var(--typewriter); text-align: center; color: var(--pen); }
 .unstamped { display: grid; place-content: center; width: 6.2rem; height: 6.2rem; color: var(--teal); border: 2px dashed; border-radius: 50%; }
 
 @media (prefers-reduced-motion: no-preference) {

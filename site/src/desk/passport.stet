@@ -1,8 +1,8 @@
 import ../art/visa { Visa }
-import ../rules/needs { Need }
+import ../rules/career { Ruling }
 import ../rules/worlds { World }
 
-pub view Passport(name: Str, homes: [World], issued: Need?) {
+pub view Passport(name: Str, homes: [World], issued: Ruling?) {
   <section class="passport" aria-label="Passport">
     <dl>
       <div><dt class="eyebrow">"Name"</dt><dd>{name}</dd></div>
@@ -24,8 +24,11 @@ pub view Passport(name: Str, homes: [World], issued: Need?) {
         }
       }
     </dl>
-    if issued is some(need) {
-      <Visa need={need}/>
+    if issued is some(ruling) {
+      <div>
+        <Visa need={ruling.visa}/>
+        if ruling.home is some(home) { <p class="luggage">"Luggage to {home.label}"</p> }
+      </div>
     } else {
       <p class="eyebrow unstamped">"No visa"</p>
     }

@@ -15,4 +15,12 @@
 .rack button:hover:enabled { translate: 0 -2px; }
 .rack button[aria-pressed="true"] { translate: 0 -4px; rotate: -4deg; opacity: 1; }
 .rack button[aria-pressed="true"] span { color: white; background: var(--need); box-shadow: 0 0 0 2px var(--paper); }
+
+/* Each home is a luggage tag. */
+.tags { display: grid; grid-template-columns: repeat(2, minmax(0, 1fr)); gap: 0.5rem; }
+.tags button {
+  display: flex; gap: 0.35rem; align-items: center; justify-content: center; padding: 0.5rem 0.3rem;
+  font-size: 0.88rem; font-weight: 700; color: var(--ink); background: var(--manila); border-radius: 1.2rem 0.3rem 0.3rem 1.2rem;
+}
+.tags button[aria-pressed="true"] { color: white; background: var(--pen); box-shadow: 0 0 0 2px var(--paper); rotate: -3deg; opacity: 1; }
 p { padding: 0.7rem 0; font-size: 0.9rem; text-align: center; color: var(--mint); }

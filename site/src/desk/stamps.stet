@@ -2,17 +2,21 @@
 import icons { Icon }
 import ../art/need_icon { NeedIcon }
 import ../game
+import ../rules/career { Ruling }
 import ../rules/needs { Need }
+import ../rules/worlds { World }
 
-pub view Stamps(issued: Need?, is_last_today: Bool) {
+pub view Stamps(homes: [World], issued: Ruling?, is_last_today: Bool) {
   var held: Need? = none
+  var home: World? = none
+  live is_smudged = homes.size > 1
 
   <section class="stamps" aria-label="Visa stamps">
     <div class="rack">
       for need in Need.all {
         <button
           class="plain need-{need.name}"
-          aria-pressed={if issued is none { @held == need } else { issued == need }}
+          aria-pressed={if issued is none { @held == need } else { issued?.visa == need }}
           disabled={issued is not none}
           on.click={@held = need}
         >
@@ -20,15 +24,36 @@ pub view Stamps(issued: Need?, is_last_today: Bool) {
         </button>
       }
     </div>
+    if @is_smudged {
+      <div class="tags" role="group" aria-label="Home">
+        for world in homes {
+          <button
+            class="plain"
+            aria-pressed={if issued is none { @home == world } else { issued?.home == world }}
+            disabled={issued is not none}
+            on.click={@home = world}
+          >
+            <Icon name={icons.luggage}/>"{world.label}"
+          </button>
+        }
+      </div>
+    }
     if issued is not none {
       <button class="go" autofocus on.click={game.move_on()}>
         if is_last_today { "Close the desk" } else { "Next visitor" }
         <Icon name={icons.arrow_right}/>
       </button>
-    } else if @held is some(visa) {
-      <button class="go" on.click={game.stamp(visa)}>
-        <Icon name={icons.stamp}/>"Stamp the {visa.label} visa"
+    } else if @held is some(visa) and (@home is not none or not @is_smudged) {
+      <button class="go" on.click={game.stamp(visa, @home)}>
+        <Icon name={icons.stamp}/>
+        if @home is some(world) {
+          "Stamp {visa.label} and {world.label}"
+        } else {
+          "Stamp the {visa.label} visa"
+        }
       </button>
+    } else if @is_smudged {
+      <p>"Pick a stamp and a home when you know both."</p>
     } else {
       <p>"Pick a stamp when you know what it wants."</p>
     }

@@ -1,5 +1,5 @@
 import test_tabs { css, open_tab }
-import ../playing { ask_cookery, ask_crime, open_desk, stamp }
+import ../playing { ask_cookery, ask_crime, open_desk, open_saturday, stamp, stamp_with_home }
 
 with test_tabs
 
@@ -44,4 +44,37 @@ test "two tabs share one desk, so a stamp that's held in one can't land on a lat
   first.click("Next visitor")
   expect second.texts(css(".clock")) == ["Monday · visitor 2 of 3"]
   expect second.is_visible("Pick a stamp when you know what it wants.")
+}
+
+test "on Saturday nothing starts out picked, and a visa or a home alone can't be stamped" {
+  tab = open_saturday()
+  expect tab.texts(css(".tags button")) == ["Vega", "Pollux"]
+  expect tab.count(css(".stamps [aria-pressed=true]")) == 0
+  tab.click(css(".stamps button", text: each("Supper", "Pollux")))
+  expect tab.count(css(".stamps [aria-pressed=true]")) == 1 and tab.count(css(".stamps .go")) == 0
+}
+
+test "the last visa and home to be picked are stamped together, and stay in the passport" {
+  tab = open_saturday()
+  for pick in ["Vega", "Party", "Pollux", "Supper"] { tab.click(css(".stamps button", text: pick)) }
+  tab.click("Stamp Supper and Pollux")
+  tab.reload()
+  expect tab.texts(css(".passport .visa strong, .luggage")) == ["Supper", "Luggage to Pollux"]
+  expect tab.texts(css(".stamps [aria-pressed=true]")) == ["Supper", "Pollux"]
+  expect tab.is_disabled(css(".tags button", text: "Vega"))
+  expect tab.count(css(".suit[data-mood=happy]")) == 1 and tab.count(css(".alien")) == 0
+}
+
+test "a home that's held in one tab can't land on a later visitor" {
+  first = open_saturday()
+  second = open_tab("/")
+  second.click(css(".tags button", text: "Pollux"))
+  stamp_with_home(first, "Work", "Vega")
+  first.click("Next visitor")
+  for tab in [first, second] {
+    expect tab.texts(css(".tags button")) == ["Altair", "Arcturus"]
+    expect tab.count(css(".stamps [aria-pressed=true]")) == 0
+    tab.click(css(".rack button", text: "Work"))
+    expect tab.is_visible("Pick a stamp and a home when you know both.")
+  }
 }

@@ -18,7 +18,7 @@ fn mood_at_desk(seen: Evidence, career: Career) -> Mood {
 
 pub view Desk(seen: Evidence, career: Career) {
   var bookmark = Bookmark { show: seen.costume }
-  live issued = career.rulings.get(career.number)?.visa
+  live issued = career.rulings.get(career.number)
   live waiting = visitors_per_day - 1 - career.number % visitors_per_day
 
   // On a phone the guide is below the interview, so it has to be brought into view.
@@ -59,7 +59,7 @@ pub view Desk(seen: Evidence, career: Career) {
       </button>
     </div>
     <div class="blotter">
-      <Stamps issued={@issued} is_last_today={@waiting == 0}/>
+      <Stamps homes={seen.homes} issued={@issued} is_last_today={@waiting == 0}/>
     </div>
   </main>
 }

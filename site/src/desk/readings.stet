@@ -2,16 +2,28 @@
 import ../art/need_icon { NeedIcon }
 import ../game
 import ../rules/evidence { Evidence }
+import ../rules/worlds { Reach, World, reach }
+
+fn seen_by(homes: [World], reached: Reach) -> Text {
+  [nearer, _] = homes else return ""
+  match reached {
+    :everywhere => " (both homes)"
+    :nearer_only => " (only {nearer.label})"
+    :nowhere => " (neither home)"
+  }
+}
 
 pub view Readings(seen: Evidence, line: Str) {
   <ul class="readings" aria-label="Your notes on this line’s scenes">
     for episode in seen.guide.filter(each => each.line == line) {
-      if not seen.homes.any(home => home.has_received(episode.aired)) {
-        <li class="unseen">"{episode.aired} not seen"</li>
+      reached = reach(seen.homes, episode.aired)
+      audience = seen_by(seen.homes, reached)
+      if reached == :nowhere {
+        <li class="unseen">"{episode.aired} not seen{audience}"</li>
       } else if game.notes.get(episode.title) is some(need) {
-        <li class="noted need-{need.name}"><NeedIcon need={need}/>"{need.label}"</li>
+        <li class="noted need-{need.name}"><NeedIcon need={need}/>"{need.label}{audience}"</li>
       } else {
-        <li>"{episode.aired}?"</li>
+        <li>"{episode.aired}?{audience}"</li>
       }
     }
   </ul>

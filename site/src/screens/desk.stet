@@ -53,7 +53,7 @@ pub view Desk(seen: Evidence, career: Career) {
       <Reminder career={career}/>
     </div>
     <div class="books">
-      <Shelf episodes={seen.guide} world={seen.homes[0]} bookmark={edit @bookmark}/>
+      <Shelf episodes={seen.guide} homes={seen.homes} bookmark={edit @bookmark}/>
       <button class="link return" on.click={Window.scroll_into_view("talk")}>
         "Back to the interview"
       </button>

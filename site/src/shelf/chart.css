@@ -6,6 +6,7 @@ text { font-size: 11px; text-anchor: middle; fill: white; }
 .world { text-anchor: end; fill: #aab4dc; }
 .home { font-weight: 700; fill: var(--mustard); }
 .horizon { stroke: var(--mustard); stroke-width: 2; }
+.farther { stroke-dasharray: 8 5; }
 
 .thread { cursor: pointer; }
 .thread line { stroke: #7f8cc4; stroke-width: 3; }

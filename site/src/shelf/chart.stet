@@ -4,7 +4,7 @@ import ../art/need_icon { NeedIcon }
 import ../game
 import ../rules/guide { Episode }
 import ../rules/shows { Show }
-import ../rules/worlds { World, this_year }
+import ../rules/worlds { World, reach, this_year }
 
 const width = 500
 const earth_y = 560
@@ -18,20 +18,25 @@ fn height_of(episode: Episode) -> Int { height_at(this_year - episode.aired) }
 
 fn lane_center(show: Show) -> Int { 38 + lane_width * Int(show) }
 
-pub view Chart(episodes: [Episode], world: World, on.look_up: Text) {
+pub view Chart(episodes: [Episode], homes: [World], on.look_up: Text) {
   <figure>
     <figcaption>
-      "Episodes above the gold line have reached {world.label}. Those on one thread share a quotation. Pick a thread to read it."
+      if homes is [nearer, farther] {
+        "Episodes above the solid line have reached {nearer.label}, and above the dashed line, {farther.label} too. "
+      } else {
+        "Episodes above the gold line have reached {homes[0].label}. "
+      }
+      "Those on one thread share a quotation. Pick a thread to read it."
     </figcaption>
     <svg viewBox="0 0 {width} 580" role="group" aria-label="Broadcasts on their way from Earth">
-      <Space home={world}/>
+      <Space homes={homes}/>
       for show in Show.all {
         <text x={lane_center(show)} y="15" class="lane">"{show.genre}"</text>
         threads = episodes.filter(episode => episode.show == show).group_by(episode => episode.line)
         for index, scenes in threads.values() key index {
           <Thread
             scenes={scenes}
-            world={world}
+            homes={homes}
             x={lane_center(show) + thread_gap * (index - 1)}
             on.pick={on.look_up(scenes[0].line)}
           />
@@ -41,17 +46,36 @@ pub view Chart(episodes: [Episode], world: World, on.look_up: Text) {
   </figure>
 }
 
-view Space(home: World) {
-  // The line runs half a year below the world, so that no episode sits exactly on it.
-  horizon = height_at(home.light_years) + light_year / 2
+// The line runs half a year below the world, so that no episode sits exactly on it.
+fn horizon(home: World) -> Int { height_at(home.light_years) + light_year / 2 }
 
-  <rect width={width} height={horizon} fill="#2c3a70"/>
+view Space(homes: [World]) {
+  for place, home in homes key place {
+    <rect
+      width={width}
+      height={horizon(home)}
+      fill={if place == 0 { "#2c3a70" } else { "#3a4a88" }}
+    />
+  }
   for show in Show.all {
     <rect x={lane_center(show) - 31} width="62" height={earth_y} fill="white" opacity="0.05"/>
   }
-  <line class="horizon" x2={width} y1={horizon} y2={horizon}/>
+  for place, home in homes key place {
+    <line
+      class="horizon"
+      class.farther={place > 0}
+      x2={width}
+      y1={horizon(home)}
+      y2={horizon(home)}
+    />
+  }
   for world in World.all {
-    <text x={width - 6} y={height_at(world.light_years)} class="world" class.home={world == home}>
+    <text
+      x={width - 6}
+      y={height_at(world.light_years)}
+      class="world"
+      class.home={homes.has(world)}
+    >
       "{world.label} {world.light_years}"
     </text>
   }
@@ -61,16 +85,19 @@ view Space(home: World) {
 }
 
 // The scenes that share one line, oldest first.
-view Thread(scenes: [Episode], world: World, x: Int, on.pick) {
+view Thread(scenes: [Episode], homes: [World], x: Int, on.pick) {
   first = scenes.first() else return
   last = scenes.last() else return
-  received = scenes.count(scene => world.has_received(scene.aired))
+  tallies = homes.map(home => {
+    tally = "{scenes.count(scene => home.has_received(scene.aired))} of {scenes.size} received"
+    if homes.size > 1 { "{tally} on {home.label}" } else { tally }
+  })
 
   <g
     class="thread"
     role="button"
     tabindex="0"
-    aria-label="“{first.line}” {received} of {scenes.size} received"
+    aria-label="“{first.line}” {tallies.join(", ")}"
     data-tip="“{first.line}”"
     on.click={on.pick()}
     on.keydown.enter={on.pick()}
@@ -80,7 +107,7 @@ view Thread(scenes: [Episode], world: World, x: Int, on.pick) {
     for scene in scenes {
       <g
         class="bead"
-        class.in-transit={not world.has_received(scene.aired)}
+        class.in-transit={reach(homes, scene.aired) == :nowhere}
         transform="translate({x} {height_of(scene)})"
       >
         if game.notes.get(scene.title) is some(need) {

@@ -25,6 +25,10 @@ pub view Handbook() {
         <strong>"You never have to guess. "</strong>
         "At least one of your cue cards gets a different answer for everything that the greeting could mean. Settle a case with one question to earn a gold star."
       </li>
+      <li>
+        <strong>"On Saturday, passports are smudged. "</strong>
+        "One of the two homes is true, so a meaning is a need and a home. A greeting has one for each of its scenes that has reached each home, and an answer leaves those that would have given it. Stamp a visa and a home together. A gold star takes both."
+      </li>
     </ol>
     <h2>"The eight visas, in their twins"</h2>
     <ul class="visas">

@@ -1,5 +1,5 @@
 import test_tabs { css }
-import ../playing { open_desk, work_day, work_monday }
+import ../playing { open_desk, open_saturday, work_day, work_monday }
 
 with test_tabs
 
@@ -14,4 +14,10 @@ test "the handbook and the memo agree that borrowing starts on Wednesday" {
   tab.click("On to tomorrow")
   expect tab.has_text(css(".memo"), "Wednesday’s memo")
   expect tab.has_text(css(".memo"), "from today, an answer may be borrowed.")
+}
+
+test "the handbook covers Saturday" {
+  tab = open_saturday()
+  tab.click("Handbook")
+  expect tab.has_text(css(".handbook"), "a meaning is a need and a home.")
 }

@@ -23,4 +23,6 @@ mark { padding: 0 0.1em; font-style: italic; color: inherit; background: #fbe08a
 
 .in-transit { --show: var(--faded); color: var(--faded); background: repeating-linear-gradient(-45deg, #0000000b 0 6px, transparent 6px 12px); }
 .in-transit mark { background: none; }
-.delay { display: flex; gap: 0.35rem; align-items: center; font-size: 0.82rem; font-weight: 700; color: var(--tomato); }
+.delay { display: flex; gap: 0.35rem; align-items: center; font-size: 0.82rem; font-weight: 700; color: var(--teal); }
+.partway .delay { color: var(--pen); }
+.in-transit .delay { color: var(--tomato); }

@@ -3,7 +3,7 @@ import icons { Icon }
 import ../rules/guide { Episode }
 import ../rules/search { find_episodes }
 import ../rules/shows { Show }
-import ../rules/worlds { World }
+import ../rules/worlds { World, reach }
 import ./pencil { Pencil }
 
 // A title that ends in its own punctuation takes no colon.
@@ -11,15 +11,37 @@ fn lead_in(title: Str) -> Text {
   if title.ends_with("!") { title } else { "{title}:" }
 }
 
-pub view Listings(episodes: [Episode], world: World, edit words: Text, edit show: Show) {
+fn reception(listed: [Episode], homes: [World]) -> Text {
+  received = homes.map(home => listed.count(episode => home.has_received(episode.aired)))
+  at_nearer = "{homes[0].label} has received {received[0]}"
+  if homes is [_, farther] { "{at_nearer}, and {farther.label} {received[1]}" } else { at_nearer }
+}
+
+// With just one home, an episode that has arrived needs no notice.
+fn whereabouts(episode: Episode, homes: [World]) -> Text? {
+  reached = reach(homes, episode.aired)
+  [nearer, farther] = homes else {
+    return if reached == :nowhere { delay(episode, homes[0]) } else { none }
+  }
+
+  match reached {
+    :everywhere => "Has reached both homes"
+    :nearer_only => "Has reached only {nearer.label} · {delay(episode, farther)}"
+    :nowhere => "Has reached neither home · {delay(episode, nearer)}"
+  }
+}
+
+fn delay(episode: Episode, world: World) -> Text {
+  "Won’t reach {world.label} until {episode.aired + world.light_years}"
+}
+
+pub view Listings(episodes: [Episode], homes: [World], edit words: Text, edit show: Show) {
   live is_searching = not @words.is_blank()
   live listed = if @is_searching {
     find_episodes(episodes, @words)
   } else {
     episodes.filter(episode => episode.show == @show)
   }
-
-  live received = @listed.count(episode => world.has_received(episode.aired))
 
   fn turn_to(chosen: Show) {
     @show = chosen
@@ -51,30 +73,38 @@ pub view Listings(episodes: [Episode], world: World, edit words: Text, edit show
         <strong>
           if @is_searching { "Found: " } else { "{lead_in(@show.title)} " }
         </strong>
-        "{@listed.size.with_noun("episode", "episodes")}. {world.label} has received {@received}."
+        "{@listed.size.with_noun("episode", "episodes")}. {reception(@listed, homes)}."
       }
     </p>
   </div>
 
   // The key sends a new list back to its top.
   <ol class="episodes" key="{@show.name} {@words}">
-    for episode in @listed { <Listing episode={episode} world={world}/> }
+    for episode in @listed { <Listing episode={episode} homes={homes}/> }
   </ol>
 }
 
-view Listing(episode: Episode, world: World) {
-  live has_arrived = world.has_received(episode.aired)
+view Listing(episode: Episode, homes: [World]) {
+  live reached = reach(homes, episode.aired)
 
-  <li class="episode show-{episode.show.name}" class.in-transit={not @has_arrived}>
+  <li
+    class="episode show-{episode.show.name}"
+    class.in-transit={@reached == :nowhere}
+    class.partway={@reached == :nearer_only}
+  >
     <span class="year">"{episode.aired}"</span>
     <div class="billing">
       <h3>{episode.title}</h3>
       <span class="eyebrow">"{episode.show.title}"</span>
     </div>
-    if not @has_arrived {
+    if whereabouts(episode, homes) is some(notice) {
       <p class="delay">
-        <Icon name={icons.radio_tower}/>
-        "Won’t reach {world.label} until {episode.aired + world.light_years}"
+        match @reached {
+          :everywhere => <Icon name={icons.check_check}/>
+          :nearer_only => <Icon name={icons.check}/>
+          :nowhere => <Icon name={icons.radio_tower}/>
+        }
+        {notice}
       </p>
     }
     <p class="scene">"{episode.entrance} " <mark>"“{episode.line}”"</mark> " {episode.payoff}"</p>

@@ -1,5 +1,5 @@
 import test_tabs { BrowserTab, css }
-import ../playing { open_desk }
+import ../playing { open_desk, open_saturday }
 
 with test_tabs
 
@@ -71,4 +71,20 @@ test "a phrase that's found isn't joined by lines that only have its words" {
     == List.filled(3, "“Wrong answer, and you know what that means!”")
   tab.type("Search the guide", "know you")
   expect tab.has_text(css(".episode mark"), "I know where you live")
+}
+
+test "Saturday's guide says which homes each scene has reached, and counts for both" {
+  tab = open_saturday()
+  for (title, notice) in [
+    ("The Dark Side of the Moon", "Has reached both homes"),
+    ("One I Made Earlier", "Has reached only Vega · Won’t reach Pollux until 2008"),
+    ("The Missing Person", "Has reached neither home · Won’t reach Vega until 2000"),
+  ] {
+    tab.type("Search the guide", title)
+    expect tab.texts(css(".delay")) == [notice]
+  }
+
+  tab.click("Cookery")
+  expect tab.texts(css(".tally"))
+    == ["Madame Flambé: 8 episodes. Vega has received 6, and Pollux 3."]
 }

@@ -1,5 +1,5 @@
 import test_tabs { css }
-import ../playing { open_desk, stamp, work_monday }
+import ../playing { open_desk, open_saturday, stamp, work_monday }
 
 with test_tabs
 
@@ -35,4 +35,14 @@ test "a new week has a clean guide, and Start over warns of that" {
   expect tab.has_text(css("dialog"), "pencil notes")
   tab.click("Clear the desk")
   expect open_desk().is_checked("Two of a Kind: Not sure")
+}
+
+test "on Saturday, each note under a quotation says which homes have seen its scene" {
+  tab = open_saturday()
+  tab.click("Tin Star, Part Time: Work")
+  tab.click(css(".show-quiz .ask"))
+  expect tab.texts(css(".readings li")) == [
+    "1955? (both homes)", "Work (only Vega)",
+    "1956? (both homes)", "1972? (only Vega)", "1976 not seen (neither home)",
+  ]
 }

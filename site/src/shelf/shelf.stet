@@ -16,7 +16,7 @@ pub table Book | label: Str {
 // The guide lists `show`, unless there are `words` to search for.
 pub data Bookmark { book: Book = :listings, show: Show, words: Text = "" }
 
-pub view Shelf(episodes: [Episode], world: World, edit bookmark: Bookmark) {
+pub view Shelf(episodes: [Episode], homes: [World], edit bookmark: Bookmark) {
   <section id="shelf" class="shelf" aria-label="Reference books" tabindex="-1">
     <tabs.Tabs
       id="books"
@@ -31,13 +31,13 @@ pub view Shelf(episodes: [Episode], world: World, edit bookmark: Bookmark) {
       match @bookmark.book {
         :listings => <Listings
           episodes={episodes}
-          world={world}
+          homes={homes}
           words={edit @bookmark.words}
           show={edit @bookmark.show}
         />
         :chart => <Chart
           episodes={episodes}
-          world={world}
+          homes={homes}
           on.look_up={@bookmark = Bookmark { show: @bookmark.show, words: value }}
         />
         :handbook => <Handbook/>

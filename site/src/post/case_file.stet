@@ -11,7 +11,13 @@ fn either(words: [Text]) -> Text {
 }
 
 fn left_open(outcome: Outcome, asked: [Show]) -> Text {
-  either(outcome.left_open(asked).map(meaning => "{meaning.need.label}"))
+  either(outcome.left_open(asked).map(meaning => {
+    if outcome.case.homes.size == 1 {
+      "{meaning.need.label}"
+    } else {
+      "{meaning.need.label} from {meaning.home.label}"
+    }
+  }))
 }
 
 fn source(case: Case, prompt: Prompt) -> Text {

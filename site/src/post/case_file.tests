@@ -2,6 +2,7 @@ import sim
 import test_tabs { BrowserTab, css, open_tab }
 import ../playing { open_at, open_desk, stamp }
 import ../rules/career { Career }
+import ../rules/outcomes { captain, cowboy, on_saturday }
 import ../rules/week { Edition }
 
 with test_tabs
@@ -228,4 +229,38 @@ test "a card that wasn't dealt can be enough, but never counts" {
   for outcome in starred {
     expect last_line(outcome).starts_with("Your {card.genre} card was enough this time.")
   }
+}
+
+test "Saturday's meanings are listed nearer home first, and a borrowed answer can settle them" {
+  outcome = on_saturday(cowboy(:supper, :pollux), [:cookery], :supper, :pollux)
+  expect left_open(outcome, []) == "Supper from Vega, Work from Vega or Supper from Pollux"
+  expect source(outcome.case, :cue(:cookery))
+    == "“A Hundred Candles” (1964), a borrowed Party scene"
+  expect left_open(outcome, [:cookery]) == "Supper from Pollux"
+  expect last_line(outcome) == "Your Cookery card told every meaning apart."
+}
+
+test "static can leave one need at both homes" {
+  outcome = on_saturday(cowboy(:supper, :pollux), [:crime], :supper, :pollux)
+  expect source(outcome.case, :cue(:crime)) == "static"
+  expect left_open(outcome, [:crime]) == "Supper from Vega or Supper from Pollux"
+  expect last_line(outcome) == "The card to tell every meaning apart was Cookery."
+}
+
+test "a Saturday card that picks out just the true meaning is enough this time" {
+  outcome = on_saturday(cowboy(:work, :vega), [:crime], :work, :vega)
+  expect left_open(outcome, [:crime]) == "Work from Vega" and outcome.has_star()
+  expect last_line(outcome)
+    == "Your Crime card was enough this time. Cookery would have told every meaning apart."
+}
+
+test "two questions can settle four meanings, without a guess or a star" {
+  outcome = on_saturday(captain(:refuge, :pollux), [:quiz, :crime], :refuge, :pollux)
+  expect left_open(outcome, [])
+    == "Party from Altair, Doctor from Altair, Refuge from Altair or Refuge from Pollux"
+  expect left_open(outcome, [:quiz])
+    == "Party from Altair, Refuge from Altair or Refuge from Pollux"
+  expect left_open(outcome, [:quiz, :crime]) == "Refuge from Pollux"
+  expect not outcome.was_guess() and not outcome.has_star()
+  expect last_line(outcome) == "The card to tell every meaning apart was Soap."
 }

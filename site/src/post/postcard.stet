@@ -19,6 +19,12 @@ table mood(fit: Fit) -> Mood {
   :unrelated => :glum
 }
 
+fn luggage(outcome: Outcome) -> Text? {
+  sent_to = try outcome.ruling.home
+  if outcome.has_right_home() { return "Its luggage went home to {sent_to.label}." }
+  "Its luggage went to {sent_to.label}. It lives on {outcome.case.visitor.world.label}."
+}
+
 pub view Postcards(outcomes: [Outcome]) {
   <div class="postcards">
     for outcome in outcomes { <Postcard outcome={outcome}/> }
@@ -41,6 +47,7 @@ view Postcard(outcome: Outcome) {
     <p class="verdict">
       <strong>"{verdict(outcome.fit())}."</strong>
       " It wanted {@visitor.need.wish}."
+      if luggage(outcome) is some(news) { " {news}" }
       if outcome.has_star() {
         <span class="star" role="img" aria-label="Gold star"><Icon name={icons.star}/></span>
       }

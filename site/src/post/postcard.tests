@@ -1,5 +1,6 @@
 import test_tabs { css }
 import ../playing { open_desk, work_monday }
+import ../rules/outcomes { cowboy, on_saturday }
 
 with test_tabs
 
@@ -44,4 +45,14 @@ test "a case file retraces the interview, and owns up to a guess" {
     "Your Western card got “The Lonesome Heart” (1975). That left Romance.",
     "The card to tell every meaning apart was Western or Cookery.",
   ]
+}
+
+test "the luggage goes by the home that was stamped, whatever the visa" {
+  case = cowboy(:supper, :pollux)
+  for visa in [case.visitor.need, case.visitor.need.twin()] {
+    expect luggage(on_saturday(case, [:cookery], visa, :pollux))
+      == "Its luggage went home to Pollux."
+    expect luggage(on_saturday(case, [:cookery], visa, :vega))
+      == "Its luggage went to Vega. It lives on Pollux."
+  }
 }

@@ -12,7 +12,7 @@ pub view Evening(day: Day, outcomes: [Outcome], on.done) {
     </hgroup>
     <Postcards outcomes={outcomes}/>
     <button class="go" on.click={on.done()}>
-      if day == :friday { "See your review" } else { "On to tomorrow" }
+      if day is :friday | :saturday { "See your review" } else { "On to tomorrow" }
     </button>
   </main>
 }

@@ -1,5 +1,7 @@
 import test_tabs { css, open_tab }
-import ./playing { open_desk, stamp, work_day, work_monday }
+import ./playing {
+  open_at, open_desk, open_saturday, played_to, stamp, stamp_with_home, work_day, work_monday,
+}
 
 with test_tabs
 
@@ -75,4 +77,101 @@ test "a damaged save leads back to the title screen" {
 test "clicking and typing at random breaks nothing" {
   set_time_limit(120s)
   open_desk().run_random_steps(150)
+}
+
+test "clicking and typing at random breaks nothing on Saturday" {
+  set_time_limit(120s)
+  open_saturday().run_random_steps(150)
+}
+
+// The page saved this before it had a Saturday, so don't edit it to suit a change.
+const fridays_review = `{"career":{"edition":42,"stage":"review","number":14,"asked":["cookery"],`
+  + `"rulings":[{"asked":["cookery"],"visa":"supper"},{"asked":["quiz","western"],"visa":"family"},`
+  + `{"asked":[],"visa":"party"},{"asked":["quiz"],"visa":"repairs"},`
+  + `{"asked":["quiz"],"visa":"family"},{"asked":["crime"],"visa":"supper"},`
+  + `{"asked":["space"],"visa":"supper"},{"asked":["crime"],"visa":"work"},`
+  + `{"asked":["crime"],"visa":"repairs"},{"asked":["western"],"visa":"repairs"},`
+  + `{"asked":["soap"],"visa":"doctor"},{"asked":["cookery"],"visa":"party"},`
+  + `{"asked":["quiz"],"visa":"repairs"},{"asked":["space"],"visa":"refuge"},`
+  + `{"asked":["cookery"],"visa":"work"}]},"notes":{}}`
+
+test "a week that was saved at Friday's review works Saturday once, and keeps its rating and totals" {
+  set_time_limit(120s)
+  tab = open_tab("/")
+  tab.store(:local, "arrivals", fridays_review)
+  tab.reload()
+  standing = css(".review h2, .review > dl dd")
+  expect tab.texts(standing) == ["Renewed for Another Season", "12", "2", "1", "11"]
+  expect tab.texts(css(".review button")) == ["Work Saturday", "Work another week"]
+  expect not tab.is_visible("Overtime")
+
+  tab.click("Work Saturday")
+  expect tab.has_text(css(".memo"), "Saturday’s memo") and tab.is_visible("The smudged passports")
+  tab.click("Open the desk")
+  tab.click("Western")
+  tab.click("Lie Low, Sweet Outlaw: Refuge")
+  tab.click(css(".show-western .ask"))
+  interview = css(".passport dd, .answer blockquote, .readings li")
+  before = tab.texts(interview)
+  tab.reload()
+  expect tab.texts(interview) == before
+  expect before.has("“Say your prayers, and say them quick.”")
+    and before.has("Refuge (only Altair)")
+
+  stamp_with_home(tab, "Refuge", "Altair")
+  tab.click("Next visitor")
+  stamp_with_home(tab, "Supper", "Pollux")
+  tab.click("Next visitor")
+  expect tab.attribute(css(".lamps"), "aria-label")
+    == "15 of 15 visas stamped, and 12 known to be right. Overtime: 2 of 3 visas stamped, and 0 known to be right"
+  expect tab.count(css(".lamps span")) == 18 and tab.count(css(".lamps .awaited")) == 2
+  tab.click(css(".show-cookery .ask"))
+  tab.click(css(".show-space .ask"))
+  stamp_with_home(tab, "Romance", "Tau Ceti")
+  tab.click("Close the desk")
+  expect tab.texts(css(".verdict")) == [
+    "Delighted. It wanted somewhere to hide. Its luggage went home to Altair.",
+    "Delighted. It wanted a square meal. Its luggage went to Pollux. It lives on Tau Ceti.",
+    "Delighted. It wanted someone to love. Its luggage went home to Tau Ceti.",
+  ]
+  expect tab.texts(css("summary")) == ["Case file", "Case file: you were guessing", "Case file"]
+  tab.click(css(".postcard:first-child summary"))
+  file = tab.texts(css(".postcard:first-child li"))
+  expect file[0].ends_with(
+    "could mean Party from Altair, Repairs from Altair, Refuge from Altair or Repairs from Arcturus."
+  )
+  expect file[1..] == [
+    "Your Western card got “Lie Low, Sweet Outlaw” (1971). That left Refuge from Altair.",
+    "Your Western card told every meaning apart.",
+  ]
+
+  tab.click("See your review")
+  tab.reload()
+  expect tab.texts(standing) == ["Renewed for Another Season", "12", "2", "1", "11"]
+  expect tab.is_visible("Overtime")
+  expect tab.texts(css(".overtime dt, .overtime dd"))
+    == ["Right visas", "3", "Right homes", "2", "Gold stars", "1"]
+  expect tab.count(css(".postcard")) == 18 and Set.of(tab.texts(css(".sender"))).size == 18
+  expect tab.texts(css(".review button")) == ["Work another week"]
+  tab.click("Work another week")
+  expect tab.is_visible("Report for duty")
+}
+
+test "a postcard shows the true home's face, and a right home counts without the right visa" {
+  // Edition 2's second and third visitors are from the farther home.
+  var played = played_to(2, 15, :memo)
+  for case in week.generate(2).cases[15..] {
+    played.move_on()
+    played.ask(case.best_cues()[0])
+    played.stamp(case.visitor.need.twin(), home: case.homes[1])
+  }
+
+  tab = open_at(played)
+  tab.click("Close the desk")
+  expect tab.texts(css(".verdict strong")) == List.filled(3, "Making do.")
+  expect [1, 2, 3].map(
+    place => tab.attribute(css(".postcard:nth-child({place}) .alien"), "data-world") else ""
+  ) == ["pavonis", "pavonis", "pollux"]
+  tab.click("See your review")
+  expect tab.texts(css(".overtime dd")) == ["0", "2", "0"]
 }

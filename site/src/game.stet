@@ -43,6 +43,8 @@ pub fn stamp(visa: Need, home: World?) { play(career => career.stamp(visa, home:
 
 pub fn move_on() { play(career => career.move_on()) }
 
+pub fn work_saturday() { play(career => career.work_saturday()) }
+
 // A note is good all week, so it's only dropped if another tab has left this edition.
 pub fn note(title: Str, need: Need?) {
   shown = @edition

@@ -87,6 +87,24 @@ test "a Start over that was left open spares a newer visa, and works when it's a
   expect saved(first) == Save {}
 }
 
+test "a stale review neither starts Saturday again nor clears it away" {
+  tab = open_at(played_to(35, 14, :review))
+  newer = each(played_to(35, 15, :memo), played_to(35, 16, :interview), played_to(35, 17, :review))
+  save_unheard(tab, newer)
+  tab.click(each("Work Saturday", "Work another week"))
+  expect saved(tab) == Save { career: newer }
+  expect tab.has_text(css(".clock"), "Saturday")
+}
+
+test "a stale tab's visa and home don't land on a later Saturday visitor" {
+  tab = playing.open_saturday()
+  newer = played_to(35, 16, :interview)
+  save_unheard(tab, newer)
+  playing.stamp_with_home(tab, "Supper", "Pollux")
+  expect saved(tab) == Save { career: newer }
+  expect tab.texts(css(".clock")) == ["Saturday · visitor 2 of 3"]
+}
+
 // These are all of the buttons that throw away what's saved.
 table Wipe          | label: Str {
   report_for_duty   | "Report for duty"

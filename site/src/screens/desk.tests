@@ -15,7 +15,11 @@ test "the desk and the postcards fit a narrow screen" {
 
 test "no part of the desk is cut off, in any book, at either end of any layout's widths" {
   set_time_limit(120s)
-  tab = open_desk()
+
+  // Groombridge has the longest name, and is in the passport of edition 1's first Saturday visitor.
+  tab = open_at(
+    each(played_to(42, 0, :interview), played_to(1, 15, :interview), played_to(1, 15, :stamped))
+  )
   parts = css(
     "html, header, .talk > *, .answer, .cue, .passport, .stamps, [role=tablist], .book, .episodes"
   )
@@ -57,7 +61,7 @@ test "a phone scrolls down to a line's scenes, and back up to the next visitor" 
 
 test "a phone has the passport between the visitor and the cue cards, every day" {
   set_time_limit(120s)
-  tab = open_at(played_to(42, each(0, 3, 6, 9, 12), :interview))
+  tab = open_at(played_to(42, each(0, 3, 6, 9, 12, 15), :interview))
   for width in [320, 740] {
     tab.resize(width, 740)
     boxes = [".window", ".passport", ".cues", ".shelf", ".stamps"].map(

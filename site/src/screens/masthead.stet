@@ -2,7 +2,7 @@ import widgets/dialog
 import ../game
 import ../rules/career { Career }
 import ../rules/outcomes { Outcome }
-import ../rules/week { visitors_per_day, visitors_per_week }
+import ../rules/week { visitors_per_day, visitors_per_week, visitors_with_overtime }
 
 action ask_to_start_over(career: Career) {
   skip if running
@@ -33,21 +33,34 @@ pub view Masthead(career: Career, outcomes: [Outcome]) {
       </p>
       <p class="eyebrow edition">"Edition {career.edition}"</p>
     </div>
-    <Lamps outcomes={outcomes} stamped={career.rulings.size}/>
+    <Lamps
+      outcomes={outcomes}
+      stamped={career.rulings.size}
+      has_overtime={career.day() == :saturday}
+    />
     <button class="ghost small" on.click={ask_to_start_over(career)}>"Start over"</button>
   </header>
 }
 
-// Each of the week's visitors has a lamp, which takes its color when the postcard comes.
-view Lamps(outcomes: [Outcome], stamped: Int) {
+fn tally(stamped: Int, visitors: Int, outcomes: [Outcome]) -> Text {
   delighted = outcomes.count(outcome => outcome.fit() == :exact)
+  "{stamped} of {visitors} visas stamped, and {delighted} known to be right"
+}
 
-  <div
-    class="lamps"
-    role="img"
-    aria-label="{stamped} of {visitors_per_week} visas stamped, and {delighted} known to be right"
-  >
-    for number in 0..visitors_per_week {
+// Saturday is counted apart, so that the week's totals stay as they were.
+fn read_lamps(outcomes: [Outcome], stamped: Int, has_overtime: Bool) -> Text {
+  if not has_overtime { return tally(stamped, visitors_per_week, outcomes) }
+  weekdays = tally(visitors_per_week, visitors_per_week, outcomes[..visitors_per_week])
+  saturday = tally(stamped - visitors_per_week, visitors_per_day, outcomes[visitors_per_week..])
+  "{weekdays}. Overtime: {saturday}"
+}
+
+// Each of the week's visitors has a lamp, which takes its color when the postcard comes.
+view Lamps(outcomes: [Outcome], stamped: Int, has_overtime: Bool) {
+  lamp_count = if has_overtime { visitors_with_overtime } else { visitors_per_week }
+
+  <div class="lamps" role="img" aria-label={read_lamps(outcomes, stamped, has_overtime)}>
+    for number in 0..lamp_count {
       if outcomes.get(number) is some(outcome) {
         <span class="fit-{outcome.fit().name}"></span>
       } else {

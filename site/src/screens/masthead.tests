@@ -5,15 +5,15 @@ import ../rules/career { Stage }
 with test_tabs
 
 test "every screen of the week shows its edition" {
-  tab = open_at(played_to(35, 0, each(Stage.all)))
+  tab = open_at(played_to(35, each(0, 15), each(Stage.all)))
   expect tab.texts(css(".edition")) == ["Edition 35"]
 }
 
 test "the longest edition can be read in full, on any screen, at either end of any layout's widths" {
   set_time_limit(120s)
 
-  // Monday comes first, and Wednesday has the longest name.
-  tab = open_at(played_to(9999, each(0, 6), each(Stage.all)))
+  // Monday comes first, Wednesday has the longest name, and Saturday has the most lamps.
+  tab = open_at(played_to(9999, each(0, 6, 15), each(Stage.all)))
   for width in [320, 480, 481, 740, 741, 1100, 1101, 1920] {
     tab.resize(width, 740)
     expect tab.texts(css(".edition")) == ["Edition 9999"]

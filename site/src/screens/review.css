@@ -8,3 +8,6 @@ dl { display: grid; grid-template-columns: repeat(auto-fit, minmax(7rem, 1fr)); 
 dl div { display: flex; flex-direction: column-reverse; padding: 0.5rem; background: color-mix(in srgb, var(--fit, var(--mint)) 40%, transparent); border-radius: 0.5rem; }
 dt { color: inherit; }
 dd { font: 700 2rem var(--font-heading); }
+.overtime { display: grid; gap: 0.5rem; width: 100%; }
+.overtime dl { grid-template-columns: repeat(3, minmax(0, 1fr)); }
+h3 { font-size: 1.3rem; font-style: italic; color: var(--tomato); }

@@ -14,8 +14,10 @@ table rating(understood: Int, stars: Int) -> (Str, Str) {
 }
 
 pub view Review(career: Career, outcomes: [Outcome]) {
-  stars = outcomes.count(outcome => outcome.has_star())
-  (title, remark) = rating(outcomes.count(outcome => outcome.fit() == :exact), stars)
+  weekdays = outcomes.filter(outcome => outcome.day != :saturday)
+  overtime = outcomes.filter(outcome => outcome.day == :saturday)
+  stars = weekdays.count(outcome => outcome.has_star())
+  (title, remark) = rating(weekdays.count(outcome => outcome.fit() == :exact), stars)
 
   <main class="spread">
     <section class="review">
@@ -26,13 +28,37 @@ pub view Review(career: Career, outcomes: [Outcome]) {
         for fit in Fit.all.reversed() {
           <div class="fit-{fit.name}">
             <dt>"{verdict(fit)}"</dt>
-            <dd>"{outcomes.count(outcome => outcome.fit() == fit)}"</dd>
+            <dd>"{weekdays.count(outcome => outcome.fit() == fit)}"</dd>
           </div>
         }
         <div><dt>"Gold stars"</dt><dd>"{stars}"</dd></div>
       </dl>
-      <button class="go" on.click={game.resign(career)}>"Work another week"</button>
+      if not overtime.is_empty() { <Overtime outcomes={overtime}/> }
+      if career.can_work_saturday() {
+        <button class="go" on.click={game.work_saturday()}>"Work Saturday"</button>
+      }
+      <button
+        class={if career.can_work_saturday() { "link" } else { "go" }}
+        on.click={game.resign(career)}
+      >
+        "Work another week"
+      </button>
     </section>
     <Postcards outcomes={outcomes}/>
   </main>
+}
+
+view Overtime(outcomes: [Outcome]) {
+  <section class="overtime" aria-label="Overtime">
+    <h3>"Overtime"</h3>
+    <dl>
+      <div>
+        <dt>"Right visas"</dt><dd>"{outcomes.count(outcome => outcome.fit() == :exact)}"</dd>
+      </div>
+      <div>
+        <dt>"Right homes"</dt><dd>"{outcomes.count(outcome => outcome.has_right_home())}"</dd>
+      </div>
+      <div><dt>"Gold stars"</dt><dd>"{outcomes.count(outcome => outcome.has_star())}"</dd></div>
+    </dl>
+  </section>
 }

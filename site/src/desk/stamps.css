@@ -23,4 +23,5 @@
   font-size: 0.88rem; font-weight: 700; color: var(--ink); background: var(--manila); border-radius: 1.2rem 0.3rem 0.3rem 1.2rem;
 }
 .tags button[aria-pressed="true"] { color: white; background: var(--pen); box-shadow: 0 0 0 2px var(--paper); rotate: -3deg; opacity: 1; }
+.go { white-space: normal; }
 p { padding: 0.7rem 0; font-size: 0.9rem; text-align: center; color: var(--mint); }

@@ -72,3 +72,22 @@ test "a phone has the passport between the visitor and the cue cards, every day"
     }
   }
 }
+
+test "the longest visa and home fit on the stamp's button, and in the notes" {
+  set_time_limit(120s)
+
+  // This passport says Groombridge or Pollux.
+  tab = open_at(played_to(9, 17, :interview))
+  for row in 1..=8 {
+    tab.click(css(".episode:nth-child({row}) .need-romance input"))
+  }
+
+  tab.click(css(".rack button", text: "Romance"))
+  tab.click(css(".tags button", text: "Groombridge"))
+  expect tab.is_visible("Romance (only Groombridge)")
+  for width in [320, 741, 1101] {
+    tab.resize(width, 740)
+    expect not tab.overflows_horizontally(css("html, .answer, .go"))
+    expect tab.bounding_box(css(".go")).width <= tab.bounding_box(css(".passport")).width
+  }
+}

@@ -78,4 +78,5 @@ test "Saturday offers three cards, and no third question" {
     "“The rest of the fleet is right behind me.”",
   ]
   expect tab.is_visible("Cue cards · 0 questions left") and tab.count(css(".ask")) == 0
+  expect tab.has_text(css(".reminder"), "pick a stamp and a home.")
 }

@@ -8,7 +8,8 @@ fn advice(career: Career) -> Text {
   }
 
   if career.questions_left() == 0 {
-    return "That was your last question. Look up what it said, and pick a stamp."
+    choice = if career.day() == :saturday { "a stamp and a home" } else { "a stamp" }
+    return "That was your last question. Look up what it said, and pick {choice}."
   }
 
   match career.day() {

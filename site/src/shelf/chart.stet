@@ -54,7 +54,7 @@ view Space(homes: [World]) {
     <rect
       width={width}
       height={horizon(home)}
-      fill={if place == 0 { "#2c3a70" } else { "#3a4a88" }}
+      fill={if homes.last() == home { "#2c3a70" } else { "#202a54" }}
     />
   }
   for show in Show.all {

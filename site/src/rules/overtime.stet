@@ -2,7 +2,7 @@
 // every pair of homes.
 import random { Rng }
 import ./cases { Case, answers_differ, tells_apart, turns_up }
-import ./guide { Episode, shuffled }
+import ./guide { Episode, is_well_formed, shuffled }
 import ./meanings { Meaning, meanings_of }
 import ./shows { Show }
 import ./speech { Visitor }
@@ -11,6 +11,10 @@ import ./worlds { World }
 
 // All that's known of a visitor when it comes to the desk.
 data Arrival { costume: Show, greeting: Text, nearer: World, farther: World }
+
+spec fn Arrival.quotes_its_show(self, episodes: [Episode]) -> Bool {
+  any episode in episodes { episode.show == @costume and episode.line == @greeting }
+}
 
 pub spec fn suits_saturday(case: Case) -> Bool {
   is_smudged(case)
@@ -50,6 +54,7 @@ pub spec fn are_all_different(dealt: [Case]) -> Bool {
 }
 
 pub fn fill_saturday(episodes: [Episode], edit rng: Rng) -> List<Case>? {
+  proved require is_well_formed(episodes)
   claim if result is some(all) {
     all.size == visitors_per_day
       and are_all_different(all)
@@ -67,6 +72,8 @@ pub fn fill_saturday(episodes: [Episode], edit rng: Rng) -> List<Case>? {
 }
 
 fn arrivals(episodes: [Episode]) -> List<Arrival> {
+  claim every arrival in result { arrival.quotes_its_show(episodes) }
+
   var all = List<Arrival>()
   for (costume, greeting) in Set.of(episodes.map(episode => (episode.show, episode.line))) {
     for nearer in World.all {
@@ -78,6 +85,8 @@ fn arrivals(episodes: [Episode]) -> List<Arrival> {
 }
 
 fn next_case(episodes: [Episode], queue: [Arrival], earlier: [Case], edit rng: Rng) -> Case? {
+  proved require every arrival in queue { arrival.quotes_its_show(episodes) }
+  proved require is_well_formed(episodes)
   claim if result is some(case) {
     case.guide == episodes and suits_saturday(case) and not repeats(case, earlier)
   }
@@ -100,38 +109,81 @@ fn repeats(case: Case, earlier: [Case]) -> Bool {
 
 // Returns none if this greeting and these homes don't suit Saturday.
 fn Arrival.admit(self, episodes: [Episode], edit rng: Rng) -> Case? {
+  proved require is_well_formed(episodes) and @quotes_its_show(episodes)
   claim if result is some(case) { case.guide == episodes and suits_saturday(case) }
 
   if @nearer.light_years >= @farther.light_years { return none }
   homes: List<World> = [@nearer, @farther]
   possible = meanings_of(@greeting, episodes, homes)
-  if not possible.any(meaning => meaning.home == @farther) { return none }
-  if possible.all(meaning => possible.has(Meaning { ..meaning, home: @farther })) { return none }
-  cues = try deal_hand(episodes, @costume, possible, edit rng)
+  if not has_more_at_nearer(possible, @nearer, @farther) { return none }
+  telling = Show.all.filter(cue => answers_differ(episodes, @costume, possible, cue))
+  cues = try deal_hand(@costume, telling, edit rng)
 
   // The truth is drawn last, so that neither the cards nor the day's other visitors hint at it.
-  truth = try rng.choice(possible)
-  cases.open(episodes, Visitor(@costume, truth), homes, cues)
+  visitor = Visitor(@costume, try rng.choice(possible))
+  case = try cases.open(episodes, visitor, homes, cues)
+  prove case.answer(:greeting) == @greeting
+  proof its_meanings_make_it_smudged(case, possible, @nearer, @farther)
+  prove every cue: Show {
+    telling.has(cue) == tells_apart(episodes, visitor, homes, cue)
+  } by {
+    cards_go_by_the_greeting(episodes, visitor, homes, cue)
+  }
+
+  case
 }
 
-// Deals one card that tells these meanings apart and two that don't, in the order of the shows.
-fn deal_hand(
-  episodes: [Episode],
-  costume: Show,
+fn has_more_at_nearer(possible: [Meaning], nearer: World, farther: World) -> Bool {
+  possible.any(meaning => meaning.home == farther)
+    and possible.any(
+      meaning => meaning.home == nearer and not possible.has(Meaning { ..meaning, home: farther })
+    )
+}
+
+proof fn its_meanings_make_it_smudged(
+  case: Case,
   possible: [Meaning],
-  edit rng: Rng,
-) -> List<Show>? {
+  nearer: World,
+  farther: World,
+) {
+  require case.homes == [nearer, farther] and nearer.light_years < farther.light_years
+  require every meaning: Meaning { possible.has(meaning) == turns_up(case, meaning, :greeting) }
+  require has_more_at_nearer(possible, nearer, farther)
+  claim is_smudged(case)
+}
+
+proof fn cards_go_by_the_greeting(
+  episodes: [Episode],
+  visitor: Visitor,
+  homes: [World],
+  cue: Show,
+) {
+  spec possible = meanings_of(visitor.say(episodes, :greeting), episodes, homes)
+  claim tells_apart(episodes, visitor, homes, cue)
+    == answers_differ(episodes, visitor.costume, possible, cue)
+}
+
+// Deals one of the telling cards and two others, none for the costume's show.
+fn deal_hand(costume: Show, telling: [Show], edit rng: Rng) -> List<Show>? {
   claim if result is some(hand) {
     is_full_hand(hand) and not hand.has(costume) and any best in hand {
-      every cue in hand {
-        answers_differ(episodes, costume, possible, cue) == (cue == best)
-      }
+      every cue in hand { telling.has(cue) == (cue == best) }
     }
   }
 
-  others = Show.all.filter(show => show != costume)
-  telling = others.filter(cue => answers_differ(episodes, costume, possible, cue))
-  best = try rng.choice(telling)
-  [first, second] = rng.sample(others.filter(cue => not telling.has(cue)), 2) else return none
-  [best, first, second].sorted_by(show => Int(show))
+  best = try rng.choice(telling.filter(cue => cue != costume))
+  unclear = Show.all.filter(cue => cue != costume and not telling.has(cue))
+  [first, second] = rng.sample(unclear, 2) else return none
+  prove first != second and unclear.has(first) and unclear.has(second)
+  in_order(best, first, second)
+}
+
+fn in_order(first: Show, second: Show, third: Show) -> List<Show> {
+  claim every cue: Show {
+    result.has(cue) == (cue == first or cue == second or cue == third)
+  }
+
+  claim if first != second and second != third and first != third { is_full_hand(result) }
+
+  Show.all.filter(cue => cue == first or cue == second or cue == third)
 }

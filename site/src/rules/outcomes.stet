@@ -87,16 +87,7 @@ spec fn Outcome.is_in_doubt(self) -> Bool {
 pub fn Outcome.was_guess(self) -> Bool {
   claim result == @is_in_doubt()
 
-  open = @left_open(@ruling.asked)
-  prove if open.size > 1 {
-    open.has(open[0]) and open.has(open[1]) and open[0] != open[1]
-  } else {
-    every meaning: Meaning {
-      if open.has(meaning) { meaning == @case.visitor.meaning() }
-    }
-  }
-
-  open.size > 1
+  @left_open(@ruling.asked).size > 1
 }
 
 // A gold star is for a right visa, and on Saturday a right home, that one well-chosen question made
@@ -176,11 +167,7 @@ pub proof fn a_best_card_earns_a_star(outcome: Outcome, cue: Show) {
 
   claim outcome.has_star()
 
-  if outcome.day.allows_borrowing() {
-    meanings_can_be_read(case, [cue])
-  } else {
-    a_literal_answer_leaves_its_sharers(case, cue)
-  }
+  if not outcome.day.allows_borrowing() { a_literal_answer_leaves_its_sharers(case, cue) }
 }
 
 // A player who finds just one need under every line, as Monday's and Tuesday's memos say, is right,

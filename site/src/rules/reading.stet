@@ -79,7 +79,6 @@ pub proof fn literal_cards_can_be_read(case: Case, cue: Show) {
   require is_well_formed(case.guide)
   claim case.separates_literally(cue) == tells_apart_literally(case, cue)
 
-  meanings_can_be_read(case, [])
   prove every one: Meaning {
     every other: Meaning {
       share_an_answer(case, one, other, cue) == case.confuses_literally(one, other, cue)

@@ -112,7 +112,14 @@ table Wipe          | label: Str {
   work_another_week | "Work another week"
 }
 
-type Move = ask(Show) | stamp(Need) | move_on | resign | start(is_same_edition: Bool)
+type Move =
+  | ask(Show)
+  | stamp(Need)
+  | move_on
+  | work_saturday
+  | resign
+  | start(is_same_edition: Bool)
+
 type Moves = List<Move> where it.size <= 6
 
 fn after_moves(take current: Career?, moves: [Move]) -> Career? {
@@ -121,6 +128,7 @@ fn after_moves(take current: Career?, moves: [Move]) -> Career? {
       :ask(cue) => if edit current is some(career) { career.ask(cue) }
       :stamp(visa) => if edit current is some(career) { career.stamp(visa) }
       :move_on => if edit current is some(career) { career.move_on() }
+      :work_saturday => if edit current is some(career) { career.work_saturday() }
       :resign => current = none
       :start(is_same_edition) => current = Career(if is_same_edition { 42 } else { 35 })
     }

@@ -44,3 +44,10 @@ test "an empty guide fills no Saturday" {
   var rng = random.new(1)
   expect fill_saturday([], edit rng) is none
 }
+
+test "the model finds fault with a Saturday that breaks the rules" {
+  dealt = week.generate(35)
+  expect faults(dealt.guide, dealt.cases[12..15]) == List.filled(3, "homes and cards that suit")
+  expect faults(dealt.guide, List.filled(3, dealt.cases[15]))
+    == ["no two share both greeting and homes", "as many costumes as the guide allows"]
+}

@@ -1,7 +1,8 @@
 # Arrivals From the Reruns
 
 A deduction game in HTML and SVG. You staff Earth's border desk for a week in 1999. The fifteen
-aliens in your queue learned to talk from our old television, and speak only in its lines.
+aliens in your queue, and three more if you work Saturday, learned to talk from our old television,
+and speak only in its lines.
 
 1. **Look up** a visitor's line in the episode guide. It wants whatever one of those scenes was
    about. Pencil in what you make of each, and your notes follow the line for the rest of the week.
@@ -45,10 +46,12 @@ postcards, and uses the week's guide and pencil notes.
 - A browser that's killed may lose its last minute of play.
 - A save that was edited by hand, and can still be read, is played on. A card that wasn't dealt is
   judged with borrowing allowed, and is never one that a case file recommends.
+- The page as it was before Saturday was added can't read a save that has begun one.
 
 ## The rules, and what's proved
 
-These are proved for any guide and any visitor.
+These are proved for any guide and any visitor. A visitor's world is its true home. A meaning is a
+need and a home, though only Saturday's passports leave the home in doubt.
 
 - **A visitor quotes only episodes that have had time to reach its world, word for word.** A
   broadcast covers one light-year a year, and counts as received in the year that it arrives.
@@ -56,33 +59,38 @@ These are proved for any guide and any visitor.
   about its twin, such as Repairs for Doctor, comes next. It never quotes an unrelated scene, and
   is silent only if it has nothing else. A greeting chooses among all the shows, and an answer
   among the episodes of the show that you asked about.
-- **Every case offers a question that separates its possible meanings.** Each need that the
-  greeting could mean gets a different answer to it, where static counts as an answer. So that
-  question leaves just the true need, and no run of answers rules the true need out. This is
-  checked each time a case is made. What's proved is that the check is right, and that no case can
-  exist without passing it.
+- **Every case offers a question that separates its possible meanings.** Each of the greeting's
+  meanings gets a different answer to it, where static counts as an answer. So that question leaves
+  just the true need and home, and no run of answers rules those out. This is checked each time a
+  case is made. What's proved is that the check is right, and that no case can exist without passing
+  it.
 
 These are proved of every week that's dealt. The dealer tries cases until they suit, and what's
 proved is that no other kind gets through.
 
-- **The dealer always stops, and a week has fifteen cases,** which all use that week's guide and
-  have three different cue cards. It would panic if 100 guides in a row couldn't fill a week. That
-  no edition does so is only tested, on all 9,999, by a script that's too slow for `stet test`.
+- **The dealer always stops, and a week has eighteen cases,** which all use that week's guide and
+  have three different cue cards. It would panic if 100 guides in a row couldn't fill Monday to
+  Friday, or if the one that did couldn't fill Saturday. That no edition does so is only tested, on
+  all 9,999, by a script that's too slow for `stet test`.
 - **Each show has exactly one scene for each need,** and no two shows share a line.
-- **A greeting is never borrowed, on any day.** Among its scenes that have reached the visitor's
-  world, one is about the true need, and at least one is about another.
+- **A greeting is never borrowed, on any day.** Among its scenes that have reached a home in the
+  passport, one is about the true need, and at least one is about another.
 - **An answer may be borrowed from the twin need only from Wednesday on.** Monday's and Tuesday's
   visitors are dealt no cue card that would make them borrow.
 - **Each day's cases turn on its memo.** On Monday, no card gets static. On Tuesday, one of the
   greeting's scenes hasn't arrived. On Wednesday, any card that separates the meanings gets a
   borrowed answer. On Thursday, one that does gets static. On Friday, just one card does.
+- **Saturday's passports name two homes, nearer first, and one is true.** The greeting has a meaning
+  at the farther, and one at the nearer that the farther lacks. No card is for the costume's show,
+  and just one separates the meanings. No two visitors share both greeting and homes.
 
 These are proved of how a case is judged, on every day. They're stated in terms of what a player
-has: the guide, the passport and the words heard. Only scenes that have reached the visitor's world
-count.
+has: the guide, the passport and the words heard. Only scenes that have reached a meaning's home
+count for it.
 
-- **A case file leaves open just the needs that a player reads from the guide,** and so never rules
-  out what the visitor really wanted.
+- **A case file leaves open just the meanings that a player reads from the guide,** and so never
+  rules out the true one. The nearer home's come first, and needs are in the order of the stamps. At
+  each home:
   - The greeting leaves the needs that its scenes are about.
   - On Monday and Tuesday, so does a spoken answer.
   - From Wednesday on, an answer also leaves a need whose own scene in that show hasn't arrived, if
@@ -90,23 +98,28 @@ count.
     card that wasn't dealt.
   - Static leaves the needs for which that show has brought neither their own scene nor their
     twin's.
-- **An interview counts as a guess** just when it leaves open some need besides the true one.
+- **An interview counts as a guess** just when it leaves open some meaning besides the true one.
 - **A gold star is earned** just when the visa is right, exactly one question was asked, and it
-  wasn't a guess.
-- **A player who follows the memos to one need is right,** and isn't counted as guessing.
+  wasn't a guess. On Saturday, the home has to be right too.
+- **A player who follows the memos to one meaning is right,** and isn't counted as guessing.
 - **A case file recommends just the dealt cards that tell every meaning apart by the day's rule,**
   and there's always one. A card does so if no two of the greeting's meanings get the same answer
   to it, where static counts as an answer. On Monday and Tuesday, a meaning that could answer only
   by borrowing is left out of the comparison.
-- **No star is out of reach.** Any recommended card, asked alone, earns it with the right visa.
-  Another card may earn it too. On Monday and Tuesday, a dealt card that does goes unrecommended
-  only if it would have confused two of the other meanings.
+- **No star is out of reach.** Any recommended card, asked alone, earns it with the right visa, and
+  on Saturday the right home. Another card may earn it too. On Monday and Tuesday, a dealt card that
+  does goes unrecommended only if it would have confused two of the other meanings.
+- **Only its answers tell a visitor's meanings apart.** What the desk is told about a case would be
+  the same if any other meaning that the answers have left were true. That the desk's views are
+  given no more of the case is a matter of their parameters, and not a proof. That the dealer's
+  choice of cards doesn't give the truth away is only tested, on one greeting.
 
 It's also proved that a visitor who hasn't been asked a question can be, that only a new card spends
 one, that no move takes one back, and that nobody is asked more than the day allows. Each gets
 exactly one visa before the next comes, which is recorded with the questions asked, and no move
 changes it. Each postcard comes that evening and no sooner, is paired with its own visitor's day,
-case and visa, and tells of a mishap just when the visa is wrong.
+case and visa, and tells of a mishap just when the visa is wrong. Saturday starts only from Friday's
+review, and only once. Each of its visas has a home, and no other visa does.
 
 A search for a whole line from the guide is proved to list every episode with that line, and only
 episodes that have it as a phrase in their line or title. That no other line or title has it is only
@@ -121,15 +134,20 @@ were dealt, and saves the moves, is only tested.
   That runs the dealer as native code. The page's JavaScript is tested on a sample of them, and
   `stet test --js site/src/rules/editions.tests` tries it on 299.
 - Each line is in two or three scenes, and each scene is told by a plot that's filed under its need.
-  A day's visitors differ in world, costume and need.
+  A weekday's visitors differ in world, costume and need.
+- Saturday has as many costumes as the guide allows, by a plain model of its rules, in all 9,999
+  editions. Of their 29,997 visitors, 9,115 (30%) come from the farther home. A week's eighteen
+  names all differ.
 - How a week starts, that a day opens with its memo, how many questions each day allows, and the
-  review's ratings.
+  review's ratings and its Overtime tally. What a postcard says of the luggage.
 - Which sentence ends a case file. Without a star, it names the recommended cards. With one, it
   praises the player's card if that's among them, and otherwise says that it was enough this time,
   and names them.
 - Searching, saving, and everything that the page draws. Page tests play a whole week, and read back
   the passport, the answers, the guide, the chart, the postcards, the case files and the totals.
-  Every screen of the week shows its edition, and fits windows from 320 pixels wide.
+  Every screen of the week shows its edition, and fits windows from 320 pixels wide. On a phone, the
+  passport is above the cue cards. On Saturday, the guide and the notes under a quotation say in
+  words whether a scene has reached both homes, only the nearer, or neither.
 - A search lists the episodes that have the typed phrase in their line or title. If there are none,
   it lists those that have every typed word, in any order, among their line, their title and their
   show's title. Part of a word matches, and capitals and punctuation are ignored.
@@ -147,7 +165,7 @@ No test can say that a scene's prose suggests the need that it's filed under.
 
 | In site/src | |
 |-|-|
-| rules/ | The game, with no vars or views. Start at speech.stet and cases.stet. reading.stet has the handbook's method, for the proofs. |
+| rules/ | The game, with no vars or views. Start at speech.stet and cases.stet. reading.stet has the handbook's method, for the proofs. overtime.stet deals Saturday, and evidence.stet is all that the desk is told. |
 | scripts/ | The six invented shows, and the postcards' letters. |
 | game.stet | The saved week, and the steps that change it. |
 | screens/, desk/, shelf/, post/ | The views. |
@@ -163,9 +181,10 @@ A save holds the edition and what the player did, and the week is dealt again fr
 change to how guides or cases are dealt changes any week that's under way. So does adding to a
 script, reordering it or changing a title, though rewording a scene doesn't.
 
-site/src/rules/editions.txt records how every edition is dealt. `stet test` compares 299 editions
-with it, and `slow/every_edition.sh` compares all 9,999, in about two minutes on four cores. Run that
-after changing the rules, the scripts or the version of Stet.
+In site/src/rules, editions.txt records how every edition deals Monday to Friday, and saturdays.txt
+how it deals Saturday. `stet test` compares 299 editions with each, and `slow/every_edition.sh`
+compares all 9,999, in about two minutes on four cores. Run that after changing the rules, the
+scripts or the version of Stet.
 
-If you do mean to deal differently, use a new storage key in game.stet, and replace the record with
-the tmp/editions.txt that the script leaves. The page tests' answers will change too.
+If you do mean to deal differently, use a new storage key in game.stet, and replace the records with
+those that the script leaves in tmp/. The page tests' answers will change too.

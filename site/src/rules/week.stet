@@ -169,6 +169,8 @@ fn next_case(episodes: [Episode], day: Day, earlier: [Case], edit rng: Rng) -> C
     for _ in 0..hands_to_try {
       cues = deal_hand(visitor.costume, edit rng)
       case = cases.open(episodes, visitor, [visitor.world], cues) else continue
+
+      // On a weekday, no need that could only borrow the greeting is left to wonder about.
       if case.lends_greeting() { continue }
       if not has_two_meanings(case) { break }
       if teaches(case, day) { return case }

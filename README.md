@@ -20,6 +20,28 @@ It's written in Stet, whose pages are experimental. This one has been tried only
     stet test           # runs the tests, a few of which need Chromium
     stet release        # writes the site to site/dist
 
+## An open question
+
+**What should a postcard quote when the unasked card's scene hasn't reached the visitor?** It was
+asked to quote the first card that wasn't held up, but SPEC.md says that a visitor quotes only
+episodes that have reached its world. So that card is passed over, for the next or for the greeting.
+
+Over all editions, with one card held up, 24% of postcards pass over a card, and 19% end up with the
+greeting, mostly on Wednesday and Thursday. Letting them borrow the twin need's scene would bring
+that down to 7%. They don't, since a player would then learn that scene under the wrong need.
+
+## The postcard's quotation
+
+- **A postcard answers a question that was never asked.** It takes the first of the visitor's cue
+  cards, in the desk's order, that wasn't held up, and quotes that show's scene about what the
+  visitor wanted.
+- **A card is passed over if that scene hasn't reached the visitor's true home.** If every card was
+  held up or passed over, the postcard quotes the greeting.
+- **A credit gives the quoted episode's title and year,** in smaller type between the quotation and
+  "Love,". A screen reader reads it too.
+- **The visa and the stamped home make no difference to either.** They're the same in the evening,
+  in the review and after a reload, on all six days. An older save's postcards get them too.
+
 ## Saturday overtime
 
 Friday's review offers "Work Saturday", once. Saturday has a memo, three more visitors and their

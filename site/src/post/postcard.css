@@ -4,6 +4,7 @@
 .back { min-height: 9.5rem; padding: 0 0.3rem; }
 .postmark { float: right; margin-left: 0.5rem; font-size: 0.68rem; }
 blockquote { padding: 0; font: italic 700 1.08rem / 1.2 var(--font-heading); color: var(--pen); border: 0; }
+.credit { margin-top: 0.25rem; font: 0.8rem / 1.25 var(--font-heading); color: var(--faded); }
 .sender { margin: 0.2rem 0 0.6rem; font: italic 1rem var(--font-heading); color: var(--pen); }
 .letter { font: 0.85rem / 1.35 var(--typewriter); }
 cite { font-style: normal; white-space: nowrap; color: var(--faded); }

@@ -4,6 +4,7 @@ import ../art/snapshot { Snapshot }
 import ../art/visa { Visa }
 import ../rules/needs { Fit }
 import ../rules/outcomes { Outcome }
+import ../rules/postcards { quoted_scene }
 import ../scripts/letters { host, letter }
 import ./case_file { CaseFile }
 
@@ -34,13 +35,15 @@ pub view Postcards(outcomes: [Outcome]) {
 view Postcard(outcome: Outcome) {
   live visitor = outcome.case.visitor
   live visa = outcome.ruling.visa
+  live quoted = quoted_scene(outcome.case, outcome.ruling.asked)
 
   <article class="postcard fit-{outcome.fit().name}" aria-label="From {outcome.name}">
     <Snapshot visitor={@visitor} visa={@visa} mood={mood(outcome.fit())}/>
     <div class="back">
       <div class="postmark"><Visa need={@visa}/></div>
       // Even in writing, a visitor has only its quotations.
-      if outcome.case.answer(:greeting) is some(line) { <blockquote>"“{line}”"</blockquote> }
+      <blockquote>"“{@quoted.line}”"</blockquote>
+      <p class="credit">"From “{@quoted.title}” ({@quoted.aired})"</p>
       <p class="sender">"Love, {outcome.name}"</p>
       <p class="letter">"P.S. {letter(@visitor, @visa)} " <cite>"— {host(@visa)}"</cite></p>
     </div>

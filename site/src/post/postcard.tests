@@ -1,5 +1,7 @@
-import test_tabs { css }
-import ../playing { open_desk, work_monday }
+import test_tabs { BrowserTab, css, open_tab }
+import ../playing {
+  open_at, open_desk, open_saturday, played_to, stamp, stamp_with_home, work_monday,
+}
 import ../rules/outcomes { cowboy, on_saturday }
 
 with test_tabs
@@ -22,9 +24,14 @@ test "each postcard shows where the visa led, and how that suited the visitor" {
   expect tab.count(css(".star")) == 1 and tab.count(css(".postcard:first-child .star")) == 1
 
   expect tab.texts(css(".postcard blockquote")) == [
-    "“Say your prayers, and say them quick.”",
-    "“I know where you live, and I know when you’re home.”",
-    "“Bring me your leader, and a large box.”",
+    "“You and me are going for a little ride.”",
+    "“We beat them until they are quite stiff.”",
+    "“You are about to lose everything you own!”",
+  ]
+  expect tab.texts(css(".credit")) == [
+    "From “Farewell, My Sandwich” (1957)",
+    "From “Coq au Valentine” (1974)",
+    "From “The Grand Prize Is Dental” (1958)",
   ]
   expect tab.texts(css(".sender"))[0] == "Love, Living Color"
 
@@ -55,4 +62,157 @@ test "the luggage goes by the home that was stamped, whatever the visa" {
     expect luggage(on_saturday(case, [:cookery], visa, :vega))
       == "Its luggage went to Vega. It lives on Pollux."
   }
+}
+
+fn hold_up(tab: BrowserTab, cards: [Str]) {
+  for card in cards { tab.click(css(".show-{card} .ask")) }
+}
+
+// Gives everyone who's still in the queue a Party visa, and brings the postcards.
+fn close_desk(tab: BrowserTab) {
+  while tab.is_visible("Next visitor") {
+    tab.click("Next visitor")
+    if tab.count(css(".tags")) == 0 {
+      stamp(tab, "Party")
+    } else {
+      tab.click(css(".rack button", text: "Party"))
+      tab.click(css(".tags button:first-of-type"))
+      tab.click(css(".stamps .go"))
+    }
+  }
+
+  tab.click("Close the desk")
+}
+
+// Returns a postcard's quotation and credit. Positions are counted from 1.
+fn quotation(tab: BrowserTab, position: Int) -> List<Text> {
+  tab.texts(css(".postcard:nth-child({position}) :is(blockquote, .credit)"))
+}
+
+test "a postcard answers the first unasked card, and its credit is read out before the name" {
+  tab = open_desk(edition: 35)
+  expect tab.texts(css(".cue .eyebrow"))
+    == ["Crime · Mallory After Dark", "Space · Rocket Squadron Nine", "Soap · Crypt of Our Lives"]
+  hold_up(tab, ["space"])
+  stamp(tab, "Romance")
+  close_desk(tab)
+  expect tab.screen().contains(
+    "“We can do this the easy way or the hard way.” From “An Inside Job of the Heart” (1957) Love, Studio Audience"
+  )
+  expect tab.count(css(".credit:not([aria-hidden], [aria-hidden] *, [role=img] *)")) == 3
+  expect tab.texts(css(".verdict strong"))[0] == "Delighted."
+  expect tab.count(css(".postcard:first-child .star")) == 1
+}
+
+test "the visa makes no difference to the quotation or its credit" {
+  (visa, news) = each(("Party", "Bewildered."), ("Romance", "Delighted."), ("Family", "Making do."))
+  tab = open_desk(edition: 35)
+  hold_up(tab, ["space", "crime"])
+  stamp(tab, visa)
+  close_desk(tab)
+  expect quotation(tab, 1)
+    == ["“I have waited three hundred years for this night.”", "From “Love at First Fright” (1982)"]
+  expect tab.texts(css(".verdict strong"))[0] == news
+}
+
+test "a postcard quotes and credits the greeting if all three cards were held up" {
+  tab = open_desk(edition: 35)
+  hold_up(tab, ["crime", "space", "soap"])
+  stamp(tab, "Romance")
+  close_desk(tab)
+  expect quotation(tab, 1)
+    == ["“You are about to lose everything you own!”", "From “Hearts Are Trumps” (1972)"]
+}
+
+test "a case file still begins with the greeting, whatever the postcard quotes" {
+  tab = open_at(played_to(35, 1, :interview))
+  is_asked = each(false, true)
+  if is_asked { hold_up(tab, ["western"]) }
+  stamp(tab, "Supper")
+  close_desk(tab)
+  expect quotation(tab, 2)
+    == if is_asked {
+      ["“Somebody in this room is going to talk.”", "From “Farewell, My Sandwich” (1983)"]
+    } else {
+      ["“This town ain’t big enough for the both of us.”", "From “A Fistful of Beans” (1955)"]
+    }
+
+  tab.click(css(".postcard:nth-child(2) summary"))
+  expect tab.texts(css(".postcard:nth-child(2) li"))[0]
+    .starts_with("Its greeting was from “The Last Food Pill” (1969)")
+}
+
+test "a postcard reads the same in the evening, in both reviews and after a reload" {
+  set_time_limit(120s)
+  written: List<Text> = [
+    "“Reach for the sky, and keep reaching.”",
+    "From “The Man Who Sat on a Cactus” (1959)",
+  ]
+  tab = open_at(played_to(35, 13, :interview))
+  hold_up(tab, ["soap"])
+  stamp(tab, "Doctor")
+  close_desk(tab)
+  expect quotation(tab, 2) == written
+  friday = tab.texts(css(".back"))
+
+  tab.click("See your review")
+  expect quotation(tab, 14) == written
+  weekdays = tab.texts(css(".back"))
+  expect weekdays[12..] == friday
+  tab.reload()
+  expect tab.texts(css(".back")) == weekdays
+
+  tab.click("Work Saturday")
+  tab.click("Open the desk")
+  stamp_with_home(tab, "Work", "Vega")
+  close_desk(tab)
+  saturday = tab.texts(css(".back"))
+  tab.click("See your review")
+  expect quotation(tab, 14) == written
+  expect tab.texts(css(".back")) == weekdays + saturday
+  expect tab.count(css(".postcard blockquote + .credit + .sender")) == 18
+}
+
+test "the stamped home makes no difference to the quotation or its credit" {
+  (home, news) = each(
+    ("Pollux", "Its luggage went to Pollux. It lives on Vega."),
+    ("Vega", "Its luggage went home to Vega."),
+  )
+
+  tab = open_saturday()
+  hold_up(tab, ["space", "quiz"])
+  stamp_with_home(tab, "Work", home)
+  close_desk(tab)
+  expect quotation(tab, 1)
+    == ["“I have waited three hundred years for this night.”", "From “A Position of Trust” (1970)"]
+  expect tab.texts(css(".verdict"))[0].ends_with(news)
+}
+
+test "no postcard quotes an episode that hasn't reached its writer" {
+  tab = open_at(played_to(35, 11, :postcards))
+
+  // The first cards' scenes are from 1973 and 1971, too late for Groombridge and Pollux.
+  expect tab.texts(css(".credit")) == [
+    "From “The Dark Side of the Moon” (1965)",
+    "From “The Wheel Comes Off” (1962)",
+    "From “The End of the Diet” (1966)",
+  ]
+}
+
+// The page saved this when every postcard quoted the greeting, so don't edit it to suit a change.
+const mondays_post = `{"career":{"edition":35,"stage":"postcards","number":2,"asked":["soap"],`
+  + `"rulings":[{"asked":["space"],"visa":"romance"},{"asked":[],"visa":"party"},`
+  + `{"asked":["soap"],"visa":"work"}]},"notes":{}}`
+
+test "an older save keeps its verdicts and stars, and its postcards get their new lines" {
+  tab = open_tab("/")
+  tab.store(:local, "arrivals", mondays_post)
+  tab.reload()
+  expect tab.texts(css(".verdict strong")) == ["Delighted.", "Making do.", "Delighted."]
+  expect [1, 2, 3].map(place => tab.count(css(".postcard:nth-child({place}) .star"))) == [1, 0, 1]
+  expect quotation(tab, 3)
+    == ["“You are about to lose everything you own!”", "From “Situations Vacant” (1956)"]
+  expect tab.stored(:local, "arrivals") == mondays_post
+  tab.click("On to tomorrow")
+  expect tab.has_text(css(".memo"), "Tuesday’s memo")
 }

@@ -3,6 +3,8 @@
 .postcard:nth-child(even) { rotate: 1deg; }
 .back { min-height: 9.5rem; padding: 0 0.3rem; }
 .postmark { float: right; margin-left: 0.5rem; font-size: 0.68rem; }
+/* The quotation and its credit keep to one column, beside the postmark. */
+.quotation { display: flow-root; }
 blockquote { padding: 0; font: italic 700 1.08rem / 1.2 var(--font-heading); color: var(--pen); border: 0; }
 .credit { margin-top: 0.25rem; font: 0.8rem / 1.25 var(--font-heading); color: var(--faded); }
 .sender { margin: 0.2rem 0 0.6rem; font: italic 1rem var(--font-heading); color: var(--pen); }

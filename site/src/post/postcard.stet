@@ -42,8 +42,10 @@ view Postcard(outcome: Outcome) {
     <div class="back">
       <div class="postmark"><Visa need={@visa}/></div>
       // Even in writing, a visitor has only its quotations.
-      <blockquote>"“{@quoted.line}”"</blockquote>
-      <p class="credit">"From “{@quoted.title}” ({@quoted.aired})"</p>
+      <div class="quotation">
+        <blockquote>"“{@quoted.line}”"</blockquote>
+        <p class="credit">"From “{@quoted.title}” ({@quoted.aired})"</p>
+      </div>
       <p class="sender">"Love, {outcome.name}"</p>
       <p class="letter">"P.S. {letter(@visitor, @visa)} " <cite>"— {host(@visa)}"</cite></p>
     </div>

@@ -1,8 +1,9 @@
-import test_tabs { BrowserTab, css, open_tab }
+import test_tabs { BrowserTab, css, open_tab, wait }
 import ../playing {
   open_at, open_desk, open_saturday, played_to, stamp, stamp_with_home, work_monday,
 }
 import ../rules/outcomes { cowboy, on_saturday }
+import ../rules/shows { Show }
 
 with test_tabs
 
@@ -170,7 +171,7 @@ test "a postcard reads the same in the evening, in both reviews and after a relo
   tab.click("See your review")
   expect quotation(tab, 14) == written
   expect tab.texts(css(".back")) == weekdays + saturday
-  expect tab.count(css(".postcard blockquote + .credit + .sender")) == 18
+  expect tab.count(css(".postcard .quotation + .sender")) == 18
 }
 
 test "the stamped home makes no difference to the quotation or its credit" {
@@ -215,4 +216,34 @@ test "an older save keeps its verdicts and stars, and its postcards get their ne
   expect tab.stored(:local, "arrivals") == mondays_post
   tab.click("On to tomorrow")
   expect tab.has_text(css(".memo"), "Tuesday’s memo")
+}
+
+test "the longest quotation and the longest credit fit, clear of the postmark" {
+  set_time_limit(120s)
+  scripts = Show.all.map(show => show.script())
+  longest_line = scripts.flat_map(script => script.lines).max_by(line => line.char_count())
+    else panic("there are no lines")
+  longest_title = scripts
+      .flat_map(script => script.plots.map(plot => plot.title))
+      .max_by(title => title.char_count())
+    else panic("there are no titles")
+
+  // They're from different shows, so each comes with its own show's longest of the other.
+  (edition, longest) = each((78, longest_line), (32, longest_title))
+  tab = open_at(played_to(edition, 2, :interview))
+  if edition == 32 { hold_up(tab, ["western", "crime"]) }
+  stamp(tab, "Romance")
+  close_desk(tab)
+  wait(1s)
+  expect quotation(tab, 3).any(words => words.contains(longest))
+
+  // The cards are narrowest at 320 pixels, and where they first go two and three abreast.
+  for width in [320, 620, 920, 1000, 1920] {
+    tab.resize(width, 740)
+    expect not tab.overflows_horizontally(css("html, .postcard, blockquote, .credit"))
+    postmarks = tab.bounding_boxes(css(".postmark"))
+    for box in tab.bounding_boxes(css("blockquote, .credit")) {
+      expect not postmarks.any(postmark => postmark.overlaps(box))
+    }
+  }
 }

@@ -22,9 +22,9 @@ It's written in Stet, whose pages are experimental. This one has been tried only
 
 ## An open question
 
-**What should a postcard quote when the unasked card's scene hasn't reached the visitor?** It was
-asked to quote the first card that wasn't held up, but SPEC.md says that a visitor quotes only
-episodes that have reached its world. So that card is passed over, for the next or for the greeting.
+**What should a postcard quote when the unasked card's scene hasn't reached the visitor?** The
+owner asked for the first unasked card's scene, but SPEC.md says that a visitor quotes only episodes
+that have reached its world. So that card is passed over, for the next or for the greeting.
 
 Over all editions, with one card held up, 24% of postcards pass over a card, and 19% end up with the
 greeting, mostly on Wednesday and Thursday. Letting them borrow the twin need's scene would bring
@@ -136,6 +136,17 @@ count for it.
   given no more of the case is a matter of their parameters, and not a proof. That the dealer's
   choice of cards doesn't give the truth away is only tested, on one greeting.
 
+These are proved of the scene that a postcard quotes, whichever cards were held up.
+
+- **There always is one.** It's in the guide, has reached the visitor's true home, and is about
+  what the visitor wanted.
+- **It's from the show of the first unasked card whose scene about that need has arrived.** If there
+  is no such card, it's the greeting's scene.
+
+It's chosen from the case and the cards held up, so the stamps can't change it. That's a matter of
+parameters, and not a proof. That the postcard prints that scene's line, title and year is only
+tested.
+
 It's also proved that a visitor who hasn't been asked a question can be, that only a new card spends
 one, that no move takes one back, and that nobody is asked more than the day allows. Each gets
 exactly one visa before the next comes, which is recorded with the questions asked, and no move
@@ -170,6 +181,8 @@ were dealt, and saves the moves, is only tested.
   Every screen of the week shows its edition, and fits windows from 320 pixels wide. On a phone, the
   passport is above the cue cards. On Saturday, the guide and the notes under a quotation say in
   words whether a scene has reached both homes, only the nearer, or neither.
+- A postcard reads the same in the evening, in both reviews and after a reload. The longest quotation
+  and the longest credit fit from 320 pixels wide, clear of the postmark.
 - A search lists the episodes that have the typed phrase in their line or title. If there are none,
   it lists those that have every typed word, in any order, among their line, their title and their
   show's title. Part of a word matches, and capitals and punctuation are ignored.
@@ -187,7 +200,7 @@ No test can say that a scene's prose suggests the need that it's filed under.
 
 | In site/src | |
 |-|-|
-| rules/ | The game, with no vars or views. Start at speech.stet and cases.stet. reading.stet has the handbook's method, for the proofs. overtime.stet deals Saturday, and evidence.stet is all that the desk is told. |
+| rules/ | The game, with no vars or views. Start at speech.stet and cases.stet. reading.stet has the handbook's method, for the proofs. overtime.stet deals Saturday, evidence.stet is all that the desk is told, and postcards.stet chooses what a postcard quotes. |
 | scripts/ | The six invented shows, and the postcards' letters. |
 | game.stet | The saved week, and the steps that change it. |
 | screens/, desk/, shelf/, post/ | The views. |

@@ -72,8 +72,14 @@ postcards, and uses the week's guide and pencil notes.
 
 ## The rules, and what's proved
 
-These are proved for any guide and any visitor. A visitor's world is its true home. A meaning is a
-need and a home, though only Saturday's passports leave the home in doubt.
+The proofs cover the rules, and not the page. It's only tested that the page shows the rules'
+answers, offers just the cards that were dealt, and saves the moves.
+
+A visitor's world is its true home. A meaning is a need and a home, though only Saturday's passports
+leave the home in doubt. A card separates the meanings if each would get a different answer to it,
+where static counts as an answer.
+
+These are proved for any guide and any visitor.
 
 - **A visitor quotes only episodes that have had time to reach its world, word for word.** A
   broadcast covers one light-year a year, and counts as received in the year that it arrives.
@@ -81,25 +87,22 @@ need and a home, though only Saturday's passports leave the home in doubt.
   about its twin, such as Repairs for Doctor, comes next. It never quotes an unrelated scene, and
   is silent only if it has nothing else. A greeting chooses among all the shows, and an answer
   among the episodes of the show that you asked about.
-- **Every case offers a question that separates its possible meanings.** Each of the greeting's
-  meanings gets a different answer to it, where static counts as an answer. So that question leaves
-  just the true need and home, and no run of answers rules those out. This is checked each time a
-  case is made. What's proved is that the check is right, and that no case can exist without passing
-  it.
+- **Every case offers a question that separates its possible meanings.** That question leaves just
+  the true need and home, and no run of answers rules those out. This is checked each time a case is
+  made. What's proved is that the check is right, and that no case can exist without passing it.
 
 These are proved of every week that's dealt. The dealer tries cases until they suit, and what's
 proved is that no other kind gets through.
 
-- **The dealer always stops, and a week has eighteen cases,** which all use that week's guide and
-  have three different cue cards. It would panic if 100 guides in a row couldn't fill Monday to
-  Friday, or if the one that did couldn't fill Saturday. That no edition does so is only tested, on
-  all 9,999, by a script that's too slow for `stet test`.
+- **A week has eighteen cases,** which all use that week's guide and have three different cue cards.
+- **The dealer always stops,** either with a week or by giving up with a panic. That it never gives
+  up is only tested, on all 9,999 editions, by a script that's too slow for `stet test`.
 - **Each show has exactly one scene for each need,** and no two shows share a line.
 - **A greeting is never borrowed, on any day.** Among its scenes that have reached a home in the
   passport, one is about the true need, and at least one is about another.
 - **An answer may be borrowed from the twin need only from Wednesday on.** Monday's and Tuesday's
   visitors are dealt no cue card that would make them borrow.
-- **Each day's cases turn on its memo.** On Monday, no card gets static. On Tuesday, one of the
+- **Each day's cases suit its memo.** On Monday, no card gets static. On Tuesday, one of the
   greeting's scenes hasn't arrived. On Wednesday, any card that separates the meanings gets a
   borrowed answer. On Thursday, one that does gets static. On Friday, just one card does.
 - **Saturday's passports name two homes, nearer first, and one is true.** The greeting has a meaning
@@ -124,17 +127,18 @@ count for it.
 - **A gold star is earned** just when the visa is right, exactly one question was asked, and it
   wasn't a guess. On Saturday, the home has to be right too.
 - **A player who follows the memos to one meaning is right,** and isn't counted as guessing.
-- **A case file recommends just the dealt cards that tell every meaning apart by the day's rule,**
-  and there's always one. A card does so if no two of the greeting's meanings get the same answer
-  to it, where static counts as an answer. On Monday and Tuesday, a meaning that could answer only
-  by borrowing is left out of the comparison.
+- **A case file recommends just the dealt cards that separate the greeting's meanings,** and there's
+  always one. On Monday and Tuesday, it ignores a meaning that could answer that card only by
+  borrowing.
 - **No star is out of reach.** Any recommended card, asked alone, earns it with the right visa, and
-  on Saturday the right home. Another card may earn it too. On Monday and Tuesday, a dealt card that
-  does goes unrecommended only if it would have confused two of the other meanings.
-- **Only its answers tell a visitor's meanings apart.** What the desk is told about a case would be
-  the same if any other meaning that the answers have left were true. That the desk's views are
-  given no more of the case is a matter of their parameters, and not a proof. That the dealer's
-  choice of cards doesn't give the truth away is only tested, on one greeting.
+  on Saturday the right home. Another card may earn it too. On Monday and Tuesday, the case file
+  leaves out such a card only if it would have confused two of the other meanings.
+- **The desk isn't told which meaning is true.** With the same cue cards, it would be told the same
+  for any meaning that the answers have left. That its views use nothing more isn't proved.
+
+The choice of cards can still give the truth away. From Monday to Thursday, often just one meaning
+would make the case suit the day's memo. On Saturday the truth is drawn after the cards, and that
+they don't give it away is only tested, on one greeting.
 
 These are proved of the scene that a postcard quotes, whichever cards were held up.
 
@@ -143,23 +147,22 @@ These are proved of the scene that a postcard quotes, whichever cards were held 
 - **It's from the show of the first unasked card whose scene about that need has arrived.** If there
   is no such card, it's the greeting's scene.
 
-It's chosen from the case and the cards held up, so the stamps can't change it. That's a matter of
-parameters, and not a proof. That the postcard prints that scene's line, title and year is only
-tested.
+That the stamps can't change the scene, and that the postcard prints its line, title and year, is
+only tested.
 
-It's also proved that a visitor who hasn't been asked a question can be, that only a new card spends
-one, that no move takes one back, and that nobody is asked more than the day allows. Each gets
-exactly one visa before the next comes, which is recorded with the questions asked, and no move
-changes it. Each postcard comes that evening and no sooner, is paired with its own visitor's day,
-case and visa, and tells of a mishap just when the visa is wrong. Saturday starts only from Friday's
-review, and only once. Each of its visas has a home, and no other visa does.
+These are proved of the player's moves.
 
-A search for a whole line from the guide is proved to list every episode with that line, and only
-episodes that have it as a phrase in their line or title. That no other line or title has it is only
-tested, on all of the scripts.
+- **Every visitor can be asked a question, and none more than the day allows.** Only a new card
+  spends a question, and no move takes one back.
+- **Each visitor gets exactly one visa before the next comes.** It's recorded with the questions
+  asked, and no move changes it. Each of Saturday's visas has a home, and no other visa does.
+- **Each postcard comes that evening, and no sooner.** It goes by its own visitor's day, case and
+  visa, and its letter tells of a mishap just when the visa is wrong. Its verdict, such as
+  "Delighted", is only tested.
+- **Saturday starts only from Friday's review,** and only once.
 
-The proofs stop at the rules' answers. That the page shows those answers, offers only the cards that
-were dealt, and saves the moves, is only tested.
+It's also proved that **looking up a whole line lists every episode that has it.** That it lists no
+others is only tested, on all of the scripts.
 
 ## What's only tested
 

@@ -1,11 +1,14 @@
 // Steps that the page tests share. Most play edition 42, whose answers were read from its guide.
 import json
-import test_tabs { BrowserTab, css, open_tab }
+import test_tabs { BrowserTab, css, open_blank_tab, open_tab, wait }
 import ./rules/career { Career, Stage }
 import ./rules/week { Edition }
 
 pub const ask_crime = "Crime · Mallory After Dark All right, pal, what’s your angle?"
 pub const ask_cookery = "Cookery · Madame Flambé And what are we making today?"
+
+data Stored { career: Career? = none }
+Stored is json.Json
 
 pub fn open_desk(edition: Int = 42) -> BrowserTab {
   tab = open_tab("/")
@@ -35,6 +38,52 @@ pub fn open_at(career: Career?) -> BrowserTab {
   tab = open_tab("/")
   tab.store(:local, "arrivals", `{"career":` + json.encode(career) + `}`)
   tab
+}
+
+pub fn open_on_phone(career: Career, width: Int, height: Int) -> BrowserTab {
+  tab = open_blank_tab()
+  tab.add_touch_screen()
+  tab.resize(width, height)
+  tab.store(:local, "arrivals", `{"career":` + json.encode(career) + `}`)
+  tab.visit("/")
+  tab
+}
+
+pub fn saved_career(tab: BrowserTab) -> Career? {
+  try json.decode<Stored>(try tab.stored(:local, "arrivals")).career
+}
+
+// Scrolls the page, as far as it can, to put the target's middle this far down the window.
+pub fn scroll_to(tab: BrowserTab, target: Str, y: F64) {
+  tab.hover(target)
+  box = tab.bounding_box(target)
+  tab.scroll_by(target, 0.0, box.y + box.height / 2.0 - y)
+  wait(1s)
+}
+
+// A point in the window, midway across the target and this share of the way down it.
+pub fn spot_on(tab: BrowserTab, target: Str, share: F64 = 0.5) -> (F64, F64) {
+  box = tab.bounding_box(target)
+  (box.x + box.width / 2.0, box.y + box.height * share)
+}
+
+// Presses whatever is at this point in the window.
+pub fn press_at(tab: BrowserTab, spot: (F64, F64), is_touch: Bool = true) {
+  page = tab.bounding_box(css("html"))
+  if is_touch {
+    tab.finger_down(css("html"), spot.0 - page.x, spot.1 - page.y)
+    tab.finger_up()
+  } else {
+    tab.point_at(css("html"), spot.0 - page.x, spot.1 - page.y)
+    tab.pointer_down()
+    tab.pointer_up()
+  }
+}
+
+pub fn press_twice(tab: BrowserTab, spot: (F64, F64), gap: Duration, is_touch: Bool = true) {
+  press_at(tab, spot, is_touch: is_touch)
+  wait(gap)
+  press_at(tab, spot, is_touch: is_touch)
 }
 
 // The first of these visitors is a cowboy from Vega or Pollux, who means Work from Vega.

@@ -1,3 +1,9 @@
+import test_tabs { css, wait }
+import ../playing {
+  open_at, open_on_phone, played_to, press_twice, saved_career, scroll_to, spot_on,
+}
+import ../rules/week
+
 fn title(understood: Int, stars: Int) -> Text { rating(understood, stars).0 }
 
 test title {
@@ -10,4 +16,53 @@ test title {
   5, 0   => "Moved to a Late Slot"
   4, 4   => "Canceled"
   0, 0   => "Canceled"
+}
+
+test "Work another week asks first, and declining keeps everything" with test_tabs {
+  number = each(14, 17)
+  tab = open_at(played_to(35, number, :stamped))
+  tab.type("Search the guide", "Situations Vacant")
+  tab.click("Situations Vacant: Work")
+  tab.click("Close the desk")
+  tab.click("See your review")
+  before = tab.stored(:local, "arrivals") else panic("nothing was saved")
+  expect before.contains("Situations Vacant")
+
+  wait(2s)
+  tab.click("Work another week")
+  expect tab.texts(css("dialog h2, dialog p"))
+    == ["Start over?", "This week’s visas, postcards and pencil notes will be thrown away."]
+  tab.click("Cancel")
+  tab.reload()
+  expect tab.count(css(".review")) == 1 and tab.is_visible("Work Saturday") == (number == 14)
+  expect tab.stored(:local, "arrivals") == before
+
+  tab.click("Work another week")
+  wait(2s)
+  tab.click("Clear the desk")
+  expect tab.is_visible("Report for duty")
+  expect tab.stored(:local, "arrivals") == `{"notes":{}}`
+}
+
+// The rating sets where the review's buttons are, so the first ten visas are right.
+fn friday_evening() -> Career {
+  var played = Career(35)
+  for number, case in week.generate(35).cases[..15] {
+    while played.stage != :interview { played.move_on() }
+    played.stamp(if number < 10 { case.visitor.need } else { case.visitor.need.twin() })
+  }
+
+  played.move_on()
+  played
+}
+
+test "a double tap on See your review keeps the week" with test_tabs {
+  set_time_limit(120s)
+  (evening, width, height, share) =
+    each((friday_evening(), 360, 640, 0.5), (played_to(35, 17, :postcards), 390, 664, 0.85))
+  tab = open_on_phone(evening, width, height)
+  scroll_to(tab, "See your review", 0.0)
+  press_twice(tab, spot_on(tab, "See your review", share: share), each(200ms, 550ms, 900ms))
+  expect saved_career(tab)?.rulings == evening.rulings
+  expect saved_career(tab)?.stage == :review
 }

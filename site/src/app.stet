@@ -12,6 +12,9 @@ import ./screens/memo { Memo }
 import ./screens/review { Review }
 import ./screens/welcome { Welcome }
 
+// No button on any screen clears the week until the player has been asked, and has said yes.
+claim before game.resign(_) { dialog.confirm returned true }
+
 view Page() {
   <div class="app light">
     if game.progress is some(career) and game.dealt is some(week) {

@@ -72,8 +72,10 @@ postcards, and uses the week's guide and pencil notes.
 
 ## The rules, and what's proved
 
-The proofs cover the rules, and not the page. It's only tested that the page shows the rules'
-answers, offers just the cards that were dealt, and saves the moves.
+The proofs cover the rules, and one thing about the page: **the step that clears the desk is taken
+only after the player has said yes in a dialog.** It's only tested that no other step throws a week
+away, and that the page shows the rules' answers, offers just the cards that were dealt, and saves
+the moves.
 
 A visitor's world is its true home. A meaning is a need and a home, though only Saturday's passports
 leave the home in doubt. A card separates the meanings if each would get a different answer to it,
@@ -192,7 +194,7 @@ others is only tested, on all of the scripts.
 - If a save can't be read, the title screen says so, and the save is left as it is until the player
   reports for duty. A tab that had the week open goes to the title screen too, unless it holds moves
   that it couldn't save.
-- "Start over" asks first, and "Work another week" doesn't.
+- "Start over" and "Work another week" ask first, in the same words, and declining keeps everything.
 - A move is dropped if its tab hasn't yet heard of another tab's, and the tab then catches up. So is
   starting or clearing a week. Such a tab's pencil note is kept only if the edition is the same.
   "Clear the desk" is also dropped if another tab has moved since "Start over?" was asked.

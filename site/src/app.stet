@@ -12,7 +12,7 @@ import ./screens/memo { Memo }
 import ./screens/review { Review }
 import ./screens/welcome { Welcome }
 
-// No button on any screen clears the week until the player has been asked, and has said yes.
+// No button on any screen clears the desk until the player has been asked, and has said yes.
 claim before game.resign(_) { dialog.confirm returned true }
 
 view Page() {

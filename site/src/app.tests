@@ -1,4 +1,4 @@
-import test_tabs { css, open_tab }
+import test_tabs { css, open_tab, wait }
 import ./playing {
   open_at, open_desk, open_saturday, played_to, stamp, stamp_with_home, work_day, work_monday,
 }
@@ -41,6 +41,8 @@ test "a whole week ends in a review that adds up" {
   expect tab.is_visible("Renewed for Another Season")
   expect tab.count(css(".postcard")) == 15 and tab.count(css(".lamps .fit-exact")) == 12
   tab.click("Work another week")
+  wait(1s)
+  tab.click("Clear the desk")
   expect tab.is_visible("Report for duty")
 }
 
@@ -154,6 +156,8 @@ test "a week that was saved at Friday's review works Saturday once, and keeps it
   expect tab.count(css(".postcard")) == 18 and Set.of(tab.texts(css(".sender"))).size == 18
   expect tab.texts(css(".review button")) == ["Work another week"]
   tab.click("Work another week")
+  wait(1s)
+  tab.click("Clear the desk")
   expect tab.is_visible("Report for duty")
 }
 

@@ -1,4 +1,4 @@
-import test_tabs { BrowserTab, css, open_tab }
+import test_tabs { BrowserTab, css, open_tab, wait }
 import ./playing { ask_cookery, ask_crime, open_at, open_desk, played_to }
 
 with test_tabs
@@ -56,6 +56,8 @@ test "a stale review doesn't clear away the next week" {
   newer = played_to(35, 7, :interview)
   save_unheard(tab, newer)
   tab.click("Work another week")
+  wait(1s)
+  tab.click("Clear the desk")
   expect saved(tab) == Save { career: newer }
 }
 
@@ -91,7 +93,14 @@ test "a stale review neither starts Saturday again nor clears it away" {
   tab = open_at(played_to(35, 14, :review))
   newer = each(played_to(35, 15, :memo), played_to(35, 16, :interview), played_to(35, 17, :review))
   save_unheard(tab, newer)
-  tab.click(each("Work Saturday", "Work another week"))
+  if each(true, false) {
+    tab.click("Work Saturday")
+  } else {
+    tab.click("Work another week")
+    wait(1s)
+    tab.click("Clear the desk")
+  }
+
   expect saved(tab) == Save { career: newer }
   expect tab.has_text(css(".clock"), "Saturday")
 }
@@ -105,11 +114,11 @@ test "a stale tab's visa and home don't land on a later Saturday visitor" {
   expect tab.texts(css(".clock")) == ["Saturday · visitor 2 of 3"]
 }
 
-// These are all of the buttons that throw away what's saved.
+// These are all of the ways to throw away what's saved, each with the button that does it.
 table Wipe          | label: Str {
   report_for_duty   | "Report for duty"
-  clear_the_desk    | "Clear the desk"
-  work_another_week | "Work another week"
+  start_over        | "Clear the desk"
+  work_another_week | "Clear the desk"
 }
 
 type Move =
@@ -145,13 +154,15 @@ test "a game is thrown away only if it's as it was when the player was asked" (
   set_time_limit(120s)
   asked_about: Career? = match wipe {
     :report_for_duty => none
-    :clear_the_desk => played_to(42, 0, :interview)
+    :start_over => played_to(42, 0, :interview)
     :work_another_week => played_to(42, 14, :review)
   }
 
   tab = open_at(asked_about)
   if wipe == :report_for_duty { tab.type("Edition", "42") }
-  if wipe == :clear_the_desk { tab.click("Start over") }
+  if wipe == :start_over { tab.click("Start over") }
+  if wipe == :work_another_week { tab.click("Work another week") }
+  wait(1s)
   newer = after_moves(asked_about, elsewhere)
   tab.store(:local, "arrivals", json.encode(Save { career: newer }), is_heard: is_heard)
   if tab.is_visible(wipe.label) { tab.click(wipe.label) }

@@ -1,22 +1,7 @@
-import widgets/dialog
-import ../game
 import ../rules/career { Career }
 import ../rules/outcomes { Outcome }
 import ../rules/week { visitors_per_day, visitors_per_week, visitors_with_overtime }
-
-action ask_to_start_over(career: Career) {
-  skip if running
-
-  detail = "This week’s visas, postcards and pencil notes will be thrown away."
-  if await dialog.confirm(
-    "Start over?",
-    detail: detail,
-    accept: "Clear the desk",
-    is_destructive: true,
-  ) {
-    game.resign(career)
-  }
-}
+import ./start_over
 
 pub view Masthead(career: Career, outcomes: [Outcome]) {
   <header id="masthead" tabindex="-1">
@@ -38,7 +23,7 @@ pub view Masthead(career: Career, outcomes: [Outcome]) {
       stamped={career.rulings.size}
       has_overtime={career.day() == :saturday}
     />
-    <button class="ghost small" on.click={ask_to_start_over(career)}>"Start over"</button>
+    <button class="ghost small" on.click={start_over.ask(career)}>"Start over"</button>
   </header>
 }
 

@@ -4,6 +4,7 @@ import ../post/postcard { Postcards, verdict }
 import ../rules/career { Career }
 import ../rules/needs { Fit }
 import ../rules/outcomes { Outcome }
+import ./start_over
 
 table rating(understood: Int, stars: Int) -> (Str, Str) {
   15      | 15 => ("A National Treasure", "Not one question wasted. In nine years, they’ll be quoting you on Sirius.")
@@ -39,7 +40,7 @@ pub view Review(career: Career, outcomes: [Outcome]) {
       }
       <button
         class={if career.can_work_saturday() { "link" } else { "go" }}
-        on.click={game.resign(career)}
+        on.click={start_over.ask(career)}
       >
         "Work another week"
       </button>

@@ -1,0 +1,1 @@
+// Tells a double press from two presses that were each meant.

@@ -69,12 +69,13 @@ pub fn spot_on(tab: BrowserTab, target: Str, share: F64 = 0.5) -> (F64, F64) {
 
 // Presses whatever is at this point in the window.
 pub fn press_at(tab: BrowserTab, spot: (F64, F64), is_touch: Bool = true) {
-  page = tab.bounding_box(css("html"))
+  surface = css(if tab.is_visible(css("dialog")) { "dialog" } else { "html" })
+  corner = tab.bounding_box(surface)
   if is_touch {
-    tab.finger_down(css("html"), spot.0 - page.x, spot.1 - page.y)
+    tab.finger_down(surface, spot.0 - corner.x, spot.1 - corner.y)
     tab.finger_up()
   } else {
-    tab.point_at(css("html"), spot.0 - page.x, spot.1 - page.y)
+    tab.point_at(surface, spot.0 - corner.x, spot.1 - corner.y)
     tab.pointer_down()
     tab.pointer_up()
   }

@@ -17,7 +17,7 @@ It's written in Stet, whose pages are experimental. This one has been tried only
 
     stet run --watch    # serves the page, and needs Node 22.15 or later
     stet prove          # proves the claims
-    stet test           # runs the tests, a few of which need Chromium
+    stet test --scripts # runs the tests, many of which need Chromium
     stet release        # writes the site to site/dist
 
 ## An open question
@@ -65,6 +65,11 @@ postcards, and uses the week's guide and pencil notes.
 
 ## Limits
 
+- **A double press is ignored for one second.** When a tap or click brings a different button to that
+  spot, a second one there within a second never spends a question, stamps a visa or clears the week.
+  "There" is within 32 pixels, and what counts is when the second press begins, however long a slow
+  phone takes to get to it. "Work another week" ignores it too, so the review stays in sight. Later
+  presses and the keyboard always count. Other buttons ignore it for half a second, as in any Stet page.
 - A browser that's killed may lose its last minute of play.
 - A save that was edited by hand, and can still be read, is played on. A card that wasn't dealt is
   judged with borrowing allowed, and is never one that a case file recommends.
@@ -195,6 +200,8 @@ others is only tested, on all of the scripts.
   reports for duty. A tab that had the week open goes to the title screen too, unless it holds moves
   that it couldn't save.
 - "Start over" and "Work another week" ask first, in the same words, and declining keeps everything.
+- The limit on double presses. Page tests press twice on each kind of button that changes the screen,
+  and test/slow_phone.mjs does so with the processor slowed. No real phone has been tried.
 - A move is dropped if its tab hasn't yet heard of another tab's, and the tab then catches up. So is
   starting or clearing a week. Such a tab's pencil note is kept only if the edition is the same.
   "Clear the desk" is also dropped if another tab has moved since "Start over?" was asked.
@@ -208,6 +215,7 @@ No test can say that a scene's prose suggests the need that it's filed under.
 | rules/ | The game, with no vars or views. Start at speech.stet and cases.stet. reading.stet has the handbook's method, for the proofs. overtime.stet deals Saturday, evidence.stet is all that the desk is told, and postcards.stet chooses what a postcard quotes. |
 | scripts/ | The six invented shows, and the postcards' letters. |
 | game.stet | The saved week, and the steps that change it. |
+| presses.stet | Drops the second half of a double press. A new button that spends or clears something needs the class `costly`. |
 | screens/, desk/, shelf/, post/ | The views. |
 | art/ | The drawings. |
 

@@ -1,6 +1,7 @@
 import widgets/dialog
 import widgets/tooltips
 import ./game
+import ./presses
 import ./rules/career { Career, Stage }
 import ./rules/evidence
 import ./rules/outcomes { delivered }
@@ -16,7 +17,11 @@ import ./screens/welcome { Welcome }
 claim before game.resign(_) { dialog.confirm returned true }
 
 view Page() {
-  <div class="app light">
+  <div
+    class="app light"
+    on.mount={presses.watch()}
+    on.pointerdown={presses.land(event.client_x, event.client_y, event.time_stamp)}
+  >
     if game.progress is some(career) and game.dealt is some(week) {
       <Masthead career={career} outcomes={delivered(week, career)}/>
       <Screen week={week} career={career}/>

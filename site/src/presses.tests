@@ -1,6 +1,6 @@
 import test_tabs { BoundingBox, BrowserTab, css, wait }
 import ./playing {
-  open_on_phone, played_to, press_at, press_twice, saved_career, scroll_to, spot_on,
+  open_at, open_on_phone, played_to, press_at, press_twice, saved_career, scroll_to, spot_on,
 }
 import ./rules/career { Career, Stage }
 
@@ -28,6 +28,115 @@ test "a double tap or click on Back to the interview leaves Friday's question" {
   press_twice(tab, spot, 550ms, is_touch: each(true, false))
   expect tab.is_visible("Cue cards · 1 question left")
   expect 0.0 <= tab.bounding_box(css(".answer")).y < 320.0
+}
+
+// Next visitor has just been tapped at the returned spot, and has brought the Western card there.
+fn after_next_visitor() -> (BrowserTab, (F64, F64)) {
+  tab = open_on_phone(played_to(35, 12, :stamped), 412, 780)
+  scroll_to(tab, "Next visitor", 0.0)
+  spot = spot_on(tab, "Next visitor")
+  press_at(tab, spot)
+  (tab, spot)
+}
+
+test "taps on that spot are dropped for a second from the first, however many there are" {
+  set_time_limit(120s)
+  (tab, spot) = after_next_visitor()
+  for gap in [600ms, 200ms, 190ms] {
+    wait(gap)
+    press_at(tab, spot)
+    expect tab.is_visible("Cue cards · 1 question left")
+  }
+
+  wait(20ms)
+  press_at(tab, spot)
+  expect tab.is_visible("Cue cards · 0 questions left")
+}
+
+test "a second press that begins within the second is dropped, however long it's held" {
+  set_time_limit(120s)
+  (tab, _) = after_next_visitor()
+  wait(900ms)
+  tab.point_at(css(".show-western .ask"), 190.0, 40.0)
+  tab.pointer_down()
+  wait(400ms)
+  tab.pointer_up()
+  expect tab.is_visible("Cue cards · 1 question left")
+}
+
+test "the keyboard, and a tap somewhere else, needn't wait" {
+  set_time_limit(120s)
+  (tab, spot) = after_next_visitor()
+  wait(600ms)
+  press_at(tab, spot)
+  match each("enter", "space", "tap") {
+    "tap" => press_at(tab, (spot.0 - 60.0, spot.1))
+    key => tab.press_in(css(".show-western .ask"), key)
+  }
+
+  expect tab.is_visible("Cue cards · 0 questions left")
+}
+
+test "a click that just misses a card doesn't hold up the one that hits it" {
+  tab = open_at(played_to(35, 12, :interview))
+  (x, top) = spot_on(tab, css(".show-cookery .ask"), share: 0.0)
+  press_at(tab, (x, top - 4.0), is_touch: false)
+  wait(300ms)
+  press_at(tab, (x, top + 4.0), is_touch: false)
+  expect tab.is_visible("Cue cards · 0 questions left")
+}
+
+test "a quick second click still works on a button that costs nothing" {
+  tab = open_at(played_to(35, 12, :interview))
+  tab.click(css(".rack .need-party"))
+  press_twice(tab, spot_on(tab, "Stamp the Party visa"), 600ms, is_touch: false)
+  expect tab.texts(css(".clock")) == ["Friday · visitor 2 of 3"]
+}
+
+test "a stamp that's picked elsewhere can be used at once, just where Next visitor was" {
+  tab = open_at(played_to(35, 12, :stamped))
+  spot = spot_on(tab, "Next visitor")
+  press_at(tab, spot, is_touch: false)
+  wait(600ms)
+  tab.click(css(".rack .need-party"))
+  press_at(tab, spot, is_touch: false)
+  expect tab.texts(css(".clock, .passport .visa strong")) == ["Friday · visitor 2 of 3", "Party"]
+}
+
+test "a double click that opens the dialog leaves it open, for a later click to answer" {
+  set_time_limit(120s)
+  tab = open_on_phone(played_to(35, 17, :review), 360, 640)
+  scroll_to(tab, "Work another week", 362.0)
+  spot = (230.0, 362.0)
+  press_twice(tab, spot, 550ms, is_touch: false)
+  expect tab.is_visible("Start over?")
+  wait(500ms)
+  press_at(tab, spot, is_touch: false)
+  expect tab.is_visible("Report for duty")
+}
+
+test "a double tap that dismisses a notice doesn't hold up the card behind it" {
+  set_time_limit(120s)
+  tab = open_on_phone(played_to(35, 0, :interview), 412, 780)
+  tab.set_storage_full(true)
+  tab.click(css(".show-crime .ask"))
+  spot = spot_on(tab, "Dismiss")
+  scroll_to(tab, css(".reminder"), spot.1 + 90.0)
+  expect tab.bounding_boxes(css(".ask")).any(card => card.overlaps(tab.bounding_box("Dismiss")))
+  press_twice(tab, spot, 550ms)
+  expect not tab.is_visible("Dismiss") and tab.is_visible("Cue cards · 2 questions left")
+}
+
+test "a double tap that finds the save unreadable doesn't go on to replace it" {
+  set_time_limit(120s)
+  tab = open_on_phone(played_to(35, 12, :interview), 412, 915)
+  tab.store(:local, "arrivals", `{"career":`, is_heard: false)
+  spot = (100.0, 778.0)
+  press_twice(tab, spot, 550ms)
+  expect tab.stored(:local, "arrivals") == `{"career":`
+  wait(1s)
+  press_at(tab, spot)
+  expect tab.is_visible("Open the desk")
 }
 
 // Each of these changes the screen, or moves things about on it.

@@ -66,7 +66,7 @@ view Exchange(seen: Evidence, prompt: Prompt, answer: Text?, on.look_up: Text, o
 
 view CueCard(show: Show, on.browse) {
   <li class="cue show-{show.name}">
-    <button class="plain ask" on.click={game.ask(show)}>
+    <button class="plain ask costly" on.click={game.ask(show)}>
       <span class="eyebrow">"{show.genre} · {show.title}"</span>
       {shows.cue(show)}
     </button>

@@ -44,7 +44,7 @@ pub view Stamps(homes: [World], issued: Ruling?, is_last_today: Bool) {
         <Icon name={icons.arrow_right}/>
       </button>
     } else if @held is some(visa) and (@home is not none or not @is_smudged) {
-      <button class="go" on.click={game.stamp(visa, @home)}>
+      <button class="go costly" on.click={game.stamp(visa, @home)}>
         <Icon name={icons.stamp}/>
         if @home is some(world) {
           "Stamp {visa.label} and {world.label}"

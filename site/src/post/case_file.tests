@@ -116,7 +116,9 @@ test "a week that was saved in mid-interview goes on, and earns its star" {
 
 fn ending(tab: BrowserTab, position: Int) -> Text? {
   card = ".postcard:nth-child({position})"
-  tab.click(css("{card} summary"))
+
+  // A click would need Chromium, where the test of 200 reviews takes twice as long.
+  tab.press_in(css("{card} summary"), "enter")
   tab.texts(css("{card} li")).last()
 }
 

@@ -39,7 +39,7 @@ pub view Review(career: Career, outcomes: [Outcome]) {
         <button class="go" on.click={game.work_saturday()}>"Work Saturday"</button>
       }
       <button
-        class={if career.can_work_saturday() { "link" } else { "go" }}
+        class={if career.can_work_saturday() { "link costly" } else { "go costly" }}
         on.click={start_over.ask(career)}
       >
         "Work another week"

@@ -56,7 +56,7 @@ fn friday_evening() -> Career {
   played
 }
 
-test "a double tap on See your review keeps the week" with test_tabs {
+test "a double tap on See your review shows the review, and keeps the week" with test_tabs {
   set_time_limit(120s)
   (evening, width, height, share) =
     each((friday_evening(), 360, 640, 0.5), (played_to(35, 17, :postcards), 390, 664, 0.85))
@@ -64,5 +64,5 @@ test "a double tap on See your review keeps the week" with test_tabs {
   scroll_to(tab, "See your review", 0.0)
   press_twice(tab, spot_on(tab, "See your review", share: share), each(200ms, 550ms, 900ms))
   expect saved_career(tab)?.rulings == evening.rulings
-  expect saved_career(tab)?.stage == :review
+  expect tab.is_visible(css(".review")) and not tab.is_visible("Start over?")
 }

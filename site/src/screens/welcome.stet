@@ -24,7 +24,9 @@ pub view Welcome() {
         </p>
       }
       <form on.submit={if @edition is some(chosen) { game.start(chosen) }}>
-        <button class="go" disabled={@edition is none}>"Report for duty"</button>
+        <button class="go" class.costly={game.is_save_unreadable} disabled={@edition is none}>
+          "Report for duty"
+        </button>
         <label>"Edition" <input inputmode="numeric" value={edit @edition}/></label>
       </form>
       <small role="status">

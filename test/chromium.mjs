@@ -69,6 +69,12 @@ class Tab {
     return this.send("Emulation.setDeviceMetricsOverride", { width, height, deviceScaleFactor: 1, mobile: false });
   }
 
+  // This is the browser's own setting, which media queries go by too.
+  async setFontSize(standard) {
+    await this.send("Page.setFontSizes", { fontSizes: { standard } });
+    await this.drawn();
+  }
+
   // Loads the page with this in its storage.
   async open(save) {
     const { identifier } = await this.send("Page.addScriptToEvaluateOnNewDocument", {

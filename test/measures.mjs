@@ -1,0 +1,32 @@
+// What the page has to do at any font size. Each function runs in the page, and lists what's wrong.
+
+export function sidewaysFaults() {
+  const parts = "html, header, main, dialog, dialog button, .talk > *, .answer, .cue, .passport, "
+    + ".stamps button, .book, .episodes, .review, .review dl > div, .postcard";
+  const faults = [...document.querySelectorAll(parts)]
+    .filter((part) => part.scrollWidth > part.clientWidth + (part.matches("html") ? 0 : 1))
+    .map((part) => `${part.classList[0] ?? part.localName} is ${part.scrollWidth} wide in ${part.clientWidth}`);
+
+  for (const tab of document.querySelectorAll("[role=tab]")) {
+    const box = tab.getBoundingClientRect();
+    const row = tab.parentElement.getBoundingClientRect();
+    const isWhole = row.left <= box.left + 0.5 && box.right <= row.right + 0.5 && tab.scrollWidth <= tab.clientWidth;
+    if (!isWhole) faults.push(`the tab ${tab.textContent} is cut off`);
+  }
+
+  return faults;
+}
+
+// Presses Look up, and measures as much of the list of scenes as is then in sight.
+export async function lookupFaults() {
+  scrollTo(0, 0);
+  document.querySelector(".answer .link").click();
+  await new Promise((resolve) => setTimeout(resolve));
+
+  const list = document.querySelector(".episodes");
+  const boxes = [list, list.closest(".book")].map((part) => part.getBoundingClientRect());
+  const top = Math.max(0, ...boxes.map((box) => box.top));
+  const height = Math.min(innerHeight, ...boxes.map((box) => box.bottom)) - top;
+  const hasRoom = list.clientWidth >= 240 && height >= 200;
+  return hasRoom ? [] : [`the scenes get ${list.clientWidth} by ${Math.floor(height)}`];
+}

@@ -1,0 +1,67 @@
+#!/usr/bin/env node
+// Every screen fits at the smallest, middling and largest font, in the shortest window, on both sides
+// of each width at which the style sheets change the layout.
+import assert from "node:assert/strict";
+import { playedTo, withTab } from "./chromium.mjs";
+import { lookupFaults, sidewaysFaults } from "./measures.mjs";
+
+const fonts = process.argv.length > 2 ? process.argv.slice(2).map(Number) : [16, 20, 24];
+
+// Edition 9's last passport says Groombridge or Pollux, and Groombridge has the longest name.
+const longest = playedTo(9, 17, "interview");
+const picks = [".rack .need-romance", ".tags button", ".episode .need-romance input"];
+
+// These are what edition 35's visitors want. The number that are stamped right sets the rating.
+const wanted = "romance supper work romance work supper refuge family doctor refuge repairs supper party doctor family".split(" ");
+
+// Each has a save, and what to click once it's open.
+const screens = {
+  "the title screen": [{}],
+  "an unreadable save": [{ career: 0 }],
+  "Monday's memo": [playedTo(9999, 0, "memo")],
+  "Wednesday's memo": [playedTo(9999, 6, "memo")],
+  "Saturday's memo": [playedTo(9999, 15, "memo")],
+  "Monday's desk": [playedTo(35, 0, "interview"), ".ask"],
+  "Thursday's desk": [playedTo(42, 9, "interview"), ".show-western .ask"],
+  "Saturday's desk": [longest, ".answer .link", ...picks],
+  "a stamped passport": [longest, ...picks.slice(0, 2), ".stamps .go"],
+  "the chart": [longest, "[role=tab]:nth-child(2)"],
+  "the handbook": [longest, "[role=tab]:nth-child(3)"],
+  "an evening": [playedTo(35, 17, "postcards"), "summary"],
+  "a middling review": [playedTo(35, 14, "review", wanted.slice(0, 10))],
+  "a good review": [playedTo(35, 14, "review", wanted)],
+  "Saturday's review": [playedTo(35, 17, "review")],
+  "the dialog": [playedTo(35, 0, "memo"), "header button"],
+};
+
+function widthsToTry(font) {
+  const queries = [...document.styleSheets].flatMap((sheet) => [...sheet.cssRules]).map((rule) => rule.conditionText ?? "");
+  const edges = [...queries.join(" ").matchAll(/width[^\d)]*([\d.]+)(px|r?em)/g)]
+    .map(([, length, unit]) => Math.floor(length * (unit === "px" ? 1 : font)));
+  const widths = [320, 360, 1920, ...edges.flatMap((edge) => [edge - 1, edge, edge + 1])];
+  return [...new Set(widths)].filter((width) => width >= 320);
+}
+
+await withTab(async (tab) => {
+  const faults = [];
+  await tab.send("Emulation.setEmulatedMedia", { features: [{ name: "prefers-reduced-motion", value: "reduce" }] });
+  for (const [name, [save, ...clicks]] of Object.entries(screens)) {
+    await tab.open(save);
+    for (const selector of clicks) {
+      await tab.run((each) => document.querySelector(each).click(), selector);
+      await tab.drawn();
+    }
+
+    const hasGuide = await tab.run(() => !!document.querySelector(".episodes"));
+    for (const font of fonts) {
+      await tab.setFontSize(font);
+      for (const width of await tab.run(widthsToTry, font)) {
+        await tab.resize(width, 640);
+        const found = [...(hasGuide ? await tab.run(lookupFaults) : []), ...(await tab.run(sidewaysFaults))];
+        if (found.length > 0) faults.push(`${name}, ${font}-pixel type, ${width} wide: ${found.join("; ")}`);
+      }
+    }
+  }
+
+  assert.ok(faults.length === 0, `${faults.length} sizes don't fit:\n${faults.join("\n")}`);
+});

@@ -191,6 +191,10 @@ others is only tested, on all of the scripts.
   Every screen of the week shows its edition, and fits windows from 320 pixels wide. On a phone, the
   passport is above the cue cards. On Saturday, the guide and the notes under a quotation say in
   words whether a scene has reached both homes, only the nearer, or neither.
+- With any font size from 16 to 24 pixels, in any window from 320 by 640 up, a lookup's scenes get at
+  least 240 by 200 pixels, the shelf's three tabs show whole, and no screen scrolls sideways. Larger
+  type gets the layout of a narrower window. test/every_size.mjs tries each kind of screen at 16, 20
+  and 24 pixels, on both sides of each width at which the layout changes.
 - A postcard reads the same in the evening, in both reviews and after a reload. The longest quotation
   and the longest credit fit from 320 pixels wide, clear of the postmark.
 - A search lists the episodes that have the typed phrase in their line or title. If there are none,
@@ -218,6 +222,9 @@ No test can say that a scene's prose suggests the need that it's filed under.
 | presses.stet | Drops the second half of a double press. A new button that spends or clears something needs the class `costly`. |
 | screens/, desk/, shelf/, post/ | The views. |
 | art/ | The drawings. |
+
+The scripts in test/ drive Chromium themselves, since a page test can't set the browser's font size or
+slow its processor.
 
 The page uses Stet's look, tabs, dialog, tooltips and icons. It leaves out data_table, since the
 guide's entries are paragraphs and not columns; combobox, since a search's results are read side by

@@ -64,3 +64,10 @@ h1, h2, h3, p, ol, ul, dl, dd, figure, blockquote { margin: 0; }
 .spread hgroup { text-align: center; }
 .spread hgroup h2 { font-size: 2rem; font-style: italic; color: var(--paper); }
 .spread hgroup p { color: var(--mint); }
+
+/* Widths in media queries are in em, so that larger type gets the layout of a narrower window.
+   A window is under 20em only when large type meets a phone. */
+@media (width < 20em) {
+  .spread { padding-inline: 0.6rem; }
+  .go { white-space: normal; }
+}

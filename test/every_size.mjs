@@ -5,7 +5,8 @@ import assert from "node:assert/strict";
 import { playedTo, withTab } from "./chromium.mjs";
 import { lookupFaults, sidewaysFaults } from "./measures.mjs";
 
-const fonts = process.argv.length > 2 ? process.argv.slice(2).map(Number) : [16, 20, 24];
+// A touch screen gets taller controls.
+const devices = [[16, "mouse"], [20, "mouse"], [24, "mouse"], [24, "touch"]];
 
 // Edition 9's last passport says Groombridge or Pollux, and Groombridge has the longest name.
 const longest = playedTo(9, 17, "interview");
@@ -53,12 +54,13 @@ await withTab(async (tab) => {
     }
 
     const hasGuide = await tab.run(() => !!document.querySelector(".episodes"));
-    for (const font of fonts) {
+    for (const [font, pointer] of devices) {
+      await tab.send("Emulation.setTouchEmulationEnabled", { enabled: pointer === "touch" });
       await tab.setFontSize(font);
       for (const width of await tab.run(widthsToTry, font)) {
         await tab.resize(width, 640);
         const found = [...(hasGuide ? await tab.run(lookupFaults) : []), ...(await tab.run(sidewaysFaults))];
-        if (found.length > 0) faults.push(`${name}, ${font}-pixel type, ${width} wide: ${found.join("; ")}`);
+        if (found.length > 0) faults.push(`${name}, ${font}-pixel type, ${pointer}, ${width} wide: ${found.join("; ")}`);
       }
     }
   }

@@ -25,3 +25,8 @@
 .tags button[aria-pressed="true"] { color: white; background: var(--pen); box-shadow: 0 0 0 2px var(--paper); rotate: -3deg; opacity: 1; }
 .go { white-space: normal; }
 p { padding: 0.7rem 0; font-size: 0.9rem; text-align: center; color: var(--mint); }
+
+@media (width < 20em) {
+  .rack { grid-template: none / repeat(2, minmax(0, 1fr)); grid-auto-flow: row; }
+  .tags { grid-template-columns: minmax(0, 1fr); }
+}

@@ -14,7 +14,7 @@ cite { font-style: normal; white-space: nowrap; color: var(--faded); }
 .star { position: absolute; top: -1.1rem; right: -0.7rem; rotate: 14deg; }
 .star :global(svg) { width: 3.4rem; height: 3.4rem; fill: #ffd23f; stroke-width: 1.1; }
 
-@media (min-width: 1000px) {
+@media (min-width: 62.5em) {
   .postcards { grid-template-columns: repeat(3, minmax(0, 1fr)); }
 }
 
@@ -25,3 +25,8 @@ cite { font-style: normal; white-space: nowrap; color: var(--faded); }
 }
 
 @keyframes drop { from { opacity: 0; translate: 0 -3rem; } }
+
+@media (width < 20em) {
+  .postmark { float: none; display: flex; justify-content: end; }
+  cite { white-space: normal; }
+}

@@ -9,11 +9,15 @@
 .books { grid-area: books; }
 .return { display: none; }
 
-@media (max-width: 1100px) {
+@media (max-width: 68.75em) {
   .desk { grid-template: "window books" auto "talk books" auto "papers books" auto "blotter books" 1fr / minmax(0, 22rem) minmax(0, 1fr); }
 }
 
-@media (max-width: 740px) {
+@media (max-width: 46.25em) {
   .desk { grid-template: "window" "papers" "talk" "books" "blotter" / minmax(0, 1fr); gap: 1rem; max-width: 32rem; padding-inline: 0.75rem; }
   .return { display: block; margin: auto; padding: 0.6rem; color: var(--mint); }
+}
+
+@media (width < 20em) {
+  .desk { padding-inline: 0.4rem; }
 }

@@ -5,3 +5,8 @@ li { margin: 0; }
 .visas { display: grid; grid-template-columns: 1fr 1fr; gap: 0.35rem 0; padding: 0; }
 .visas li { display: flex; gap: 0.6rem; align-items: center; padding: 0.3rem 0.7rem; line-height: 1.2; color: var(--need); background: color-mix(in srgb, var(--need) 10%, transparent); }
 small { display: block; color: var(--ink); }
+
+@media (width < 20em) {
+  .handbook { padding-inline: 0.5rem; }
+  .visas { grid-template-columns: 1fr; }
+}

@@ -26,3 +26,9 @@ mark { padding: 0 0.1em; font-style: italic; color: inherit; background: #fbe08a
 .delay { display: flex; gap: 0.35rem; align-items: center; font-size: 0.82rem; font-weight: 700; color: var(--teal); }
 .partway .delay { color: var(--pen); }
 .in-transit .delay { color: var(--tomato); }
+
+@media (width < 20em) {
+  .episodes { min-height: 200px; }
+  .finder, .episode { padding-inline: 0.5rem; }
+  .episode { grid-template-columns: minmax(0, 1fr); justify-items: start; }
+}

@@ -64,6 +64,23 @@ test "a search takes words in any order, from a line, a title or a show" {
   expect titles_found(tab, "prayers shovel") == []
 }
 
+test "a search knows a show by its short name" {
+  tab = open_desk(edition: 35)
+  for (button, typed) in [("Western", "Western"), ("Soap", "SOAP")] {
+    tab.click(button)
+    listed = tab.texts(css(".episode h3"))
+    expect titles_found(tab, typed) == listed and listed.size == 8
+  }
+
+  expect titles_found(tab, "town western") == ["A Fistful of Beans", "Tin Star, Part Time"]
+  expect titles_found(tab, "western soap") == []
+}
+
+test "a phrase in a title wins over a show's title or short name" {
+  (edition, typed, title) = each((35, "Crypt", "The Cryptwarming"), (42, "Space", "Dead in Space"))
+  expect titles_found(open_desk(edition: edition), typed) == ["{title}"]
+}
+
 test "a phrase that's found isn't joined by lines that only have its words" {
   tab = open_desk()
   tab.type("Search the guide", "you know")

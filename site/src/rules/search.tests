@@ -16,7 +16,7 @@ expect years_found("crime 1974") == [1974]
 expect years_found("howdy") == []
 expect bare("You’ve got") == bare("you've got")
 
-// Words are taken in any order, and in part, from the line, the title and the show's title.
+// Words are taken in any order, and in part, from the line, the title and the show's two names.
 expect years_found("lose you") == [1956, 1958]
 expect years_found("FARM, 58… los") == [1958]
 expect years_found("flambe") == [1958, 1960]
@@ -48,7 +48,7 @@ test "no line is found in any other line or title that a guide could have" {
 }
 
 fn fields(episode: Episode) -> List<Text> {
-  [bare(episode.line), bare(episode.title), bare(episode.show.title)]
+  [bare(episode.line), bare(episode.title), bare(episode.show.title), bare(episode.show.genre)]
 }
 
 // Picks a word from the episode's listing, or the start of one.

@@ -199,7 +199,8 @@ others is only tested, on all of the scripts.
   and the longest credit fit from 320 pixels wide, clear of the postmark.
 - A search lists the episodes that have the typed phrase in their line or title. If there are none,
   it lists those that have every typed word, in any order, among their line, their title and their
-  show's title. Part of a word matches, and capitals and punctuation are ignored.
+  show's title and short name, such as Western. Part of a word matches, and capitals and punctuation
+  are ignored.
 - If a save can't be read, the title screen says so, and the save is left as it is until the player
   reports for duty. A tab that had the week open goes to the title screen too, unless it holds moves
   that it couldn't save.

@@ -24,7 +24,7 @@ fn has_phrase(episode: Episode, phrase: Str) -> Bool {
 }
 
 fn has_every_word(episode: Episode, words: [Str]) -> Bool {
-  listing = bare("{episode.line} {episode.title} {episode.show.title}")
+  listing = bare("{episode.line} {episode.title} {episode.show.title} {episode.show.genre}")
   words.all(word => listing.contains(word))
 }
 

@@ -20,23 +20,13 @@ It's written in Stet, whose pages are experimental. This one has been tried only
     stet test --scripts # runs the tests, many of which need Chromium
     stet release        # writes the site to site/dist
 
-## An open question
-
-**What should a postcard quote when the unasked card's scene hasn't reached the visitor?** The
-owner asked for the first unasked card's scene, but SPEC.md says that a visitor quotes only episodes
-that have reached its world. So that card is passed over, for the next or for the greeting.
-
-Over all editions, with one card held up, 24% of postcards pass over a card, and 19% end up with the
-greeting, mostly on Wednesday and Thursday. Letting them borrow the twin need's scene would bring
-that down to 7%. They don't, since a player would then learn that scene under the wrong need.
-
 ## The postcard's quotation
 
 - **A postcard answers a question that was never asked.** It takes the first of the visitor's cue
   cards, in the desk's order, that wasn't held up, and quotes that show's scene about what the
   visitor wanted.
 - **A card is passed over if that scene hasn't reached the visitor's true home.** If every card was
-  held up or passed over, the postcard quotes the greeting.
+  held up or passed over, the postcard quotes the greeting. It never borrows the twin need's scene.
 - **A credit gives the quoted episode's title and year,** in smaller type between the quotation and
   "Love,". A screen reader reads it too.
 - **The visa and the stamped home make no difference to either.** They're the same in the evening,
@@ -144,8 +134,9 @@ count for it.
   for any meaning that the answers have left. That its views use nothing more isn't proved.
 
 The choice of cards can still give the truth away. From Monday to Thursday, often just one meaning
-would make the case suit the day's memo. On Saturday the truth is drawn after the cards, and that
-they don't give it away is only tested, on one greeting.
+would make the case suit the day's memo, though a visa found that way still counts as a guess. On
+Saturday the truth is drawn after the cards, and that they don't give it away is only tested, on one
+greeting.
 
 These are proved of the scene that a postcard quotes, whichever cards were held up.
 

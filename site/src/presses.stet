@@ -1,6 +1,5 @@
 // The second half of a double tap or click can land on a button that the first half brought there.
-// Stet drops such a press for half a second. This drops it for a whole one, if the button is
-// costly.
+// Stet drops such a press for half a second. On a costly button, this drops it for a whole one.
 import browser
 
 // Give this class to any button that spends or clears something. The dialog's can't be given one.

@@ -1,7 +1,9 @@
 import test_tabs { css, open_tab, wait }
 import ./playing {
-  open_at, open_desk, open_saturday, played_to, stamp, stamp_with_home, work_day, work_monday,
+  open_at, open_desk, open_saturday, stamp, stamp_with_home, work_day, work_monday,
 }
+import ./rules/career { Ruling }
+import ./rules/samples { played_to }
 
 with test_tabs
 
@@ -163,14 +165,12 @@ test "a week that was saved at Friday's review works Saturday once, and keeps it
 
 test "a postcard shows the true home's face, and a right home counts without the right visa" {
   // Edition 2's second and third visitors are from the farther home.
-  var played = played_to(2, 15, :memo)
-  for case in week.generate(2).cases[15..] {
-    played.move_on()
-    played.ask(case.best_cues()[0])
-    played.stamp(case.visitor.need.twin(), home: case.homes[1])
-  }
+  saturday = week.generate(2).cases[15..].map(case => {
+    Ruling { asked: [case.best_cues()[0]], visa: case.visitor.need.twin(), home: case.homes[1] }
+  })
 
-  tab = open_at(played)
+  rulings = played_to(2, 14, :review).rulings + saturday
+  tab = open_at(played_to(2, 17, :stamped, rulings: rulings))
   tab.click("Close the desk")
   expect tab.texts(css(".verdict strong")) == List.filled(3, "Making do.")
   expect [1, 2, 3].map(

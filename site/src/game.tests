@@ -1,5 +1,6 @@
 import test_tabs { BrowserTab, css, open_tab, wait }
-import ./playing { ask_cookery, ask_crime, open_at, open_desk, played_to }
+import ./playing { ask_cookery, ask_crime, open_at, open_desk }
+import ./rules/samples { played_to }
 
 with test_tabs
 

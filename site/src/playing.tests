@@ -1,8 +1,8 @@
 // Steps that the page tests share. Most play edition 42, whose answers were read from its guide.
 import json
 import test_tabs { BrowserTab, css, open_blank_tab, open_tab, wait }
-import ./rules/career { Career, Stage }
-import ./rules/week { Edition }
+import ./rules/career { Career }
+import ./rules/samples { played_to }
 
 pub const ask_crime = "Crime · Mallory After Dark All right, pal, what’s your angle?"
 pub const ask_cookery = "Cookery · Madame Flambé And what are we making today?"
@@ -16,22 +16,6 @@ pub fn open_desk(edition: Int = 42) -> BrowserTab {
   tab.click("Report for duty")
   tab.click("Open the desk")
   tab
-}
-
-// Gives everyone a Party visa, until the visitor with this number has reached this stage.
-// Saturday's luggage all goes to Vega.
-pub fn played_to(edition: Edition, number: Int, stage: Stage) -> Career {
-  var played = Career(edition)
-  while played.number < number or played.stage != stage {
-    match played.stage {
-      :interview if played.day() == :saturday => played.stamp(:party, home: :vega)
-      :interview => played.stamp(:party)
-      :review => played.work_saturday()
-      else => played.move_on()
-    }
-  }
-
-  played
 }
 
 pub fn open_at(career: Career?) -> BrowserTab {

@@ -1,7 +1,6 @@
 import test_tabs { BoundingBox, BrowserTab, css, wait }
-import ./playing {
-  open_at, open_on_phone, played_to, press_at, press_twice, saved_career, scroll_to, spot_on,
-}
+import ./playing { open_at, open_on_phone, press_at, press_twice, saved_career, scroll_to, spot_on }
+import ./rules/samples { played_to }
 import ./rules/career { Career, Stage }
 
 with test_tabs

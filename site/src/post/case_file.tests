@@ -1,8 +1,9 @@
 import sim
 import test_tabs { BrowserTab, css, open_tab }
 import ../playing { open_at, open_desk, stamp }
-import ../rules/career { Career }
-import ../rules/outcomes { captain, cowboy, on_saturday }
+import ../rules/career { Ruling }
+import ../rules/outcomes
+import ../rules/samples { captain, cowboy, on_saturday, played_to }
 import ../rules/week { Edition }
 
 with test_tabs
@@ -185,18 +186,11 @@ fn expected_ending(counting: [Show], starred: Show?) -> Text {
   "Your {card.genre} card was enough this time. {names} would have told every meaning apart."
 }
 
-// Each visitor is shown one card, which may not have been dealt, and usually gets the right visa.
-fn play_at_random(edition: Edition, dealt: [Case]) -> Career {
-  var played = Career(edition)
-  for case in dealt {
-    while played.stage != :interview { played.move_on() }
-    played.ask(sim.one_of(case.cues + [sim.one_of(Show.all)]))
-    need = case.visitor.need
-    played.stamp(sim.one_of([need, need, need.twin()]))
-  }
-
-  while played.stage != :review { played.move_on() }
-  played
+// The visitor is shown one card, which may not have been dealt, and usually gets the right visa.
+fn random_ruling(case: Case) -> Ruling {
+  card = sim.one_of(case.cues + [sim.one_of(Show.all)])
+  need = case.visitor.need
+  Ruling { asked: [card], visa: sim.one_of([need, need, need.twin()]) }
 }
 
 test "every case file in any review ends with the cards that count on its own day" (
@@ -204,7 +198,7 @@ test "every case file in any review ends with the cards that count on its own da
 ) {
   set_time_limit(120s)
   dealt = week.generate(edition).cases[..15].list()
-  played = play_at_random(edition, dealt)
+  played = played_to(edition, 14, :review, rulings: dealt.map(case => random_ruling(case)))
   tab = open_at(played)
   for number, case in dealt {
     has_star = tab.count(css(".postcard:nth-child({number + 1}) .star")) == 1
@@ -217,14 +211,8 @@ test "a card that wasn't dealt can be enough, but never counts" {
   set_time_limit(120s)
   dealt = week.generate(35)
   card = each(Show.all)
-  var played = Career(35)
-  for case in dealt.cases[..15] {
-    while played.stage != :interview { played.move_on() }
-    played.ask(card)
-    played.stamp(case.visitor.need)
-  }
-
-  played.move_on()
+  rulings = dealt.cases.map(case => Ruling { asked: [card], visa: case.visitor.need })
+  played = played_to(35, 14, :postcards, rulings: rulings)
   starred = outcomes.delivered(dealt, played)
     .filter(outcome => outcome.has_star() and not outcome.case.cues.has(card))
   expect not starred.is_empty()

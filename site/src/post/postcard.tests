@@ -1,8 +1,6 @@
 import test_tabs { BrowserTab, css, open_tab, wait }
-import ../playing {
-  open_at, open_desk, open_saturday, played_to, stamp, stamp_with_home, work_monday,
-}
-import ../rules/outcomes { cowboy, on_saturday }
+import ../playing { open_at, open_desk, open_saturday, stamp, stamp_with_home, work_monday }
+import ../rules/samples { cowboy, on_saturday, played_to }
 import ../rules/shows { Show }
 
 with test_tabs

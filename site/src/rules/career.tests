@@ -1,12 +1,4 @@
-fn at_desk(number: Int) -> Career {
-  var career = Career(1)
-  while career.number < number or career.stage != :interview {
-    career.stamp(:party)
-    career.move_on()
-  }
-
-  career
-}
+import ./samples { played_to }
 
 test "a day is a memo, three visitors and then their postcards" {
   var career = Career(1), seen = List<(Stage, Int)>()
@@ -20,14 +12,14 @@ test "a day is a memo, three visitors and then their postcards" {
 }
 
 test "a question that's asked twice counts once" {
-  var career = at_desk(0)
+  var career = played_to(1, 0, :interview)
   career.ask(:quiz)
   career.ask(:quiz)
   expect career.asked == [:quiz] and career.questions_left() == 2
 }
 
 test "Friday allows one question, and the week ends in a review" {
-  var career = at_desk(14)
+  var career = played_to(1, 14, :interview)
   career.ask(:quiz)
   career.ask(:soap)
   career.stamp(:family)
@@ -37,14 +29,14 @@ test "Friday allows one question, and the week ends in a review" {
 }
 
 test "a save that has skipped a visitor can't be read" {
-  text = json.encode(at_desk(1))
-  expect json.try_decode<Career>(text) == at_desk(1)
+  text = json.encode(played_to(1, 1, :interview))
+  expect json.try_decode<Career>(text) == played_to(1, 1, :interview)
   expect json.try_decode<Career>(text.replace(`"number":1`, `"number":2`)) is none
 }
 
 test "there are three questions on Monday, one on Friday, and two in between" {
   allowed = List.filled_by(15, number => {
-    var career = at_desk(number)
+    var career = played_to(1, number, :interview)
     for cue in Show.all { career.ask(cue) }
     career.asked.size
   })
@@ -52,15 +44,8 @@ test "there are three questions on Monday, one on Friday, and two in between" {
   expect allowed == [3, 3, 3, 2, 2, 2, 2, 2, 2, 2, 2, 2, 1, 1, 1]
 }
 
-fn at_review() -> Career {
-  var career = at_desk(14)
-  career.stamp(:party)
-  while career.stage != :review { career.move_on() }
-  career
-}
-
 test "Saturday is a memo, three visitors and their postcards, and then the review for good" {
-  var career = at_review(), seen = List<(Stage, Int)>()
+  var career = played_to(1, 14, :review), seen = List<(Stage, Int)>()
   for _ in 0..10 {
     career.work_saturday()
     seen.push((career.stage, career.postcards_delivered()))
@@ -73,7 +58,7 @@ test "Saturday is a memo, three visitors and their postcards, and then the revie
 }
 
 test "Saturday allows two questions, and takes no visa without a home" {
-  var career = at_review()
+  var career = played_to(1, 14, :review)
   career.work_saturday()
   career.move_on()
   for cue in Show.all { career.ask(cue) }
@@ -88,7 +73,7 @@ test "Saturday allows two questions, and takes no visa without a home" {
 }
 
 test "a weekday takes no home, and has no way to Saturday" {
-  before = at_desk(each(0, 14))
+  before = played_to(1, each(0, 14), :interview)
   var career = copy before
   career.stamp(:work, home: :vega)
   career.work_saturday()

@@ -1,4 +1,4 @@
-import ./outcomes { cowboy }
+import ./samples { cowboy }
 
 test "the desk is told the same whichever meaning is true, until an answer differs" {
   truths = [cowboy(:supper, :vega), cowboy(:work, :vega), cowboy(:supper, :pollux)]

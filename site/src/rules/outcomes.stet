@@ -24,6 +24,14 @@ pub type Outcome {
   claim is_well_formed(@case.guide)
   claim (@ruling.home is not none) == (@day == :saturday)
 
+internal fn Outcome.new(name: Str, day: Day, take case: Case, take ruling: Ruling) -> Outcome {
+  proved require day.allows_borrowing() or case.borrows_nothing()
+  proved require is_well_formed(case.guide)
+  proved require (ruling.home is not none) == (day == :saturday)
+
+  Outcome { name, day, case, ruling }
+}
+
 // Lists the visitors whose postcards have come, in the order that they arrived at the desk.
 pub fn delivered(week: Week, career: Career) -> List<Outcome> {
   claim result.size == career.postcards_delivered()
@@ -34,12 +42,15 @@ pub fn delivered(week: Week, career: Career) -> List<Outcome> {
   // A case is judged by the day that it came on, even in Friday's review.
   claim every number, outcome in result { Int(outcome.day) == number / visitors_per_day }
 
-  List.filled_by(career.postcards_delivered(), number => Outcome {
-    name: visitor_name(career.edition, number),
-    day: Day.all[number / visitors_per_day],
-    case: week.cases[number],
-    ruling: career.rulings[number],
-  })
+  List.filled_by(
+    career.postcards_delivered(),
+    number => Outcome(
+      visitor_name(career.edition, number),
+      Day.all[number / visitors_per_day],
+      week.cases[number],
+      career.rulings[number],
+    ),
+  )
 }
 
 pub fn Outcome.fit(self) -> Fit { @case.visitor.need.fit(@ruling.visa) }

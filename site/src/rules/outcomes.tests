@@ -1,7 +1,7 @@
 import sim
 import ./needs { Need }
 import ./overtime_model { expected_answer, expected_meanings }
-import ./samples { small_guide }
+import ./samples { captain, cowboy, on_saturday, played_to, small_guide }
 import ./speech { Visitor }
 import ./worlds { World }
 
@@ -21,20 +21,6 @@ test "a star takes the right visa and one question that settles it" {
 test "a lucky guess pleases the visitor, but earns no star" {
   outcome = outcome_of(each([], [:quiz]), :doctor)
   expect outcome.fit() == :exact and outcome.was_guess() and not outcome.has_star()
-}
-
-// Plays a week, holding up the cards at these places in each hand, and stamping the right visas.
-fn week_of(edition: Int, places: [Int]) -> List<Outcome> {
-  dealt = week.generate(edition)
-  var played = Career(edition)
-  for case in dealt.cases[..15] {
-    while played.stage != :interview { played.move_on() }
-    for place in places { played.ask(case.cues[place]) }
-    played.stamp(case.visitor.need)
-  }
-
-  played.move_on()
-  delivered(dealt, played)
 }
 
 // This is the memos' method, written without the code that case files are judged by.
@@ -64,7 +50,13 @@ fn still_suspected(outcome: Outcome, knows_of_twins: Bool) -> List<Need> {
 test "each case is judged by what the memos have taught so far" {
   set_time_limit(120s)
   places: List<Int> = each([], [0], [1], [2], [0, 1], [1, 2], [2, 0, 1])
-  outcomes = week_of(each(1..=6), places)
+  edition = each(1..=6)
+  dealt = week.generate(edition)
+  rulings = dealt.cases.map(case => {
+    Ruling { asked: places.map(place => case.cues[place]), visa: case.visitor.need }
+  })
+
+  outcomes = delivered(dealt, played_to(edition, 14, :postcards, rulings: rulings))
   expect outcomes.size == 15
   for number, outcome in outcomes {
     suspects = still_suspected(outcome, number >= 6)
@@ -78,7 +70,7 @@ test "each case is judged by what the memos have taught so far" {
 test "a save that names a card from outside the hand still leaves the true need open" {
   set_time_limit(120s)
   var borrowed = 0
-  for outcome in week_of(3, [])[..6] {
+  for outcome in delivered(week.generate(3), played_to(3, 5, :postcards)) {
     visitor = outcome.case.visitor
     for cue in Show.all {
       expect outcome.left_open([cue]).has(visitor.meaning())
@@ -89,23 +81,6 @@ test "a save that names a card from outside the hand still leaves the true need 
   }
 
   expect borrowed > 0
-}
-
-// The ticket's Saturday visitors use edition 35's guide, but aren't the ones that it deals.
-fn smudged(visitor: Visitor, homes: [World], cues: [Show]) -> Case {
-  cases.open(week.generate(35).guide, visitor, homes, cues) else panic("the case is unfair")
-}
-
-pub fn cowboy(need: Need, world: World) -> Case {
-  smudged(Visitor { world, costume: :western, need }, [:vega, :pollux], [:quiz, :crime, :cookery])
-}
-
-pub fn captain(need: Need, world: World) -> Case {
-  smudged(Visitor { world, costume: :space, need }, [:altair, :pollux], [:quiz, :crime, :soap])
-}
-
-pub fn on_saturday(case: Case, asked: [Show], visa: Need, home: World) -> Outcome {
-  Outcome { name: "Stay Tuned", day: :saturday, case, ruling: Ruling { asked, visa, home } }
 }
 
 test "a Saturday star takes the right visa and the right home, which also count apart" {

@@ -1,4 +1,4 @@
-import ./outcomes { cowboy }
+import ./samples { cowboy }
 import ./week { Edition }
 
 fn billing(case: Case, asked: [Show]) -> Text {

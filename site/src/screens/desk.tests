@@ -1,5 +1,6 @@
 import test_tabs { css, wait }
-import ../playing { open_at, open_desk, played_to, stamp, work_monday }
+import ../playing { open_at, open_desk, stamp, work_monday }
+import ../rules/samples { played_to }
 import ../shelf/shelf { Book }
 
 with test_tabs

@@ -1,5 +1,6 @@
 import test_tabs { css }
-import ../playing { open_at, played_to }
+import ../playing { open_at }
+import ../rules/samples { played_to }
 import ../rules/career { Stage }
 
 with test_tabs

@@ -1,7 +1,7 @@
 import test_tabs { css, wait }
-import ../playing {
-  open_at, open_on_phone, played_to, press_twice, saved_career, scroll_to, spot_on,
-}
+import ../playing { open_at, open_on_phone, press_twice, saved_career, scroll_to, spot_on }
+import ../rules/career { Ruling }
+import ../rules/samples { played_to }
 import ../rules/week
 
 fn title(understood: Int, stars: Int) -> Text { rating(understood, stars).0 }
@@ -44,22 +44,21 @@ test "Work another week asks first, and declining keeps everything" with test_ta
   expect tab.stored(:local, "arrivals") == `{"notes":{}}`
 }
 
-// The rating sets where the review's buttons are, so the first ten visas are right.
-fn friday_evening() -> Career {
-  var played = Career(35)
-  for number, case in week.generate(35).cases[..15] {
-    while played.stage != :interview { played.move_on() }
-    played.stamp(if number < 10 { case.visitor.need } else { case.visitor.need.twin() })
-  }
-
-  played.move_on()
-  played
-}
-
 test "a double tap on See your review shows the review, and keeps the week" with test_tabs {
   set_time_limit(120s)
-  (evening, width, height, share) =
-    each((friday_evening(), 360, 640, 0.5), (played_to(35, 17, :postcards), 390, 664, 0.85))
+
+  // The rating sets where the review's buttons are, so ten visas are right and five are twins.
+  var rulings = List<Ruling>()
+  for number, case in week.generate(35).cases {
+    need = case.visitor.need
+    rulings.push(Ruling { asked: [], visa: if number < 10 { need } else { need.twin() } })
+  }
+
+  (evening, width, height, share) = each(
+    (played_to(35, 14, :postcards, rulings: rulings), 360, 640, 0.5),
+    (played_to(35, 17, :postcards), 390, 664, 0.85),
+  )
+
   tab = open_on_phone(evening, width, height)
   scroll_to(tab, "See your review", 0.0)
   press_twice(tab, spot_on(tab, "See your review", share: share), each(200ms, 550ms, 900ms))

@@ -1,6 +1,7 @@
-import test_tabs { css, open_tab, wait }
+import test_tabs { css, open_tab }
 import ./playing {
-  open_at, open_desk, open_saturday, stamp, stamp_with_home, work_day, work_monday,
+  clear_desk, open_at, open_desk, open_old_save, open_saturday, save_text, stamp, stamp_with_home,
+  work_day, work_monday,
 }
 import ./rules/career { Ruling }
 import ./rules/samples { played_to }
@@ -43,8 +44,7 @@ test "a whole week ends in a review that adds up" {
   expect tab.is_visible("Renewed for Another Season")
   expect tab.count(css(".postcard")) == 15 and tab.count(css(".lamps .fit-exact")) == 12
   tab.click("Work another week")
-  wait(1s)
-  tab.click("Clear the desk")
+  clear_desk(tab)
   expect tab.is_visible("Report for duty")
 }
 
@@ -63,17 +63,13 @@ test "starting over asks first" {
   tab.press("escape")
   expect tab.is_visible("Next visitor")
   tab.click("Start over")
-  tab.click("Clear the desk")
+  clear_desk(tab)
   expect tab.is_visible("Report for duty")
 }
 
 test "a damaged save leads back to the title screen" {
   tab = open_desk()
-  tab.store(
-    :local,
-    "arrivals",
-    `{"career":{"edition":42,"stage":"review","number":14,"asked":[],"rulings":[]}}`,
-  )
+  save_text(tab, `{"career":{"edition":42,"stage":"review","number":14,"asked":[],"rulings":[]}}`)
   tab.reload()
   expect tab.is_visible("Report for duty")
 }
@@ -101,9 +97,7 @@ const fridays_review = `{"career":{"edition":42,"stage":"review","number":14,"as
 
 test "a week that was saved at Friday's review works Saturday once, and keeps its rating and totals" {
   set_time_limit(120s)
-  tab = open_tab("/")
-  tab.store(:local, "arrivals", fridays_review)
-  tab.reload()
+  tab = open_old_save(fridays_review)
   standing = css(".review h2, .review > dl dd")
   expect tab.texts(standing) == ["Renewed for Another Season", "12", "2", "1", "11"]
   expect tab.texts(css(".review button")) == ["Work Saturday", "Work another week"]
@@ -158,8 +152,7 @@ test "a week that was saved at Friday's review works Saturday once, and keeps it
   expect tab.count(css(".postcard")) == 18 and Set.of(tab.texts(css(".sender"))).size == 18
   expect tab.texts(css(".review button")) == ["Work another week"]
   tab.click("Work another week")
-  wait(1s)
-  tab.click("Clear the desk")
+  clear_desk(tab)
   expect tab.is_visible("Report for duty")
 }
 

@@ -8,8 +8,8 @@ import ./rules/week { Edition }
 import ./rules/worlds { World }
 
 // The notes are the player's pencil marks in the guide, by the episode's title.
-data Save { career: Career? = none, notes: Map<Text, Need> = Map() }
-Save is Json
+pub data Save { career: Career? = none, notes: Map<Text, Need> = Map() }
+pub Save is Json
 
 live save = storage.slot("arrivals", Save {})
 

@@ -1,20 +1,16 @@
-import test_tabs { BrowserTab, css, open_tab, wait }
-import ./playing { ask_cookery, ask_crime, open_at, open_desk }
+import test_tabs { css, open_tab }
+import ./playing {
+  ask_cookery, ask_crime, clear_desk, open_at, open_desk, open_old_save, save_career, save_text,
+  saved, saved_text,
+}
 import ./rules/samples { played_to }
 
 with test_tabs
 
-// Saves a game as another tab would, while this one is frozen and hears nothing.
-fn save_unheard(tab: BrowserTab, career: Career?) {
-  tab.store(:local, "arrivals", json.encode(Save { career }), is_heard: false)
-}
-
-fn saved(tab: BrowserTab) -> Save? { json.try_decode<Save>(try tab.stored(:local, "arrivals")) }
-
 test "a stale tab's question or stamp doesn't land on a later visitor, and the tab catches up" {
   tab = open_desk()
   newer = played_to(42, 1, :interview)
-  save_unheard(tab, newer)
+  save_career(tab, newer, is_heard: false)
   expect tab.texts(css(".clock")) == ["Monday · visitor 1 of 3"]
 
   if each(true, false) { tab.click(ask_cookery) } else { playing.stamp(tab, "Supper") }
@@ -31,14 +27,14 @@ test "a stale tab's stamp is dropped after another question, another edition or 
   newer: Career? = each(some(questioned), some(played_to(35, 0, :interview)), none)
 
   tab = open_desk()
-  save_unheard(tab, newer)
+  save_career(tab, newer, is_heard: false)
   playing.stamp(tab, "Supper")
   expect saved(tab) == Save { career: newer }
 }
 
 test "a stale tab's Close the desk doesn't skip the evening's postcards" {
   tab = open_at(played_to(42, 2, :stamped))
-  save_unheard(tab, played_to(42, 2, :postcards))
+  save_career(tab, played_to(42, 2, :postcards), is_heard: false)
   tab.click("Close the desk")
   expect tab.is_visible("The evening post")
 }
@@ -46,7 +42,7 @@ test "a stale tab's Close the desk doesn't skip the evening's postcards" {
 test "a stale title screen doesn't start a week over one that's under way" {
   tab = open_tab("/")
   newer = played_to(42, 7, :interview)
-  save_unheard(tab, newer)
+  save_career(tab, newer, is_heard: false)
   tab.click("Report for duty")
   expect saved(tab) == Save { career: newer }
   expect tab.texts(css(".clock")) == ["Wednesday · visitor 2 of 3"]
@@ -55,10 +51,9 @@ test "a stale title screen doesn't start a week over one that's under way" {
 test "a stale review doesn't clear away the next week" {
   tab = open_at(played_to(42, 14, :review))
   newer = played_to(35, 7, :interview)
-  save_unheard(tab, newer)
+  save_career(tab, newer, is_heard: false)
   tab.click("Work another week")
-  wait(1s)
-  tab.click("Clear the desk")
+  clear_desk(tab)
   expect saved(tab) == Save { career: newer }
 }
 
@@ -68,13 +63,13 @@ test "a Start over that was left open doesn't clear away a week that has begun s
 
   second = open_tab("/")
   second.click("Start over")
-  second.click("Clear the desk")
+  clear_desk(second)
   second.type("Edition", "35")
   second.click("Report for duty")
   second.click("Open the desk")
   playing.stamp(second, "Party")
 
-  first.click("Clear the desk")
+  clear_desk(first)
   expect saved(second) == Save { career: played_to(35, 0, :stamped) }
 }
 
@@ -82,24 +77,23 @@ test "a Start over that was left open spares a newer visa, and works when it's a
   first = open_desk()
   first.click("Start over")
   playing.stamp(open_tab("/"), "Refuge")
-  first.click("Clear the desk")
+  clear_desk(first)
   expect first.texts(css(".passport .visa strong")) == ["Refuge"]
 
   first.click("Start over")
-  first.click("Clear the desk")
+  clear_desk(first)
   expect saved(first) == Save {}
 }
 
 test "a stale review neither starts Saturday again nor clears it away" {
   tab = open_at(played_to(35, 14, :review))
   newer = each(played_to(35, 15, :memo), played_to(35, 16, :interview), played_to(35, 17, :review))
-  save_unheard(tab, newer)
+  save_career(tab, newer, is_heard: false)
   if each(true, false) {
     tab.click("Work Saturday")
   } else {
     tab.click("Work another week")
-    wait(1s)
-    tab.click("Clear the desk")
+    clear_desk(tab)
   }
 
   expect saved(tab) == Save { career: newer }
@@ -109,7 +103,7 @@ test "a stale review neither starts Saturday again nor clears it away" {
 test "a stale tab's visa and home don't land on a later Saturday visitor" {
   tab = playing.open_saturday()
   newer = played_to(35, 16, :interview)
-  save_unheard(tab, newer)
+  save_career(tab, newer, is_heard: false)
   playing.stamp_with_home(tab, "Supper", "Pollux")
   expect saved(tab) == Save { career: newer }
   expect tab.texts(css(".clock")) == ["Saturday · visitor 2 of 3"]
@@ -163,10 +157,11 @@ test "a game is thrown away only if it's as it was when the player was asked" (
   if wipe == :report_for_duty { tab.type("Edition", "42") }
   if wipe == :start_over { tab.click("Start over") }
   if wipe == :work_another_week { tab.click("Work another week") }
-  wait(1s)
   newer = after_moves(asked_about, elsewhere)
-  tab.store(:local, "arrivals", json.encode(Save { career: newer }), is_heard: is_heard)
-  if tab.is_visible(wipe.label) { tab.click(wipe.label) }
+  save_career(tab, newer, is_heard: is_heard)
+  if tab.is_visible(wipe.label) {
+    if wipe == :report_for_duty { tab.click(wipe.label) } else { clear_desk(tab) }
+  }
 
   wiped: Career? = if wipe == :report_for_duty { Career(42) } else { none }
   expect saved(tab) == Save { career: if newer == asked_about { wiped } else { newer } }
@@ -184,7 +179,7 @@ fn contents(field: Str) -> List<Text> {
 test "Start over warns of everything that a save holds" {
   tab = open_desk()
   tab.click("Start over")
-  stored = tab.stored(:local, "arrivals") else panic("nothing was saved")
+  stored = saved_text(tab) else panic("nothing was saved")
   held = json.decode<Map<Text, json.Tree>>(stored).keys().flat_map(field => contents(field))
   expect held.filter(name => tab.has_text(css("dialog"), name)) == held
 }
@@ -193,7 +188,7 @@ test "a stale tab's pencil note goes only in its own edition's guide, and undoes
   (chosen, kept) = each((42, 1), (35, 0))
   tab = open_desk()
   newer = played_to(chosen, 1, :interview)
-  save_unheard(tab, newer)
+  save_career(tab, newer, is_heard: false)
   tab.click("The Biscuit Trail: Supper")
   expect saved(tab)?.career == newer
   expect saved(tab)?.notes.size == kept
@@ -201,7 +196,7 @@ test "a stale tab's pencil note goes only in its own edition's guide, and undoes
 
 test "a week can be started over a damaged save" {
   tab = open_tab("/")
-  tab.store(:local, "arrivals", `{"career":`, is_heard: each(true, false))
+  save_text(tab, `{"career":`, is_heard: each(true, false))
   tab.type("Edition", "42")
   tab.click("Report for duty")
   expect saved(tab) == Save { career: Career(42) }
@@ -220,18 +215,18 @@ test "a save that can't be read is reported, and kept until the player reports f
 
   tab = open_tab("/")
   expect not tab.is_visible(lost_week)
-  tab.store(:local, "arrivals", damaged, is_heard: false)
+  save_text(tab, damaged, is_heard: false)
   for _ in 0..2 {
     tab.reload()
     tab.type("Edition", "35")
     expect tab.is_visible(lost_week)
-    expect tab.stored(:local, "arrivals") == damaged
+    expect saved_text(tab) == damaged
   }
 
   tab.click("Report for duty")
   expect saved(tab) == Save { career: Career(35) }
   tab.click("Start over")
-  tab.click("Clear the desk")
+  clear_desk(tab)
   expect tab.is_visible("Report for duty") and not tab.is_visible(lost_week)
   tab.reload()
   expect tab.is_visible("Report for duty") and not tab.is_visible(lost_week)
@@ -241,18 +236,18 @@ type Late = question | visa | note | clearing
 
 test "nothing that's done in a stale tab replaces a save that can't be read" {
   tab = open_desk()
-  tab.store(:local, "arrivals", cut_short, is_heard: false)
+  save_text(tab, cut_short, is_heard: false)
   match each(Late.all) {
     :question => tab.click(ask_cookery)
     :visa => playing.stamp(tab, "Supper")
     :note => tab.click("The Biscuit Trail: Supper")
     :clearing => {
       tab.click("Start over")
-      tab.click("Clear the desk")
+      clear_desk(tab)
     }
   }
 
-  expect tab.stored(:local, "arrivals") == cut_short
+  expect saved_text(tab) == cut_short
   expect tab.is_visible(lost_week)
 
   tab.type("Edition", "35")
@@ -262,9 +257,9 @@ test "nothing that's done in a stale tab replaces a save that can't be read" {
 
 test "a tab that still tells of an unreadable save spares the week that has replaced it" {
   tab = open_tab("/")
-  tab.store(:local, "arrivals", cut_short)
+  save_text(tab, cut_short)
   newer = played_to(42, 1, :interview)
-  save_unheard(tab, newer)
+  save_career(tab, newer, is_heard: false)
   tab.click("Report for duty")
   expect saved(tab) == Save { career: newer }
   expect tab.texts(css(".clock")) == ["Monday · visitor 2 of 3"]
@@ -275,30 +270,30 @@ test "a tab with moves that it couldn't save plays on, and leaves an unreadable 
   tab.set_storage_full(true)
   tab.click(ask_cookery)
   tab.set_storage_full(false)
-  tab.store(:local, "arrivals", cut_short, is_heard: false)
+  save_text(tab, cut_short, is_heard: false)
   tab.click(ask_crime)
   playing.stamp(tab, "Supper")
-  expect tab.stored(:local, "arrivals") == cut_short
+  expect saved_text(tab) == cut_short
   expect tab.texts(css(".passport .visa strong")) == ["Supper"]
 }
 
 test "a Start over that was left open doesn't replace a save that can't be read" {
   tab = open_desk()
   tab.click("Start over")
-  tab.store(:local, "arrivals", cut_short)
-  tab.click("Clear the desk")
-  expect tab.stored(:local, "arrivals") == cut_short
+  save_text(tab, cut_short)
+  clear_desk(tab)
+  expect saved_text(tab) == cut_short
   expect tab.is_visible(lost_week)
 }
 
 test "clearing the desk brings no word of an unreadable save, even if nothing more can be saved" {
   tab = open_tab("/")
-  tab.store(:local, "arrivals", cut_short)
+  save_text(tab, cut_short)
   tab.set_storage_full(true)
   expect tab.is_visible(lost_week)
   tab.click("Report for duty")
   tab.click("Start over")
-  tab.click("Clear the desk")
+  clear_desk(tab)
   expect tab.is_visible("Report for duty") and not tab.is_visible(lost_week)
 }
 
@@ -312,7 +307,7 @@ test "a week can still be played when nothing more can be saved" {
   expect tab.texts(css(".passport .visa strong")) == ["Supper"]
 
   tab.click("Start over")
-  tab.click("Clear the desk")
+  clear_desk(tab)
   tab.click("Report for duty")
   expect tab.texts(css(".clock")) == ["Monday · morning"]
 }
@@ -328,9 +323,7 @@ test "a week that was saved on Wednesday comes back with its visitor, visas and 
     + `{"asked":["cookery"],"visa":"refuge"}]},`
     + `"notes":{"Two of a Kind":"family","The Hired Hand":"work"}}`
 
-  tab = open_tab("/")
-  tab.store(:local, "arrivals", old_save)
-  tab.reload()
+  tab = open_old_save(old_save)
   expect tab.texts(css(".clock")) == ["Wednesday · visitor 2 of 3"]
   expect tab.texts(css(".passport dd"))[1..] == ["Vega, 25 light-years", "1974"]
   expect tab.texts(css(".readings li")) == ["Family", "1967?", "Work"]

@@ -1,14 +1,33 @@
 // Steps that the page tests share. Most play edition 42, whose answers were read from its guide.
 import json
 import test_tabs { BrowserTab, css, open_blank_tab, open_tab, wait }
+import ./game { Save }
 import ./rules/career { Career }
 import ./rules/samples { played_to }
 
 pub const ask_crime = "Crime · Mallory After Dark All right, pal, what’s your angle?"
 pub const ask_cookery = "Cookery · Madame Flambé And what are we making today?"
 
-data Stored { career: Career? = none }
-Stored is json.Json
+// What the browser has saved
+
+// This is spelled out here too, so that a change of the game's key fails the tests.
+const storage_key = "arrivals"
+
+// Writes the save as another tab would. If it isn't heard, this tab is frozen and knows nothing.
+pub fn save_career(tab: BrowserTab, career: Career?, is_heard: Bool = true) {
+  save_text(tab, json.encode(Save { career }), is_heard: is_heard)
+}
+
+pub fn saved(tab: BrowserTab) -> Save? { json.decode<Save>(try saved_text(tab)) }
+
+// Text is for a save that's damaged, or that an older version of the page wrote.
+pub fn save_text(tab: BrowserTab, text: Str, is_heard: Bool = true) {
+  tab.store(:local, storage_key, text, is_heard: is_heard)
+}
+
+pub fn saved_text(tab: BrowserTab) -> Text? { tab.stored(:local, storage_key) }
+
+// Opening the page
 
 pub fn open_desk(edition: Int = 42) -> BrowserTab {
   tab = open_tab("/")
@@ -20,7 +39,7 @@ pub fn open_desk(edition: Int = 42) -> BrowserTab {
 
 pub fn open_at(career: Career?) -> BrowserTab {
   tab = open_tab("/")
-  tab.store(:local, "arrivals", `{"career":` + json.encode(career) + `}`)
+  save_career(tab, career)
   tab
 }
 
@@ -28,13 +47,16 @@ pub fn open_on_phone(career: Career, width: Int, height: Int) -> BrowserTab {
   tab = open_blank_tab()
   tab.add_touch_screen()
   tab.resize(width, height)
-  tab.store(:local, "arrivals", `{"career":` + json.encode(career) + `}`)
+  save_career(tab, career)
   tab.visit("/")
   tab
 }
 
-pub fn saved_career(tab: BrowserTab) -> Career? {
-  try json.decode<Stored>(try tab.stored(:local, "arrivals")).career
+pub fn open_old_save(text: Str) -> BrowserTab {
+  tab = open_tab("/")
+  save_text(tab, text)
+  tab.reload()
+  tab
 }
 
 // Scrolls the page, as far as it can, to put the target's middle this far down the window.
@@ -73,6 +95,13 @@ pub fn press_twice(tab: BrowserTab, spot: (F64, F64), gap: Duration, is_touch: B
 
 // The first of these visitors is a cowboy from Vega or Pollux, who means Work from Vega.
 pub fn open_saturday() -> BrowserTab { open_at(played_to(35, 15, :interview)) }
+
+// Says yes to "Start over?". That button can come under the one that asked, where a click within a
+// second would be dropped as half of a double press.
+pub fn clear_desk(tab: BrowserTab) {
+  wait(1s)
+  tab.click("Clear the desk")
+}
 
 pub fn stamp(tab: BrowserTab, visa: Str) {
   tab.click(css(".rack button", text: visa))

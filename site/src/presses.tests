@@ -1,5 +1,7 @@
 import test_tabs { BoundingBox, BrowserTab, css, wait }
-import ./playing { open_at, open_on_phone, press_at, press_twice, saved_career, scroll_to, spot_on }
+import ./playing {
+  open_at, open_on_phone, press_at, press_twice, save_text, saved, saved_text, scroll_to, spot_on,
+}
 import ./rules/samples { played_to }
 import ./rules/career { Career, Stage }
 
@@ -102,6 +104,13 @@ test "a stamp that's picked elsewhere can be used at once, just where Next visit
   expect tab.texts(css(".clock, .passport .visa strong")) == ["Friday · visitor 2 of 3", "Party"]
 }
 
+test "Clear the desk needn't wait, if it's away from the button that asked" {
+  tab = open_at(played_to(35, 12, :interview))
+  tab.click("Start over")
+  tab.click("Clear the desk")
+  expect tab.is_visible("Report for duty")
+}
+
 test "a double click that opens the dialog leaves it open, for a later click to answer" {
   set_time_limit(120s)
   tab = open_on_phone(played_to(35, 17, :review), 360, 640)
@@ -129,10 +138,10 @@ test "a double tap that dismisses a notice doesn't hold up the card behind it" {
 test "a double tap that finds the save unreadable doesn't go on to replace it" {
   set_time_limit(120s)
   tab = open_on_phone(played_to(35, 12, :interview), 412, 915)
-  tab.store(:local, "arrivals", `{"career":`, is_heard: false)
+  save_text(tab, `{"career":`, is_heard: false)
   spot = (100.0, 778.0)
   press_twice(tab, spot, 550ms)
-  expect tab.stored(:local, "arrivals") == `{"career":`
+  expect saved_text(tab) == `{"career":`
   wait(1s)
   press_at(tab, spot)
   expect tab.is_visible("Open the desk")
@@ -154,7 +163,7 @@ table Button      | number: Int | stage: Stage | selector: Str {
 
 // The visas, and the questions that this visitor has been asked. A cleared week has neither.
 fn spent(tab: BrowserTab) -> (Int, Int)? {
-  career = try saved_career(tab)
+  career = try saved(tab)?.career
   (career.rulings.size, career.asked.size)
 }
 

@@ -1,6 +1,6 @@
 import sim
-import test_tabs { BrowserTab, css, open_tab }
-import ../playing { open_at, open_desk, stamp }
+import test_tabs { BrowserTab, css }
+import ../playing { open_at, open_desk, open_old_save, stamp }
 import ../rules/career { Ruling }
 import ../rules/outcomes
 import ../rules/samples { captain, cowboy, on_saturday, played_to }
@@ -99,14 +99,11 @@ test "a borrowed answer can settle a case on Wednesday" {
   expect tab.has_text(css(".postcard:first-child ol"), "a borrowed Work scene")
 }
 
+// This text stands for an older version's save, so don't edit it to suit a change.
 test "a week that was saved in mid-interview goes on, and earns its star" {
-  tab = open_tab("/")
-  tab.store(
-    :local,
-    "arrivals",
-    `{"career":{"edition":35,"stage":"interview","number":0,"asked":["crime"],"rulings":[]}}`,
+  tab = open_old_save(
+    `{"career":{"edition":35,"stage":"interview","number":0,"asked":["crime"],"rulings":[]}}`
   )
-  tab.reload()
   for next in ["Next visitor", "Next visitor", "Close the desk"] {
     stamp(tab, "Romance")
     tab.click(next)

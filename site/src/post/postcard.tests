@@ -1,5 +1,7 @@
-import test_tabs { BrowserTab, css, open_tab, wait }
-import ../playing { open_at, open_desk, open_saturday, stamp, stamp_with_home, work_monday }
+import test_tabs { BrowserTab, css, wait }
+import ../playing {
+  open_at, open_desk, open_old_save, open_saturday, saved_text, stamp, stamp_with_home, work_monday,
+}
 import ../rules/samples { cowboy, on_saturday, played_to }
 import ../rules/shows { Show }
 
@@ -204,14 +206,12 @@ const mondays_post = `{"career":{"edition":35,"stage":"postcards","number":2,"as
   + `{"asked":["soap"],"visa":"work"}]},"notes":{}}`
 
 test "an older save keeps its verdicts and stars, and its postcards get their new lines" {
-  tab = open_tab("/")
-  tab.store(:local, "arrivals", mondays_post)
-  tab.reload()
+  tab = open_old_save(mondays_post)
   expect tab.texts(css(".verdict strong")) == ["Delighted.", "Making do.", "Delighted."]
   expect [1, 2, 3].map(place => tab.count(css(".postcard:nth-child({place}) .star"))) == [1, 0, 1]
   expect quotation(tab, 3)
     == ["“You are about to lose everything you own!”", "From “Situations Vacant” (1956)"]
-  expect tab.stored(:local, "arrivals") == mondays_post
+  expect saved_text(tab) == mondays_post
   tab.click("On to tomorrow")
   expect tab.has_text(css(".memo"), "Tuesday’s memo")
 }

@@ -1,5 +1,7 @@
 import test_tabs { css, wait }
-import ../playing { open_at, open_on_phone, press_twice, saved_career, scroll_to, spot_on }
+import ../playing {
+  clear_desk, open_at, open_on_phone, press_twice, saved, saved_text, scroll_to, spot_on,
+}
 import ../rules/career { Ruling }
 import ../rules/samples { played_to }
 import ../rules/week
@@ -25,7 +27,7 @@ test "Work another week asks first, and declining keeps everything" with test_ta
   tab.click("Situations Vacant: Work")
   tab.click("Close the desk")
   tab.click("See your review")
-  before = tab.stored(:local, "arrivals") else panic("nothing was saved")
+  before = saved_text(tab) else panic("nothing was saved")
   expect before.contains("Situations Vacant")
 
   wait(2s)
@@ -35,13 +37,12 @@ test "Work another week asks first, and declining keeps everything" with test_ta
   tab.click("Cancel")
   tab.reload()
   expect tab.count(css(".review")) == 1 and tab.is_visible("Work Saturday") == (number == 14)
-  expect tab.stored(:local, "arrivals") == before
+  expect saved_text(tab) == before
 
   tab.click("Work another week")
-  wait(2s)
-  tab.click("Clear the desk")
+  clear_desk(tab)
   expect tab.is_visible("Report for duty")
-  expect tab.stored(:local, "arrivals") == `{"notes":{}}`
+  expect saved_text(tab) == `{"notes":{}}`
 }
 
 test "a double tap on See your review shows the review, and keeps the week" with test_tabs {
@@ -62,6 +63,6 @@ test "a double tap on See your review shows the review, and keeps the week" with
   tab = open_on_phone(evening, width, height)
   scroll_to(tab, "See your review", 0.0)
   press_twice(tab, spot_on(tab, "See your review", share: share), each(200ms, 550ms, 900ms))
-  expect saved_career(tab)?.rulings == evening.rulings
+  expect saved(tab)?.career?.rulings == evening.rulings
   expect tab.is_visible(css(".review")) and not tab.is_visible("Start over?")
 }

@@ -1,5 +1,5 @@
 import test_tabs { css }
-import ../playing { open_desk, open_saturday, stamp, work_monday }
+import ../playing { clear_desk, open_desk, open_saturday, stamp, work_monday }
 
 with test_tabs
 
@@ -33,7 +33,7 @@ test "a new week has a clean guide, and Start over warns of that" {
   tab.click("Two of a Kind: Family")
   tab.click("Start over")
   expect tab.has_text(css("dialog"), "pencil notes")
-  tab.click("Clear the desk")
+  clear_desk(tab)
   expect open_desk().is_checked("Two of a Kind: Not sure")
 }
 

@@ -1,7 +1,7 @@
 import test_tabs { css, open_tab }
 import ./playing {
-  clear_desk, open_at, open_desk, open_old_save, open_saturday, save_text, stamp, stamp_with_home,
-  work_day, work_monday,
+  clear_desk, hold_up, mixed_monday, open_at, open_desk, open_old_save, open_saturday, save_text,
+  stamp, work_day,
 }
 import ./rules/career { Ruling }
 import ./rules/samples { played_to }
@@ -26,18 +26,34 @@ test "an edition that doesn't exist is refused, with a reason" {
 test "a whole week ends in a review that adds up" {
   set_time_limit(120s)
   tab = open_desk()
-  work_monday(tab)
+  work_day(tab, rulings: mixed_monday)
 
   // Tuesday's first card settles nothing, so that visa is right but has no star.
-  work_day(tab, [("quiz", "Repairs"), ("quiz", "Family"), ("crime", "Supper")])
+  work_day(tab, rulings: [
+    Ruling { asked: [:quiz], visa: :repairs },
+    Ruling { asked: [:quiz], visa: :family },
+    Ruling { asked: [:crime], visa: :supper },
+  ])
   expect tab.count(css(".postcard")) == 3 and tab.count(css(".star")) == 2
-  work_day(tab, [("space", "Supper"), ("crime", "Work"), ("crime", "Repairs")])
+  work_day(tab, rulings: [
+    Ruling { asked: [:space], visa: :supper },
+    Ruling { asked: [:crime], visa: :work },
+    Ruling { asked: [:crime], visa: :repairs },
+  ])
   tab.click(css(".postcard:last-child summary"))
   expect tab.is_visible(
     "Your Crime card got “The Carburetor Job” (1961), a borrowed Repairs scene. That left Doctor."
   )
-  work_day(tab, [("western", "Repairs"), ("soap", "Doctor"), ("cookery", "Party")])
-  work_day(tab, [("quiz", "Repairs"), ("space", "Refuge"), ("cookery", "Work")])
+  work_day(tab, rulings: [
+    Ruling { asked: [:western], visa: :repairs },
+    Ruling { asked: [:soap], visa: :doctor },
+    Ruling { asked: [:cookery], visa: :party },
+  ])
+  work_day(tab, rulings: [
+    Ruling { asked: [:quiz], visa: :repairs },
+    Ruling { asked: [:space], visa: :refuge },
+    Ruling { asked: [:cookery], visa: :work },
+  ])
   tab.click("See your review")
 
   expect tab.texts(css(".review dd")) == ["12", "2", "1", "11"]
@@ -108,7 +124,7 @@ test "a week that was saved at Friday's review works Saturday once, and keeps it
   tab.click("Open the desk")
   tab.click("Western")
   tab.click("Lie Low, Sweet Outlaw: Refuge")
-  tab.click(css(".show-western .ask"))
+  hold_up(tab, [:western])
   interview = css(".passport dd, .answer blockquote, .readings li")
   before = tab.texts(interview)
   tab.reload()
@@ -116,16 +132,15 @@ test "a week that was saved at Friday's review works Saturday once, and keeps it
   expect before.has("“Say your prayers, and say them quick.”")
     and before.has("Refuge (only Altair)")
 
-  stamp_with_home(tab, "Refuge", "Altair")
+  stamp(tab, "Refuge", home: "Altair")
   tab.click("Next visitor")
-  stamp_with_home(tab, "Supper", "Pollux")
+  stamp(tab, "Supper", home: "Pollux")
   tab.click("Next visitor")
   expect tab.attribute(css(".lamps"), "aria-label")
     == "15 of 15 visas stamped, and 12 known to be right. Overtime: 2 of 3 visas stamped, and 0 known to be right"
   expect tab.count(css(".lamps span")) == 18 and tab.count(css(".lamps .awaited")) == 2
-  tab.click(css(".show-cookery .ask"))
-  tab.click(css(".show-space .ask"))
-  stamp_with_home(tab, "Romance", "Tau Ceti")
+  hold_up(tab, [:cookery, :space])
+  stamp(tab, "Romance", home: "Tau Ceti")
   tab.click("Close the desk")
   expect tab.texts(css(".verdict")) == [
     "Delighted. It wanted somewhere to hide. Its luggage went home to Altair.",

@@ -104,7 +104,7 @@ test "a stale tab's visa and home don't land on a later Saturday visitor" {
   tab = playing.open_saturday()
   newer = played_to(35, 16, :interview)
   save_career(tab, newer, is_heard: false)
-  playing.stamp_with_home(tab, "Supper", "Pollux")
+  playing.stamp(tab, "Supper", home: "Pollux")
   expect saved(tab) == Save { career: newer }
   expect tab.texts(css(".clock")) == ["Saturday · visitor 2 of 3"]
 }

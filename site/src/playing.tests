@@ -1,9 +1,13 @@
 // Steps that the page tests share. Most play edition 42, whose answers were read from its guide.
+//
+// To start somewhere in a week, write `open_at(played_to(…))`. To go on from there through the
+// page, use `work_day`, or `hold_up` and `stamp` for one move at a time.
 import json
 import test_tabs { BrowserTab, css, open_blank_tab, open_tab, wait }
 import ./game { Save }
-import ./rules/career { Career }
+import ./rules/career { Career, Ruling }
 import ./rules/samples { played_to }
+import ./rules/shows { Show }
 
 pub const ask_crime = "Crime · Mallory After Dark All right, pal, what’s your angle?"
 pub const ask_cookery = "Cookery · Madame Flambé And what are we making today?"
@@ -43,6 +47,9 @@ pub fn open_at(career: Career?) -> BrowserTab {
   tab
 }
 
+// The first of these visitors is a cowboy from Vega or Pollux, who means Work from Vega.
+pub fn open_saturday() -> BrowserTab { open_at(played_to(35, 15, :interview)) }
+
 pub fn open_on_phone(career: Career, width: Int, height: Int) -> BrowserTab {
   tab = open_blank_tab()
   tab.add_touch_screen()
@@ -58,6 +65,59 @@ pub fn open_old_save(text: Str) -> BrowserTab {
   tab.reload()
   tab
 }
+
+// Making moves
+
+pub fn hold_up(tab: BrowserTab, cards: [Show]) {
+  for card in cards { tab.click(css(".show-{card.name} .ask")) }
+}
+
+pub fn stamp(tab: BrowserTab, visa: Str, home: Str? = none) {
+  tab.click(css(".rack button", text: visa))
+  if home is some(world) {
+    tab.click(css(".tags button", text: world))
+    tab.click("Stamp {visa} and {world}")
+  } else {
+    tab.click("Stamp the {visa} visa")
+  }
+}
+
+// Goes from an interview, a memo or the evening before, to the evening post. `rulings` are the next
+// visitors'. The rest are asked nothing and get a Party visa, and on Saturday the nearer home.
+pub fn work_day(tab: BrowserTab, rulings: [Ruling] = []) {
+  career = saved(tab)?.career else panic("no week is under way")
+  if career.stage == :postcards { tab.click("On to tomorrow") }
+  if career.stage != :interview { tab.click("Open the desk") }
+
+  to_come = if career.stage == :interview { 3 - career.number % 3 } else { 3 }
+  for place in 0..to_come {
+    if rulings.get(place) is some(ruling) {
+      hold_up(tab, ruling.asked)
+      stamp(tab, ruling.visa.label, home: ruling.home?.label)
+    } else {
+      stamp(tab, "Party", home: tab.texts(css(".tags button")).first())
+    }
+
+    tab.click(if place == to_come - 1 { "Close the desk" } else { "Next visitor" })
+  }
+}
+
+// In edition 42, the first visitor gets the right visa for a gold star, the second its twin, and
+// the third neither.
+pub const mixed_monday: List<Ruling> = [
+  Ruling { asked: [:cookery], visa: :supper },
+  Ruling { asked: [:quiz, :western], visa: :family },
+  Ruling { asked: [], visa: :party },
+]
+
+// Says yes to "Start over?". That button can come under the one that asked, where a click within a
+// second would be dropped as half of a double press.
+pub fn clear_desk(tab: BrowserTab) {
+  wait(1s)
+  tab.click("Clear the desk")
+}
+
+// Pressing a point, whatever is there
 
 // Scrolls the page, as far as it can, to put the target's middle this far down the window.
 pub fn scroll_to(tab: BrowserTab, target: Str, y: F64) {
@@ -91,50 +151,4 @@ pub fn press_twice(tab: BrowserTab, spot: (F64, F64), gap: Duration, is_touch: B
   press_at(tab, spot, is_touch: is_touch)
   wait(gap)
   press_at(tab, spot, is_touch: is_touch)
-}
-
-// The first of these visitors is a cowboy from Vega or Pollux, who means Work from Vega.
-pub fn open_saturday() -> BrowserTab { open_at(played_to(35, 15, :interview)) }
-
-// Says yes to "Start over?". That button can come under the one that asked, where a click within a
-// second would be dropped as half of a double press.
-pub fn clear_desk(tab: BrowserTab) {
-  wait(1s)
-  tab.click("Clear the desk")
-}
-
-pub fn stamp(tab: BrowserTab, visa: Str) {
-  tab.click(css(".rack button", text: visa))
-  tab.click("Stamp the {visa} visa")
-}
-
-pub fn stamp_with_home(tab: BrowserTab, visa: Str, home: Str) {
-  tab.click(css(".rack button", text: visa))
-  tab.click(css(".tags button", text: home))
-  tab.click("Stamp {visa} and {home}")
-}
-
-// The first visitor gets the right visa for a gold star, the second its twin, and the third
-// neither.
-pub fn work_monday(tab: BrowserTab) {
-  tab.click(ask_cookery)
-  stamp(tab, "Supper")
-  tab.click("Next visitor")
-  tab.click(css(".show-quiz .ask"))
-  tab.click(css(".show-western .ask"))
-  stamp(tab, "Family")
-  tab.click("Next visitor")
-  stamp(tab, "Party")
-  tab.click("Close the desk")
-}
-
-// Goes from one evening to the next. Each visitor is shown the card for a show, and given a visa.
-pub fn work_day(tab: BrowserTab, plan: [(Str, Str)]) {
-  tab.click("On to tomorrow")
-  tab.click("Open the desk")
-  for index, (show, visa) in plan {
-    tab.click(css(".show-{show} .ask"))
-    stamp(tab, visa)
-    tab.click(if index == 2 { "Close the desk" } else { "Next visitor" })
-  }
 }

@@ -1,6 +1,7 @@
 import test_tabs { BoundingBox, BrowserTab, css, wait }
 import ./playing {
-  open_at, open_on_phone, press_at, press_twice, save_text, saved, saved_text, scroll_to, spot_on,
+  hold_up, open_at, open_on_phone, press_at, press_twice, save_text, saved, saved_text, scroll_to,
+  spot_on,
 }
 import ./rules/samples { played_to }
 import ./rules/career { Career, Stage }
@@ -127,7 +128,7 @@ test "a double tap that dismisses a notice doesn't hold up the card behind it" {
   set_time_limit(120s)
   tab = open_on_phone(played_to(35, 0, :interview), 412, 780)
   tab.set_storage_full(true)
-  tab.click(css(".show-crime .ask"))
+  hold_up(tab, [:crime])
   spot = spot_on(tab, "Dismiss")
   scroll_to(tab, css(".reminder"), spot.1 + 90.0)
   expect tab.bounding_boxes(css(".ask")).any(card => card.overlaps(tab.bounding_box("Dismiss")))

@@ -1,5 +1,7 @@
 import test_tabs { css }
-import ../playing { ask_cookery, ask_crime, open_desk, open_saturday, stamp, work_monday }
+import ../playing {
+  ask_cookery, ask_crime, hold_up, mixed_monday, open_desk, open_saturday, stamp, work_day,
+}
 
 with test_tabs
 
@@ -41,7 +43,7 @@ test "the supervisor's note follows the first interview, and says where the visa
 
 test "on Tuesday a far visitor can answer with static, and there's no third question" {
   tab = open_desk()
-  work_monday(tab)
+  work_day(tab, rulings: mixed_monday)
   tab.click("On to tomorrow")
   tab.click("Open the desk")
   stamp(tab, "Party")
@@ -51,7 +53,7 @@ test "on Tuesday a far visitor can answer with static, and there's no third ques
   expect tab.count(css(".alien[data-mood=blank]")) == 1
   tab.click("See what it missed")
   expect tab.texts(css(".tally")) == ["Madame Flambé: 8 episodes. Groombridge has received 2."]
-  tab.click(css(".show-quiz .ask"))
+  hold_up(tab, [:quiz])
   expect tab.is_visible("Cue cards · 0 questions left") and tab.count(css(".ask")) == 0
 }
 
@@ -71,8 +73,7 @@ test "Saturday's visitor has two homes in its passport, and a suit over its face
 test "Saturday offers three cards, and no third question" {
   tab = open_saturday()
   expect tab.is_visible("Cue cards · 2 questions left") and tab.count(css(".ask")) == 3
-  tab.click(css(".show-quiz .ask"))
-  tab.click(css(".show-space .ask"))
+  hold_up(tab, [:quiz, :space])
   expect tab.texts(css(".answer blockquote"))[1..] == [
     "“You are about to lose everything you own!”",
     "“The rest of the fleet is right behind me.”",

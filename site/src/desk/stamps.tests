@@ -1,5 +1,5 @@
 import test_tabs { css, open_tab }
-import ../playing { ask_cookery, ask_crime, open_desk, open_saturday, stamp, stamp_with_home }
+import ../playing { ask_cookery, ask_crime, open_desk, open_saturday, stamp }
 
 with test_tabs
 
@@ -69,7 +69,7 @@ test "a home that's held in one tab can't land on a later visitor" {
   first = open_saturday()
   second = open_tab("/")
   second.click(css(".tags button", text: "Pollux"))
-  stamp_with_home(first, "Work", "Vega")
+  stamp(first, "Work", home: "Vega")
   first.click("Next visitor")
   for tab in [first, second] {
     expect tab.texts(css(".tags button")) == ["Altair", "Arcturus"]

@@ -1,15 +1,18 @@
 import test_tabs { BrowserTab, css, wait }
 import ../playing {
-  open_at, open_desk, open_old_save, open_saturday, saved_text, stamp, stamp_with_home, work_monday,
+  mixed_monday, open_at, open_desk, open_old_save, open_saturday, saved_text, work_day,
 }
+import ../rules/career { Ruling }
+import ../rules/needs { Need }
 import ../rules/samples { cowboy, on_saturday, played_to }
 import ../rules/shows { Show }
+import ../rules/worlds { World }
 
 with test_tabs
 
 test "each postcard shows where the visa led, and how that suited the visitor" {
   tab = open_desk()
-  work_monday(tab)
+  work_day(tab, rulings: mixed_monday)
   expect tab.texts(css("hgroup p"))[0].starts_with("You understood 1 of Monday’s 3 visitors.")
   expect tab.texts(css(".verdict")) == [
     "Delighted. It wanted a square meal.",
@@ -44,7 +47,7 @@ test "each postcard shows where the visa led, and how that suited the visitor" {
 
 test "a case file retraces the interview, and owns up to a guess" {
   tab = open_desk()
-  work_monday(tab)
+  work_day(tab, rulings: mixed_monday)
   expect tab.texts(css("summary")) == ["Case file", "Case file", "Case file: you were guessing"]
   tab.click(css(".postcard:nth-child(2) summary"))
   expect tab.texts(css(".postcard:nth-child(2) li")) == [
@@ -65,26 +68,6 @@ test "the luggage goes by the home that was stamped, whatever the visa" {
   }
 }
 
-fn hold_up(tab: BrowserTab, cards: [Str]) {
-  for card in cards { tab.click(css(".show-{card} .ask")) }
-}
-
-// Gives everyone who's still in the queue a Party visa, and brings the postcards.
-fn close_desk(tab: BrowserTab) {
-  while tab.is_visible("Next visitor") {
-    tab.click("Next visitor")
-    if tab.count(css(".tags")) == 0 {
-      stamp(tab, "Party")
-    } else {
-      tab.click(css(".rack button", text: "Party"))
-      tab.click(css(".tags button:first-of-type"))
-      tab.click(css(".stamps .go"))
-    }
-  }
-
-  tab.click("Close the desk")
-}
-
 // Returns a postcard's quotation and credit. Positions are counted from 1.
 fn quotation(tab: BrowserTab, position: Int) -> List<Text> {
   tab.texts(css(".postcard:nth-child({position}) :is(blockquote, .credit)"))
@@ -94,9 +77,7 @@ test "a postcard answers the first unasked card, and its credit is read out befo
   tab = open_desk(edition: 35)
   expect tab.texts(css(".cue .eyebrow"))
     == ["Crime · Mallory After Dark", "Space · Rocket Squadron Nine", "Soap · Crypt of Our Lives"]
-  hold_up(tab, ["space"])
-  stamp(tab, "Romance")
-  close_desk(tab)
+  work_day(tab, rulings: [Ruling { asked: [:space], visa: :romance }])
   expect tab.screen().contains(
     "“We can do this the easy way or the hard way.” From “An Inside Job of the Heart” (1957) Love, Studio Audience"
   )
@@ -106,11 +87,10 @@ test "a postcard answers the first unasked card, and its credit is read out befo
 }
 
 test "the visa makes no difference to the quotation or its credit" {
-  (visa, news) = each(("Party", "Bewildered."), ("Romance", "Delighted."), ("Family", "Making do."))
+  (visa, news) =
+    each((Need.party, "Bewildered."), (Need.romance, "Delighted."), (Need.family, "Making do."))
   tab = open_desk(edition: 35)
-  hold_up(tab, ["space", "crime"])
-  stamp(tab, visa)
-  close_desk(tab)
+  work_day(tab, rulings: [Ruling { asked: [:space, :crime], visa }])
   expect quotation(tab, 1)
     == ["“I have waited three hundred years for this night.”", "From “Love at First Fright” (1982)"]
   expect tab.texts(css(".verdict strong"))[0] == news
@@ -118,9 +98,7 @@ test "the visa makes no difference to the quotation or its credit" {
 
 test "a postcard quotes and credits the greeting if all three cards were held up" {
   tab = open_desk(edition: 35)
-  hold_up(tab, ["crime", "space", "soap"])
-  stamp(tab, "Romance")
-  close_desk(tab)
+  work_day(tab, rulings: [Ruling { asked: [:crime, :space, :soap], visa: :romance }])
   expect quotation(tab, 1)
     == ["“You are about to lose everything you own!”", "From “Hearts Are Trumps” (1972)"]
 }
@@ -128,9 +106,8 @@ test "a postcard quotes and credits the greeting if all three cards were held up
 test "a case file still begins with the greeting, whatever the postcard quotes" {
   tab = open_at(played_to(35, 1, :interview))
   is_asked = each(false, true)
-  if is_asked { hold_up(tab, ["western"]) }
-  stamp(tab, "Supper")
-  close_desk(tab)
+  asked: List<Show> = if is_asked { [:western] } else { [] }
+  work_day(tab, rulings: [Ruling { asked, visa: :supper }])
   expect quotation(tab, 2)
     == if is_asked {
       ["“Somebody in this room is going to talk.”", "From “Farewell, My Sandwich” (1983)"]
@@ -150,9 +127,7 @@ test "a postcard reads the same in the evening, in both reviews and after a relo
     "From “The Man Who Sat on a Cactus” (1959)",
   ]
   tab = open_at(played_to(35, 13, :interview))
-  hold_up(tab, ["soap"])
-  stamp(tab, "Doctor")
-  close_desk(tab)
+  work_day(tab, rulings: [Ruling { asked: [:soap], visa: :doctor }])
   expect quotation(tab, 2) == written
   friday = tab.texts(css(".back"))
 
@@ -164,9 +139,7 @@ test "a postcard reads the same in the evening, in both reviews and after a relo
   expect tab.texts(css(".back")) == weekdays
 
   tab.click("Work Saturday")
-  tab.click("Open the desk")
-  stamp_with_home(tab, "Work", "Vega")
-  close_desk(tab)
+  work_day(tab, rulings: [Ruling { asked: [], visa: :work, home: :vega }])
   saturday = tab.texts(css(".back"))
   tab.click("See your review")
   expect quotation(tab, 14) == written
@@ -176,14 +149,12 @@ test "a postcard reads the same in the evening, in both reviews and after a relo
 
 test "the stamped home makes no difference to the quotation or its credit" {
   (home, news) = each(
-    ("Pollux", "Its luggage went to Pollux. It lives on Vega."),
-    ("Vega", "Its luggage went home to Vega."),
+    (World.pollux, "Its luggage went to Pollux. It lives on Vega."),
+    (World.vega, "Its luggage went home to Vega."),
   )
 
   tab = open_saturday()
-  hold_up(tab, ["space", "quiz"])
-  stamp_with_home(tab, "Work", home)
-  close_desk(tab)
+  work_day(tab, rulings: [Ruling { asked: [:space, :quiz], visa: :work, home }])
   expect quotation(tab, 1)
     == ["“I have waited three hundred years for this night.”", "From “A Position of Trust” (1970)"]
   expect tab.texts(css(".verdict"))[0].ends_with(news)
@@ -229,9 +200,8 @@ test "the longest quotation and the longest credit fit, clear of the postmark" {
   // They're from different shows, so each comes with its own show's longest of the other.
   (edition, longest) = each((78, longest_line), (32, longest_title))
   tab = open_at(played_to(edition, 2, :interview))
-  if edition == 32 { hold_up(tab, ["western", "crime"]) }
-  stamp(tab, "Romance")
-  close_desk(tab)
+  asked: List<Show> = if edition == 32 { [:western, :crime] } else { [] }
+  work_day(tab, rulings: [Ruling { asked, visa: :romance }])
   wait(1s)
   expect quotation(tab, 3).any(words => words.contains(longest))
 

@@ -1,5 +1,5 @@
 import test_tabs { css, wait }
-import ../playing { open_at, open_desk, stamp, work_monday }
+import ../playing { mixed_monday, open_at, open_desk, stamp, work_day }
 import ../rules/samples { played_to }
 import ../shelf/shelf { Book }
 
@@ -10,7 +10,7 @@ test "the desk and the postcards fit a narrow screen" {
   tab = open_desk()
   tab.resize(each(360, 800), 740)
   expect not tab.overflows_horizontally(css("html"))
-  work_monday(tab)
+  work_day(tab, rulings: mixed_monday)
   expect not tab.overflows_horizontally(css("html"))
 }
 

@@ -1,5 +1,6 @@
 import test_tabs { css }
-import ../playing { open_desk, open_saturday, work_day, work_monday }
+import ../playing { mixed_monday, open_desk, open_saturday, work_day }
+import ../rules/career { Ruling }
 
 with test_tabs
 
@@ -9,8 +10,12 @@ test "the handbook and the memo agree that borrowing starts on Wednesday" {
   expect tab.has_text(css(".handbook"), "From Wednesday, twins stand in.")
   expect tab.has_text(css(".handbook"), "No answer is borrowed on Monday or Tuesday.")
 
-  work_monday(tab)
-  work_day(tab, [("quiz", "Repairs"), ("quiz", "Family"), ("crime", "Supper")])
+  work_day(tab, rulings: mixed_monday)
+  work_day(tab, rulings: [
+    Ruling { asked: [:quiz], visa: :repairs },
+    Ruling { asked: [:quiz], visa: :family },
+    Ruling { asked: [:crime], visa: :supper },
+  ])
   tab.click("On to tomorrow")
   expect tab.has_text(css(".memo"), "Wednesday’s memo")
   expect tab.has_text(css(".memo"), "from today, an answer may be borrowed.")

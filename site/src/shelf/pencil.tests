@@ -1,5 +1,5 @@
 import test_tabs { css }
-import ../playing { clear_desk, open_desk, open_saturday, stamp, work_monday }
+import ../playing { clear_desk, hold_up, mixed_monday, open_desk, open_saturday, stamp, work_day }
 
 with test_tabs
 
@@ -20,7 +20,7 @@ test "Monday's notes come back on Tuesday, less the scene that a farther world h
   tab = open_desk()
   tab.click("Two of a Kind: Family")
   tab.click("Lie Low, Sweet Outlaw: Refuge")
-  work_monday(tab)
+  work_day(tab, rulings: mixed_monday)
   tab.click("On to tomorrow")
   tab.click("Open the desk")
   stamp(tab, "Party")
@@ -40,7 +40,7 @@ test "a new week has a clean guide, and Start over warns of that" {
 test "on Saturday, each note under a quotation says which homes have seen its scene" {
   tab = open_saturday()
   tab.click("Tin Star, Part Time: Work")
-  tab.click(css(".show-quiz .ask"))
+  hold_up(tab, [:quiz])
   expect tab.texts(css(".readings li")) == [
     "1955? (both homes)", "Work (only Vega)",
     "1956? (both homes)", "1972? (only Vega)", "1976 not seen (neither home)",

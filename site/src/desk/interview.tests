@@ -1,7 +1,8 @@
 import test_tabs { css }
 import ../playing {
-  ask_cookery, ask_crime, hold_up, mixed_monday, open_desk, open_saturday, stamp, work_day,
+  ask_cookery, ask_crime, hold_up, mixed_monday, open_at, open_desk, open_saturday, stamp, work_day,
 }
+import ../rules/samples { played_to }
 
 with test_tabs
 
@@ -39,6 +40,15 @@ test "the supervisor's note follows the first interview, and says where the visa
   expect tab.has_text(css(".reminder"), "Now look up that answer")
   stamp(tab, "Repairs")
   expect tab.has_text(css(".reminder"), "Next stop: Sal’s Garage.")
+}
+
+test "on Friday the supervisor's note warns of the one question, and says when it's spent" {
+  tab = open_at(played_to(35, 12, :interview))
+  expect tab.texts(css(".reminder"))
+    == ["One question only. Find the show that has a different answer for each of your guesses."]
+  hold_up(tab, [:cookery])
+  expect tab.texts(css(".reminder"))
+    == ["That was your last question. Look up what it said, and pick a stamp."]
 }
 
 test "on Tuesday a far visitor can answer with static, and there's no third question" {

@@ -45,6 +45,17 @@ test "a card that wasn't needed costs the star, and opens nothing again" {
   expect marks(tab, 1) == ["Delighted.", "Case file", "That left Romance.", "That left Romance."]
 }
 
+test "with no question, a case file has just the greeting and the cards that would have worked" {
+  tab = open_desk(edition: 35)
+  work_day(tab)
+  tab.click(css(".postcard:first-child summary"))
+  expect tab.texts(css(".postcard:first-child :is(summary, li)")) == [
+    "Case file: you were guessing",
+    "Its greeting was from “Hearts Are Trumps” (1972), and could mean Supper, Romance or Work.",
+    "The card to tell every meaning apart was Crime or Space.",
+  ]
+}
+
 test "an answer on Tuesday isn't taken for a borrowed one" {
   tab = open_at(played_to(3, 5, :interview))
   work_day(tab, rulings: [Ruling { asked: [:cookery], visa: :supper }])

@@ -1,9 +1,12 @@
-import test_tabs { css, wait }
+import test_tabs { BrowserTab, css, wait }
 import ../playing {
-  clear_desk, open_at, open_on_phone, press_twice, saved, saved_text, scroll_to, spot_on,
+  clear_desk, open_at, open_desk, open_on_phone, press_twice, saved, saved_text, scroll_to, spot_on,
+  work_day,
 }
 import ../rules/career { Ruling }
+import ../rules/needs { Need }
 import ../rules/samples { played_to }
+import ../rules/shows { Show }
 import ../rules/week
 
 fn title(understood: Int, stars: Int) -> Text { rating(understood, stars).0 }
@@ -18,6 +21,52 @@ test title {
   5, 0   => "Moved to a Late Slot"
   4, 4   => "Canceled"
   0, 0   => "Canceled"
+}
+
+// Reads the rating, and then the week's totals.
+fn standing(tab: BrowserTab) -> List<Text> { tab.texts(css(".review h2, .review > dl > div")) }
+
+// In edition 35, each of these cards and visas earns a gold star. A row is a day.
+const starred_week: List<(Show, Need)> = [
+  (:crime, :romance), (:crime, :supper), (:soap, :work),
+  (:crime, :romance), (:western, :work), (:western, :supper),
+  (:soap, :refuge), (:space, :family), (:quiz, :doctor),
+  (:crime, :refuge), (:western, :repairs), (:cookery, :supper),
+  (:cookery, :party), (:soap, :doctor), (:cookery, :family),
+]
+
+test "a perfect week is A National Treasure, unless one question was wasted" with test_tabs {
+  set_time_limit(120s)
+  (is_wasteful, heading, stars) = each((false, "A National Treasure", 15), (true, "Prime Time", 14))
+  var rulings = starred_week.map(((card, visa)) => Ruling { asked: [card], visa })
+  if is_wasteful { rulings[0].asked.push(:space) }
+
+  tab = open_desk(edition: 35)
+  for day in rulings.chunks(3) { work_day(tab, rulings: day) }
+  tab.click("See your review")
+  expect standing(tab)
+    == ["{heading}", "Delighted 15", "Making do 0", "Bewildered 0", "Gold stars {stars}"]
+}
+
+test "a week of Party visas is Canceled, and a Saturday of them is counted apart" with test_tabs {
+  set_time_limit(120s)
+  canceled: List<Text> = ["Canceled", "Delighted 1", "Making do 3", "Bewildered 11", "Gold stars 0"]
+  tab = open_desk(edition: 35)
+  for _ in 0..5 { work_day(tab) }
+  tab.click("See your review")
+  expect standing(tab) == canceled
+
+  tab.click("Work Saturday")
+  work_day(tab, rulings: [
+    Ruling { asked: [], visa: :party, home: :vega },
+    Ruling { asked: [], visa: :party, home: :arcturus },
+    Ruling { asked: [], visa: :party, home: :vega },
+  ])
+  expect tab.texts(css(".clock")) == ["Saturday · evening"]
+  expect tab.texts(css("hgroup p"))[0].starts_with("You understood 0 of Saturday’s 3 visitors.")
+  tab.click("See your review")
+  expect standing(tab) == canceled
+  expect tab.texts(css(".overtime dl > div")) == ["Right visas 0", "Right homes 1", "Gold stars 0"]
 }
 
 test "Work another week asks first, and declining keeps everything" with test_tabs {

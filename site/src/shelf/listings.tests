@@ -47,6 +47,14 @@ test "a search forgives punctuation, and says when it finds nothing" {
   )
 }
 
+test "a search for only punctuation finds everything, and one for only spaces is no search" {
+  tab = open_desk(edition: 35)
+  tab.type("Search the guide", "?!")
+  expect tab.texts(css(".tally")) == ["Found: 48 episodes. Altair has received 43."]
+  tab.type("Search the guide", "  ")
+  expect tab.texts(css(".tally")) == ["Bet the Farm! 8 episodes. Altair has received 8."]
+}
+
 fn titles_found(tab: BrowserTab, typed: Str) -> List<Text> {
   tab.type("Search the guide", typed)
   tab.texts(css(".episode h3"))
@@ -104,4 +112,14 @@ test "Saturday's guide says which homes each scene has reached, and counts for b
   tab.click("Cookery")
   expect tab.texts(css(".tally"))
     == ["Madame Flambé: 8 episodes. Vega has received 6, and Pollux 3."]
+}
+
+test "a cue card's Episodes brings the guide back from the handbook, and costs no question" {
+  tab = open_saturday()
+  tab.click("Handbook")
+  expect tab.count(css(".tally")) == 0
+  tab.click(css(".show-space .browse"))
+  expect tab.texts(css(".tally"))
+    == ["Rocket Squadron Nine: 8 episodes. Vega has received 6, and Pollux 2."]
+  expect tab.is_visible("Cue cards · 2 questions left")
 }

@@ -2,10 +2,11 @@ import widgets/dialog
 import widgets/tooltips
 import ./game
 import ./presses
+import ./rules/calendar { visitors_per_day }
 import ./rules/career { Career, Stage }
 import ./rules/evidence
 import ./rules/outcomes { delivered }
-import ./rules/week { Week, visitors_per_day }
+import ./rules/week { Week }
 import ./screens/desk { Desk }
 import ./screens/evening { Evening }
 import ./screens/masthead { Masthead }

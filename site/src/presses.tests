@@ -3,8 +3,8 @@ import ./playing {
   hold_up, open_at, open_on_phone, press_at, press_twice, save_text, saved, saved_text, scroll_to,
   spot_on,
 }
-import ./rules/samples { played_to }
 import ./rules/career { Career, Stage }
+import ./rules/samples { played_to }
 
 with test_tabs
 

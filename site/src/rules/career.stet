@@ -1,12 +1,12 @@
 // The player's way through a week. This is what's saved, since the edition gives all the rest.
 import json { Json }
+import ./calendar { CaseNumber, Day, day_of, visitors_per_day, weekday_visitors }
 import ./needs { Need }
 import ./shows { Show }
-import ./week { Day, Edition, visitors_per_day, visitors_per_week, visitors_with_overtime }
+import ./week { Edition }
 import ./worlds { World }
 
 pub type Stage = memo | interview | stamped | postcards | review
-pub type CaseNumber = Int where 0 <= it < visitors_with_overtime
 
 // A home is stamped only where the passport is smudged.
 pub data Ruling { asked: List<Show>, visa: Need, home: World? = none }
@@ -20,10 +20,10 @@ pub type Career {
 }
   // Each visitor gets exactly one visa: nobody is skipped, and nobody is stamped twice.
   claim @rulings.size == if @stage is :memo | :interview { @number } else { @number + 1 }
-  claim @asked.size <= Day.all[@number / visitors_per_day].questions
+  claim @asked.size <= day_of(@number).questions
   claim if @stage is :postcards | :review { (@number + 1) % visitors_per_day == 0 }
   // Every Saturday visa is stamped with a home, and no other is.
-  claim every number, ruling in @rulings { (ruling.home is none) == (number < visitors_per_week) }
+  claim every number, ruling in @rulings { (ruling.home is none) == (number < weekday_visitors) }
   // No move changes the edition, or a visa that has been stamped.
   claim every method {
     @edition == old @edition
@@ -37,8 +37,8 @@ pub type Career {
   }
   // No day ends without its postcards, though the review comes between Friday's and Saturday.
   claim every method {
-    if @number / visitors_per_day != old @number / visitors_per_day {
-      if @number < visitors_per_week { old @stage == :postcards } else { old @stage == :review }
+    if day_of(@number) != day_of(old @number) {
+      if @number < weekday_visitors { old @stage == :postcards } else { old @stage == :review }
     }
   }
   claim every method {
@@ -53,7 +53,7 @@ pub fn Career.new(edition: Edition) -> Career {
   Career { edition, stage: :memo, number: 0, asked: [], rulings: [] }
 }
 
-pub fn Career.day(self) -> Day { Day.all[@number / visitors_per_day] }
+pub fn Career.day(self) -> Day { day_of(@number) }
 
 pub fn Career.questions_left(self) -> Int { @day().questions - @asked.size }
 
@@ -107,7 +107,7 @@ pub fn Career.move_on(edit self) {
   match @stage {
     :memo => @stage = :interview
     :stamped if (@number + 1) % visitors_per_day == 0 => @stage = :postcards
-    :postcards if @number + 1 >= visitors_per_week => @stage = :review
+    :postcards if @number + 1 >= weekday_visitors => @stage = :review
     :stamped | :postcards => {
       @stage = if @stage == :stamped { :interview } else { :memo }
       @number += 1

@@ -3,12 +3,13 @@
 // fingerprint does. The page doesn't use this file.
 import codec
 import sha256 { Sha256 }
+import ./calendar { weekday_visitors }
 import ./cases { Case }
 import ./guide { Episode }
 import ./names { visitor_name }
 import ./overtime_model
 import ./speech { Prompt }
-import ./week { Edition, visitors_per_week }
+import ./week { Edition }
 
 const editions_per_batch = 100
 
@@ -25,7 +26,7 @@ pub fn fingerprint(batch: [Edition]) -> Text {
   for edition in batch {
     dealt = week.generate(edition)
     for episode in dealt.guide { hash.add("{describe_episode(episode)}\n") }
-    weekdays = dealt.cases[..visitors_per_week]
+    weekdays = dealt.cases[..weekday_visitors]
     for number, case in weekdays {
       hash.add("{visitor_name(edition, number)}: {describe_case(case)}\n")
     }
@@ -41,7 +42,7 @@ pub fn saturday_fingerprint(batch: [Edition]) -> Text {
   var hash = Sha256(), case_count = 0, fault_count = 0, farther_count = 0
   for edition in batch {
     dealt = week.generate(edition)
-    saturday = dealt.cases[visitors_per_week..]
+    saturday = dealt.cases[weekday_visitors..]
     for case in saturday {
       hash.add("{case.homes.map(home => home.name).join(" or ")}: {describe_case(case)}\n")
     }

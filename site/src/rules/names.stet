@@ -1,5 +1,5 @@
 // Visitors take their Earth names from whatever they heard between the programs.
-import ./career { CaseNumber }
+import ./calendar { CaseNumber }
 import ./week { Edition }
 
 const names: List<Text> = [

@@ -1,4 +1,5 @@
 // How each visitor fared, and how well the player did.
+import ./calendar { Day, day_of, visitors_per_day }
 import ./career { Career, Ruling }
 import ./cases { Case, fits_literally, tells_apart, turns_up }
 import ./guide { is_well_formed }
@@ -10,7 +11,7 @@ import ./reading {
   meanings_can_be_read, share_an_answer, tells_apart_literally,
 }
 import ./shows { Show }
-import ./week { Day, Week, visitors_per_day }
+import ./week { Week }
 
 pub type Outcome {
   pub readonly key name: Text,
@@ -46,7 +47,7 @@ pub fn delivered(week: Week, career: Career) -> List<Outcome> {
     career.postcards_delivered(),
     number => Outcome(
       visitor_name(career.edition, number),
-      Day.all[number / visitors_per_day],
+      day_of(number),
       week.cases[number],
       career.rulings[number],
     ),

@@ -1,12 +1,13 @@
 // Saturday's dealer. It has to make do with the week's guide, so it can look at every greeting with
 // every pair of homes.
 import random { Rng }
+import ./calendar { visitors_per_day }
 import ./cases { Case, answers_differ, tells_apart, turns_up }
 import ./guide { Episode, is_well_formed, shuffled }
 import ./meanings { Meaning, meanings_of }
 import ./shows { Show }
 import ./speech { Visitor }
-import ./week { is_full_hand, visitors_per_day }
+import ./week { is_full_hand }
 import ./worlds { World }
 
 // All that's known of a visitor when it comes to the desk.

@@ -1,6 +1,7 @@
 // A week at the desk: one guide, and six days of cases that each teach something new. The sixth is
 // overtime.
 import random { Rng }
+import ./calendar { Day, day_of, visitors_per_day, weekday_visitors }
 import ./cases { Case, borrows, greets_in_costume, greets_plainly, heard, tells_apart, turns_up }
 import ./guide { Episode, is_complete, is_well_formed, shuffled }
 import ./meanings { Meaning }
@@ -12,9 +13,6 @@ import ./worlds { World }
 
 pub type Edition = Int where 1 <= it <= 9999, "Choose an edition from 1 to 9999."
 
-pub const visitors_per_day = 3
-pub const visitors_per_week = 15
-pub const visitors_with_overtime = 18
 const cues_per_case = 3
 
 // A visitor is tried with this many hands of cue cards before the next one is.
@@ -23,18 +21,14 @@ const hands_to_try = 8
 // About two guides in five can fill a week. No edition needs more than edition 759, with 19.
 const guides_to_try = 100
 
-// A day's visitors live between `nearest` and `farthest` light-years away.
-pub table Day | label: Str  | questions: Int | nearest: Int | farthest: Int {
-  monday      | "Monday"    | 3              | 9            | 17
-  tuesday     | "Tuesday"   | 2              | 12           | 30
-  wednesday   | "Wednesday" | 2              | 12           | 34
-  thursday    | "Thursday"  | 2              | 25           | 37
-  friday      | "Friday"    | 1              | 9            | 37
-  saturday    | "Saturday"  | 2              | 9            | 37
+// A weekday's visitors live between `nearest` and `farthest` light-years away.
+table Weekday | day: Day   | nearest: Int | farthest: Int {
+  monday      | :monday    | 9            | 17
+  tuesday     | :tuesday   | 12           | 30
+  wednesday   | :wednesday | 12           | 34
+  thursday    | :thursday  | 25           | 37
+  friday      | :friday    | 9            | 37
 }
-
-// Wednesday's memo is the first to say that an answer may be borrowed from the twin need.
-pub fn Day.allows_borrowing(self) -> Bool { Int(self) >= Int(Day.wednesday) }
 
 pub type Week { pub readonly guide: List<Episode>, pub readonly cases: List<Case> }
   claim @cases.size == 18
@@ -46,7 +40,7 @@ pub type Week { pub readonly guide: List<Episode>, pub readonly cases: List<Case
   // A greeting is never borrowed, on any day.
   claim every case in @cases { greets_plainly(case.guide, case.visitor) }
   claim every number, case in @cases {
-    if number < visitors_per_week { hides_no_need(case) }
+    if number < weekday_visitors { hides_no_need(case) }
   }
   // Nothing is borrowed on Monday or Tuesday.
   claim every number, case in @cases {
@@ -54,8 +48,8 @@ pub type Week { pub readonly guide: List<Episode>, pub readonly cases: List<Case
   }
   // Every greeting leaves something to work out, and each memo is true of its day's cases.
   claim every case in @cases { is_ambiguous(case) }
-  claim every number, case in @cases { bears_out_memo(case, Day.all[number / visitors_per_day]) }
-  claim are_all_different(@cases[visitors_per_week..])
+  claim every number, case in @cases { bears_out_memo(case, day_of(number)) }
+  claim are_all_different(@cases[weekday_visitors..])
 
 pub spec fn is_full_hand(cues: [Show]) -> Bool {
   cues is [first, second, third] and first != second and second != third and first != third
@@ -132,7 +126,7 @@ fn deal(edition: Edition, most_guides: Int) -> Week? {
 
 fn fill_week(episodes: [Episode], edit rng: Rng) -> List<Case>? {
   claim if result is some(all) {
-    all.size == visitors_per_week
+    all.size == weekday_visitors
       and every case in all { case.guide == episodes and hides_no_need(case) }
       and every case in all { is_full_hand(case.cues) }
   }
@@ -144,27 +138,27 @@ fn fill_week(episodes: [Episode], edit rng: Rng) -> List<Case>? {
   }
 
   claim if result is some(all) {
-    every number, case in all {
-      is_ambiguous(case) and bears_out_memo(case, Day.all[number / visitors_per_day])
-    }
+    every number, case in all { is_ambiguous(case) and bears_out_memo(case, day_of(number)) }
   }
 
   var found = List<Case>()
-  for number in 0..visitors_per_week {
-    case = try next_case(episodes, Day.all[number / visitors_per_day], found, edit rng)
-    found.push(case)
+  for weekday in Weekday.all {
+    for _ in 0..visitors_per_day {
+      case = try next_case(episodes, weekday, found, edit rng)
+      found.push(case)
+    }
   }
 
   found
 }
 
-fn next_case(episodes: [Episode], day: Day, earlier: [Case], edit rng: Rng) -> Case? {
+fn next_case(episodes: [Episode], weekday: Weekday, earlier: [Case], edit rng: Rng) -> Case? {
   claim if result is some(case) { case.guide == episodes and hides_no_need(case) }
   claim if result is some(case) { is_full_hand(case.cues) }
-  claim if result is some(case) { day.allows_borrowing() or case.borrows_nothing() }
-  claim if result is some(case) { is_ambiguous(case) and bears_out_memo(case, day) }
+  claim if result is some(case) { weekday.day.allows_borrowing() or case.borrows_nothing() }
+  claim if result is some(case) { is_ambiguous(case) and bears_out_memo(case, weekday.day) }
 
-  for visitor in shuffled(travelers(day), edit rng) {
+  for visitor in shuffled(travelers(weekday), edit rng) {
     if not is_fresh(visitor, earlier) or not greets_in_costume(episodes, visitor) { continue }
     for _ in 0..hands_to_try {
       cues = deal_hand(visitor.costume, edit rng)
@@ -173,7 +167,7 @@ fn next_case(episodes: [Episode], day: Day, earlier: [Case], edit rng: Rng) -> C
       // On a weekday, no need that could only borrow the greeting is left to wonder about.
       if case.lends_greeting() { continue }
       if not has_two_meanings(case) { break }
-      if teaches(case, day) { return case }
+      if teaches(case, weekday) { return case }
     }
   }
 
@@ -190,8 +184,8 @@ fn deal_hand(costume: Show, edit rng: Rng) -> List<Show> {
   hand
 }
 
-fn travelers(day: Day) -> List<Visitor> {
-  homes = World.all.filter(world => day.nearest <= world.light_years <= day.farthest)
+fn travelers(weekday: Weekday) -> List<Visitor> {
+  homes = World.all.filter(world => weekday.nearest <= world.light_years <= weekday.farthest)
   homes.flat_map(world => {
     Show.all.flat_map(costume => Need.all.map(need => Visitor { world, costume, need }))
   })
@@ -217,11 +211,11 @@ fn has_two_meanings(case: Case) -> Bool {
 }
 
 // Says whether a case turns on what the day's memo explains.
-fn teaches(case: Case, day: Day) -> Bool {
-  claim if result { bears_out_memo(case, day) }
+fn teaches(case: Case, weekday: Weekday) -> Bool {
+  claim if result { bears_out_memo(case, weekday.day) }
 
   best = case.best_cues()
-  match day {
+  match weekday {
     :monday => case.cues.all(cue => fit_of_answer(case, cue) == :exact)
     :tuesday => has_decoy(case)
       and best.any(cue => fit_of_answer(case, cue) == :exact)
@@ -229,8 +223,6 @@ fn teaches(case: Case, day: Day) -> Bool {
     :wednesday => best.all(cue => fit_of_answer(case, cue) == :close)
     :thursday => best.any(cue => fit_of_answer(case, cue) == :unrelated)
     :friday => best.size == 1
-    // No passport with one home does, so Saturday has a dealer of its own.
-    :saturday => false
   }
 }
 

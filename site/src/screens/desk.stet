@@ -4,10 +4,10 @@ import ../desk/interview { Interview }
 import ../desk/passport { Passport }
 import ../desk/reminder { Reminder }
 import ../desk/stamps { Stamps }
+import ../rules/calendar { visitors_per_day }
 import ../rules/career { Career }
 import ../rules/evidence { Evidence }
 import ../rules/names { visitor_name }
-import ../rules/week { visitors_per_day }
 import ../shelf/shelf { Bookmark, Shelf }
 
 // Any visa delights a visitor, who can't read it. The truth comes out in the postcard.

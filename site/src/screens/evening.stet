@@ -1,6 +1,6 @@
 import ../post/postcard { Postcards }
+import ../rules/calendar { Day }
 import ../rules/outcomes { Outcome }
-import ../rules/week { Day }
 
 pub view Evening(day: Day, outcomes: [Outcome], on.done) {
   <main class="spread">

@@ -1,6 +1,6 @@
+import ../rules/calendar { visitors_per_day, visitors_with_overtime, weekday_visitors }
 import ../rules/career { Career }
 import ../rules/outcomes { Outcome }
-import ../rules/week { visitors_per_day, visitors_per_week, visitors_with_overtime }
 import ./start_over
 
 pub view Masthead(career: Career, outcomes: [Outcome]) {
@@ -34,15 +34,15 @@ fn tally(stamped: Int, visitors: Int, outcomes: [Outcome]) -> Text {
 
 // Saturday is counted apart, so that the week's totals stay as they were.
 fn read_lamps(outcomes: [Outcome], stamped: Int, has_overtime: Bool) -> Text {
-  if not has_overtime { return tally(stamped, visitors_per_week, outcomes) }
-  weekdays = tally(visitors_per_week, visitors_per_week, outcomes[..visitors_per_week])
-  saturday = tally(stamped - visitors_per_week, visitors_per_day, outcomes[visitors_per_week..])
+  if not has_overtime { return tally(stamped, weekday_visitors, outcomes) }
+  weekdays = tally(weekday_visitors, weekday_visitors, outcomes[..weekday_visitors])
+  saturday = tally(stamped - weekday_visitors, visitors_per_day, outcomes[weekday_visitors..])
   "{weekdays}. Overtime: {saturday}"
 }
 
 // Each of the week's visitors has a lamp, which takes its color when the postcard comes.
 view Lamps(outcomes: [Outcome], stamped: Int, has_overtime: Bool) {
-  lamp_count = if has_overtime { visitors_with_overtime } else { visitors_per_week }
+  lamp_count = if has_overtime { visitors_with_overtime } else { weekday_visitors }
 
   <div class="lamps" role="img" aria-label={read_lamps(outcomes, stamped, has_overtime)}>
     for number in 0..lamp_count {

@@ -1,7 +1,7 @@
 import test_tabs { css }
 import ../playing { open_at }
-import ../rules/samples { played_to }
 import ../rules/career { Stage }
+import ../rules/samples { played_to }
 
 with test_tabs
 

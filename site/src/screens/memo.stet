@@ -1,5 +1,5 @@
 // Each morning's memo explains what that day's cases turn on.
-import ../rules/week { Day }
+import ../rules/calendar { Day }
 
 table subject(day: Day) -> Str {
   :monday    => "Please stop sounding the alarm"

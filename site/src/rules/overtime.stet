@@ -5,9 +5,9 @@ import ./calendar { visitors_per_day }
 import ./cases { Case, answers_differ, tells_apart, turns_up }
 import ./guide { Episode, is_well_formed, shuffled }
 import ./meanings { Meaning, meanings_of }
+import ./promises { are_all_different, is_full_hand, is_smudged, suits_saturday }
 import ./shows { Show }
 import ./speech { Visitor }
-import ./week { is_full_hand }
 import ./worlds { World }
 
 // All that's known of a visitor when it comes to the desk.
@@ -15,43 +15,6 @@ data Arrival { costume: Show, greeting: Text, nearer: World, farther: World }
 
 spec fn Arrival.quotes_its_show(self, episodes: [Episode]) -> Bool {
   any episode in episodes { episode.show == @costume and episode.line == @greeting }
-}
-
-pub spec fn suits_saturday(case: Case) -> Bool {
-  is_smudged(case)
-    and is_full_hand(case.cues)
-    and not case.cues.has(case.visitor.costume)
-    // Just one card tells every meaning apart.
-    and any best in case.cues {
-      every cue in case.cues {
-        tells_apart(case.guide, case.visitor, case.homes, cue) == (cue == best)
-      }
-    }
-}
-
-// There are two homes, nearer first. The greeting has a meaning at the farther, and more at the
-// nearer.
-spec fn is_smudged(case: Case) -> Bool {
-  case.homes is [nearer, farther]
-    and nearer.light_years < farther.light_years
-    and any meaning: Meaning {
-      meaning.home == farther and turns_up(case, meaning, :greeting)
-    }
-    and any meaning: Meaning {
-      meaning.home == nearer
-        and turns_up(case, meaning, :greeting)
-        and not turns_up(case, Meaning { ..meaning, home: farther }, :greeting)
-    }
-}
-
-// No two share both their greeting and their homes.
-pub spec fn are_all_different(dealt: [Case]) -> Bool {
-  every later in 0..dealt.size {
-    every earlier in 0..later {
-      dealt[earlier].answer(:greeting) != dealt[later].answer(:greeting)
-        or dealt[earlier].homes != dealt[later].homes
-    }
-  }
 }
 
 pub fn fill_saturday(episodes: [Episode], edit rng: Rng) -> List<Case>? {
@@ -65,7 +28,7 @@ pub fn fill_saturday(episodes: [Episode], edit rng: Rng) -> List<Case>? {
   queue = shuffled(arrivals(episodes), edit rng)
   var found = List<Case>()
   for _ in 0..visitors_per_day {
-    case = try next_case(episodes, queue, found, edit rng)
+    case = try next_saturday_case(episodes, queue, found, edit rng)
     found.push(case)
   }
 
@@ -85,7 +48,12 @@ fn arrivals(episodes: [Episode]) -> List<Arrival> {
   all
 }
 
-fn next_case(episodes: [Episode], queue: [Arrival], earlier: [Case], edit rng: Rng) -> Case? {
+fn next_saturday_case(
+  episodes: [Episode],
+  queue: [Arrival],
+  earlier: [Case],
+  edit rng: Rng,
+) -> Case? {
   proved require every arrival in queue { arrival.quotes_its_show(episodes) }
   proved require is_well_formed(episodes)
   claim if result is some(case) {
@@ -118,7 +86,7 @@ fn Arrival.admit(self, episodes: [Episode], edit rng: Rng) -> Case? {
   possible = meanings_of(@greeting, episodes, homes)
   if not has_more_at_nearer(possible, @nearer, @farther) { return none }
   telling = Show.all.filter(cue => answers_differ(episodes, @costume, possible, cue))
-  cues = try deal_hand(@costume, telling, edit rng)
+  cues = try deal_telling_hand(@costume, telling, edit rng)
 
   // The truth is drawn last, so that neither the cards nor the day's other visitors hint at it.
   visitor = Visitor(@costume, try rng.choice(possible))
@@ -165,7 +133,7 @@ proof fn cards_go_by_the_greeting(
 }
 
 // Deals one of the telling cards and two others, none for the costume's show.
-fn deal_hand(costume: Show, telling: [Show], edit rng: Rng) -> List<Show>? {
+fn deal_telling_hand(costume: Show, telling: [Show], edit rng: Rng) -> List<Show>? {
   claim if result is some(hand) {
     is_full_hand(hand) and not hand.has(costume) and any best in hand {
       every cue in hand { telling.has(cue) == (cue == best) }

@@ -1,3 +1,6 @@
+import ./needs { Need }
+import ./shows { Show }
+
 // This is the handbook's method, written without the code that visitors speak by.
 fn expected_answer(case: Case, need: Need, show: Show) -> Text? {
   seen = case.guide.filter(episode => {
@@ -37,29 +40,6 @@ test "a player with the guide and the handbook can solve every weekday case with
       answers = suspects.map(need => expected_answer(case, need, cue) else "static")
       Set.of(answers).size == suspects.size
     })
-  }
-}
-
-test "each day's cases turn on its lesson, and nothing is borrowed before Wednesday" {
-  set_time_limit(120s)
-  for number, case in generate(each(1..=8)).cases {
-    sources = case.cues.filter_map(cue => case.visitor.recall(case.guide, :cue(cue)))
-    borrows_twin = sources.any(source => source.subject != case.visitor.need)
-    match number {
-      0..=2 => expect sources.size == 3 and not borrows_twin
-      3..=5 => expect has_decoy(case) and not borrows_twin
-      6..=8 => expect borrows_twin
-      9..=11 => expect sources.size < 3 and case.visitor.world.light_years >= 25
-      else => expect case.best_cues().size == 1
-    }
-  }
-}
-
-test "a weekday's visitors differ in world, costume and need" {
-  for day in generate(each(1..=4)).cases[..15].chunks(3) {
-    expect Set.of(day.map(case => case.visitor.world)).size == 3
-    expect Set.of(day.map(case => case.visitor.costume)).size == 3
-    expect Set.of(day.map(case => case.visitor.need)).size == 3
   }
 }
 

@@ -25,15 +25,15 @@ pub spec fn heard(guide: [Episode], costume: Show, meaning: Meaning, prompt: Pro
 }
 
 // Each thing that the greeting could mean gets its own answer to this question.
-pub spec fn tells_apart(guide: [Episode], visitor: Visitor, homes: [World], cue: Show) -> Bool {
+pub spec fn separates_spec(guide: [Episode], visitor: Visitor, homes: [World], cue: Show) -> Bool {
   greeting = visitor.say(guide, :greeting)
   every one: Meaning {
     every other: Meaning {
       if one != other
           and homes.has(one.home)
-          and one.is_under(greeting, guide)
+          and one.is_under_spec(greeting, guide)
           and homes.has(other.home)
-          and other.is_under(greeting, guide) {
+          and other.is_under_spec(greeting, guide) {
         heard(guide, visitor.costume, one, :cue(cue))
           != heard(guide, visitor.costume, other, :cue(cue))
       }
@@ -42,7 +42,7 @@ pub spec fn tells_apart(guide: [Episode], visitor: Visitor, homes: [World], cue:
 }
 
 pub fn separates(guide: [Episode], visitor: Visitor, homes: [World], cue: Show) -> Bool {
-  claim result == tells_apart(guide, visitor, homes, cue)
+  claim result == separates_spec(guide, visitor, homes, cue)
 
   answers_differ(
     guide,
@@ -72,20 +72,20 @@ pub type Case {
   pub readonly homes: List<World>,
   pub readonly cues: List<Show>,
 }
-  claim @homes.has(@visitor.world) and greets_plainly(@guide, @visitor)
+  claim @homes.has(@visitor.world) and greets_plainly_spec(@guide, @visitor)
   // Every case offers a question that separates its possible meanings.
-  claim any cue in @cues { tells_apart(@guide, @visitor, @homes, cue) }
+  claim any cue in @cues { separates_spec(@guide, @visitor, @homes, cue) }
 
 pub fn open(guide: [Episode], visitor: Visitor, homes: [World], cues: [Show]) -> Case? {
   claim (result is not none)
     == (homes.has(visitor.world)
-      and greets_plainly(guide, visitor)
-      and any cue in cues { tells_apart(guide, visitor, homes, cue) })
+      and greets_plainly_spec(guide, visitor)
+      and any cue in cues { separates_spec(guide, visitor, homes, cue) })
   claim if result is some(case) {
     case.guide == guide and case.visitor == visitor and case.homes == homes and case.cues == cues
   }
 
-  if not homes.has(visitor.world) or not greets_in_costume(guide, visitor) { return none }
+  if not homes.has(visitor.world) or not greets_plainly(guide, visitor) { return none }
   if not cues.any(cue => separates(guide, visitor, homes, cue)) { return none }
   Case { guide, visitor, homes, cues }
 }
@@ -118,13 +118,15 @@ fn Case.could_mean(self, meaning: Meaning, prompt: Prompt) -> Bool {
 }
 
 // The greeting is quoted from a scene about the need itself, in the show that the costume is from.
-pub spec fn greets_plainly(guide: [Episode], visitor: Visitor) -> Bool {
+pub spec fn greets_plainly_spec(guide: [Episode], visitor: Visitor) -> Bool {
   visitor.recall(guide, :greeting) is some(source)
     and source.subject == visitor.need
     and source.show == visitor.costume
 }
 
-pub fn greets_in_costume(guide: [Episode], visitor: Visitor) -> Bool {
+pub fn greets_plainly(guide: [Episode], visitor: Visitor) -> Bool {
+  claim result == greets_plainly_spec(guide, visitor)
+
   source = visitor.recall(guide, :greeting) else return false
   source.show == visitor.costume and source.subject == visitor.need
 }
@@ -133,24 +135,32 @@ pub fn greets_in_costume(guide: [Episode], visitor: Visitor) -> Bool {
 pub fn Case.lends_greeting(self) -> Bool {
   Need.all.any(need => {
     meaning = Meaning { need, home: @visitor.world }
-    @would_borrow(meaning, :greeting) and @could_mean(meaning, :greeting)
+    borrows(@guide, Visitor(@visitor.costume, meaning), :greeting)
+      and @could_mean(meaning, :greeting)
   })
 }
 
 // No twin's scene stands in for the greeting, or for the answer to any of this case's cue cards.
 pub spec fn Case.borrows_nothing(self) -> Bool {
-  not borrows(@guide, @visitor, :greeting)
-    and every cue in @cues { not borrows(@guide, @visitor, :cue(cue)) }
+  not borrows_spec(@guide, @visitor, :greeting)
+    and every cue in @cues { not borrows_spec(@guide, @visitor, :cue(cue)) }
 }
 
-pub spec fn borrows(guide: [Episode], visitor: Visitor, prompt: Prompt) -> Bool {
+pub spec fn borrows_spec(guide: [Episode], visitor: Visitor, prompt: Prompt) -> Bool {
   visitor.recall(guide, prompt) is some(source) and source.subject != visitor.need
+}
+
+fn borrows(guide: [Episode], visitor: Visitor, prompt: Prompt) -> Bool {
+  claim result == borrows_spec(guide, visitor, prompt)
+
+  source = visitor.recall(guide, prompt) else return false
+  source.subject != visitor.need
 }
 
 // The home is in the passport, and has received a scene about the need with the line that was
 // spoken.
 pub spec fn turns_up(case: Case, meaning: Meaning, prompt: Prompt) -> Bool {
-  case.homes.has(meaning.home) and meaning.is_under(case.answer(prompt), case.guide)
+  case.homes.has(meaning.home) and meaning.is_under_spec(case.answer(prompt), case.guide)
 }
 
 // There was static, and the show has brought the home no scene about this need, or about its twin.
@@ -181,18 +191,20 @@ pub fn Case.literal_meanings(self, asked: [Show]) -> List<Meaning> {
 
 fn Case.could_literally_mean(self, meaning: Meaning, cue: Show) -> Bool {
   claim result
-    == (meaning.is_under(@answer(:cue(cue)), @guide) or explains_static(self, meaning, cue))
-  claim if meaning == @visitor.meaning() and not borrows(@guide, @visitor, :cue(cue)) { result }
+    == (meaning.is_under_spec(@answer(:cue(cue)), @guide) or explains_static(self, meaning, cue))
+  claim if meaning == @visitor.meaning() and not borrows_spec(@guide, @visitor, :cue(cue)) {
+    result
+  }
 
   // Static means the same whether or not lines are borrowed.
   line = @answer(:cue(cue))
-  if line is none { @could_mean(meaning, :cue(cue)) } else { meaning.is_found(line, @guide) }
+  if line is none { @could_mean(meaning, :cue(cue)) } else { meaning.is_under(line, @guide) }
 }
 
 // Lists the cue cards that separate this case's meanings.
 pub fn Case.best_cues(self) -> List<Show> {
   claim every cue: Show {
-    result.has(cue) == (@cues.has(cue) and tells_apart(@guide, @visitor, @homes, cue))
+    result.has(cue) == (@cues.has(cue) and separates_spec(@guide, @visitor, @homes, cue))
   }
 
   // The player is never forced to guess: one question on offer leaves nothing but the truth.
@@ -209,19 +221,12 @@ pub fn Case.best_cues(self) -> List<Show> {
 // Says whether this card separates the case's meanings on a day when nobody borrows.
 pub fn Case.separates_literally(self, cue: Show) -> Bool {
   possible = @meanings([])
-  possible.all(
-    one => possible.all(other => one == other or not @confuses_literally(one, other, cue))
-  )
+  possible.all(one => possible.all(other => one == other or not @share_an_answer(one, other, cue)))
 }
 
 // A meaning that could answer only by borrowing is left out of the comparison.
-pub fn Case.confuses_literally(self, one: Meaning, other: Meaning, cue: Show) -> Bool {
-  not @would_borrow(one, :cue(cue))
-    and not @would_borrow(other, :cue(cue))
+pub fn Case.share_an_answer(self, one: Meaning, other: Meaning, cue: Show) -> Bool {
+  not borrows(@guide, Visitor(@visitor.costume, one), :cue(cue))
+    and not borrows(@guide, Visitor(@visitor.costume, other), :cue(cue))
     and sound_alike(@guide, @visitor.costume, :cue(cue), one, other)
-}
-
-fn Case.would_borrow(self, meaning: Meaning, prompt: Prompt) -> Bool {
-  Visitor(@visitor.costume, meaning).recall(@guide, prompt) is some(source)
-    and source.subject != meaning.need
 }

@@ -8,7 +8,7 @@ pub data Meaning { need: Need, home: World }
 pub fn Meaning.twin(self) -> Meaning { Meaning { ..self, need: @need.twin() } }
 
 // A scene about this need has the line, and has reached this home.
-pub spec fn Meaning.is_under(self, line: Text?, guide: [Episode]) -> Bool {
+pub spec fn Meaning.is_under_spec(self, line: Text?, guide: [Episode]) -> Bool {
   any episode in guide {
     episode.line == line and episode.subject == @need and @home.has_received(episode.aired)
   }
@@ -35,16 +35,16 @@ fn every_meaning() -> List<Meaning> {
 // A greeting has a meaning for each of its scenes that has reached each home.
 pub fn meanings_of(greeting: Text?, guide: [Episode], homes: [World]) -> List<Meaning> {
   claim every meaning: Meaning {
-    result.has(meaning) == (homes.has(meaning.home) and meaning.is_under(greeting, guide))
+    result.has(meaning) == (homes.has(meaning.home) and meaning.is_under_spec(greeting, guide))
   }
 
   claim is_in_order(result)
 
-  every_meaning().filter(meaning => homes.has(meaning.home) and meaning.is_found(greeting, guide))
+  every_meaning().filter(meaning => homes.has(meaning.home) and meaning.is_under(greeting, guide))
 }
 
-pub fn Meaning.is_found(self, line: Text?, guide: [Episode]) -> Bool {
-  claim result == @is_under(line, guide)
+pub fn Meaning.is_under(self, line: Text?, guide: [Episode]) -> Bool {
+  claim result == @is_under_spec(line, guide)
 
   guide.any(episode => {
     episode.subject == @need and episode.line == line and @home.has_received(episode.aired)

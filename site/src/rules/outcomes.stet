@@ -1,14 +1,14 @@
 // How each visitor fared, and how well the player did.
 import ./calendar { Day, day_of, visitors_per_day }
 import ./career { Career, Ruling }
-import ./cases { Case, fits_literally, tells_apart, turns_up }
+import ./cases { Case, fits_literally, separates_spec, turns_up }
 import ./guide { is_well_formed }
 import ./meanings { Meaning, is_in_order }
 import ./names { visitor_name }
 import ./needs { Fit }
 import ./reading {
   a_literal_answer_leaves_its_sharers, fits_with_twins, literal_cards_can_be_read,
-  meanings_can_be_read, share_an_answer, tells_apart_literally,
+  meanings_can_be_read, separates_literally_spec, share_an_answer_spec,
 }
 import ./shows { Show }
 import ./week { Week }
@@ -61,7 +61,7 @@ pub fn Outcome.has_right_home(self) -> Bool { @ruling.home == @case.visitor.worl
 
 // What a player can read from the guide. Monday's and Tuesday's lines are taken literally, unless
 // an edited save names a card that wasn't dealt. From Wednesday on, an answer may be borrowed.
-spec fn Outcome.could_want(self, meaning: Meaning, asked: [Show]) -> Bool {
+spec fn Outcome.can_be_read_as(self, meaning: Meaning, asked: [Show]) -> Bool {
   if @day is :monday | :tuesday and every cue in asked { @case.cues.has(cue) } {
     fits_literally(@case, meaning, asked)
   } else {
@@ -75,7 +75,7 @@ pub fn Outcome.left_open(self, asked: [Show]) -> List<Meaning> {
   claim result.has(@case.visitor.meaning())
 
   // It leaves just the meanings that a player reads from the guide, in order and with no repeat.
-  claim every meaning: Meaning { result.has(meaning) == @could_want(meaning, asked) }
+  claim every meaning: Meaning { result.has(meaning) == @can_be_read_as(meaning, asked) }
   claim is_in_order(result)
 
   // From Wednesday on, it leaves any meaning that would have got the same answers.
@@ -89,15 +89,15 @@ pub fn Outcome.left_open(self, asked: [Show]) -> List<Meaning> {
 }
 
 // Going by what the memos have taught so far, the visitor could still want something else.
-spec fn Outcome.is_in_doubt(self) -> Bool {
+spec fn Outcome.was_guess_spec(self) -> Bool {
   any meaning: Meaning {
-    meaning != @case.visitor.meaning() and @could_want(meaning, @ruling.asked)
+    meaning != @case.visitor.meaning() and @can_be_read_as(meaning, @ruling.asked)
   }
 }
 
 // The interview left more than one meaning open.
 pub fn Outcome.was_guess(self) -> Bool {
-  claim result == @is_in_doubt()
+  claim result == @was_guess_spec()
 
   @left_open(@ruling.asked).size > 1
 }
@@ -109,7 +109,7 @@ pub fn Outcome.has_star(self) -> Bool {
     == (@ruling.visa == @case.visitor.need
       and (@day != :saturday or @ruling.home == @case.visitor.world)
       and @ruling.asked.size == 1
-      and not @is_in_doubt())
+      and not @was_guess_spec())
 
   if @day == :saturday and not @has_right_home() { return false }
   @fit() == :exact and @ruling.asked.size == 1 and not @was_guess()
@@ -121,9 +121,9 @@ pub fn Outcome.recommended_cues(self) -> List<Show> {
     result.has(cue)
       == (@case.cues.has(cue)
         and if @day is :monday | :tuesday {
-          tells_apart_literally(@case, cue)
+          separates_literally_spec(@case, cue)
         } else {
-          tells_apart(@case.guide, @case.visitor, @case.homes, cue)
+          separates_spec(@case.guide, @case.visitor, @case.homes, cue)
         })
   }
 
@@ -131,7 +131,7 @@ pub fn Outcome.recommended_cues(self) -> List<Show> {
 
   if @day.allows_borrowing() { return @case.best_cues() }
   prove every cue: Show {
-    @case.separates_literally(cue) == tells_apart_literally(@case, cue)
+    @case.separates_literally(cue) == separates_literally_spec(@case, cue)
   } by {
     literal_cards_can_be_read(@case, cue)
   }
@@ -152,7 +152,7 @@ pub proof fn an_early_star_is_corrected_only_for_cause(outcome: Outcome, cue: Sh
       one != other
         and one != case.visitor.meaning()
         and other != case.visitor.meaning()
-        and share_an_answer(case, one, other, cue)
+        and share_an_answer_spec(case, one, other, cue)
     }
   }
 
@@ -163,14 +163,14 @@ pub proof fn an_early_star_is_corrected_only_for_cause(outcome: Outcome, cue: Sh
 
   prove every meaning: Meaning {
     if meaning != case.visitor.meaning() and turns_up(case, meaning, :greeting) {
-      not share_an_answer(case, meaning, case.visitor.meaning(), cue)
-        and not share_an_answer(case, case.visitor.meaning(), meaning, cue)
+      not share_an_answer_spec(case, meaning, case.visitor.meaning(), cue)
+        and not share_an_answer_spec(case, case.visitor.meaning(), meaning, cue)
     }
   }
 }
 
 // No star is out of reach: on any day, each card that the case file recommends earns one.
-pub proof fn a_best_card_earns_a_star(outcome: Outcome, cue: Show) {
+pub proof fn a_recommended_card_earns_a_star(outcome: Outcome, cue: Show) {
   spec case = outcome.case
 
   require outcome.recommended_cues().has(cue)
@@ -202,7 +202,7 @@ pub proof fn following_the_memos_is_no_guess(outcome: Outcome, found: Meaning) {
   claim outcome.has_star() == (outcome.ruling.visa == found.need and asked.size == 1)
 
   prove every meaning: Meaning {
-    if outcome.could_want(meaning, asked) { meaning == found }
+    if outcome.can_be_read_as(meaning, asked) { meaning == found }
   }
 
   prove every meaning in outcome.left_open(asked) { meaning == found }

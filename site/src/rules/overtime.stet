@@ -2,7 +2,7 @@
 // every pair of homes.
 import random { Rng }
 import ./calendar { visitors_per_day }
-import ./cases { Case, answers_differ, tells_apart, turns_up }
+import ./cases { Case, answers_differ, separates_spec, turns_up }
 import ./guide { Episode, is_well_formed, shuffled }
 import ./meanings { Meaning, meanings_of }
 import ./promises { are_all_different, is_full_hand, is_smudged, suits_saturday }
@@ -94,7 +94,7 @@ fn Arrival.admit(self, episodes: [Episode], edit rng: Rng) -> Case? {
   prove case.answer(:greeting) == @greeting
   proof its_meanings_make_it_smudged(case, possible, @nearer, @farther)
   prove every cue: Show {
-    telling.has(cue) == tells_apart(episodes, visitor, homes, cue)
+    telling.has(cue) == separates_spec(episodes, visitor, homes, cue)
   } by {
     cards_go_by_the_greeting(episodes, visitor, homes, cue)
   }
@@ -128,7 +128,7 @@ proof fn cards_go_by_the_greeting(
   cue: Show,
 ) {
   spec possible = meanings_of(visitor.say(episodes, :greeting), episodes, homes)
-  claim tells_apart(episodes, visitor, homes, cue)
+  claim separates_spec(episodes, visitor, homes, cue)
     == answers_differ(episodes, visitor.costume, possible, cue)
 }
 

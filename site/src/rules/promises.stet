@@ -1,6 +1,6 @@
 // What a week promises of its cases. A Week claims these, and both dealers are proved to keep them.
 import ./calendar { Day }
-import ./cases { Case, borrows, heard, tells_apart, turns_up }
+import ./cases { Case, borrows_spec, heard, separates_spec, turns_up }
 import ./meanings { Meaning }
 import ./needs { Need }
 import ./shows { Show }
@@ -36,18 +36,18 @@ pub spec fn bears_out_memo(case: Case, day: Day) -> Bool {
     }
     // Only a borrowed answer tells every meaning apart.
     :wednesday => every cue in case.cues {
-      if tells_apart(case.guide, case.visitor, case.homes, cue) {
-        borrows(case.guide, case.visitor, :cue(cue))
+      if separates_spec(case.guide, case.visitor, case.homes, cue) {
+        borrows_spec(case.guide, case.visitor, :cue(cue))
       }
     }
     // Static can settle the case.
     :thursday => any cue in case.cues {
-      tells_apart(case.guide, case.visitor, case.homes, cue) and case.answer(:cue(cue)) is none
+      separates_spec(case.guide, case.visitor, case.homes, cue) and case.answer(:cue(cue)) is none
     }
     // Just one card tells every meaning apart.
     :friday => any best in case.cues {
       every cue in case.cues {
-        tells_apart(case.guide, case.visitor, case.homes, cue) == (cue == best)
+        separates_spec(case.guide, case.visitor, case.homes, cue) == (cue == best)
       }
     }
     :saturday => suits_saturday(case)
@@ -61,7 +61,7 @@ pub spec fn suits_saturday(case: Case) -> Bool {
     // Just one card tells every meaning apart.
     and any best in case.cues {
       every cue in case.cues {
-        tells_apart(case.guide, case.visitor, case.homes, cue) == (cue == best)
+        separates_spec(case.guide, case.visitor, case.homes, cue) == (cue == best)
       }
     }
 }

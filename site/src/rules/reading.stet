@@ -1,7 +1,7 @@
 // How a player reads a case, in the handbook's terms. The reading uses only the guide, the passport
 // and the words that were heard, and is proved to agree with Case's methods, which ask what a
 // visitor with each meaning would have said.
-import ./cases { Case, borrows, fits_literally, heard, turns_up }
+import ./cases { Case, borrows_spec, fits_literally, heard, turns_up }
 import ./guide { Episode, is_well_formed }
 import ./meanings { Meaning }
 import ./shows { Show }
@@ -22,11 +22,11 @@ spec fn explains_answer(case: Case, meaning: Meaning, cue: Show) -> Bool {
 
 // No two meanings that turn up under the greeting get the same answer to this card, if nobody
 // borrows.
-pub spec fn tells_apart_literally(case: Case, cue: Show) -> Bool {
+pub spec fn separates_literally_spec(case: Case, cue: Show) -> Bool {
   every one: Meaning {
     every other: Meaning {
       if one != other and turns_up(case, one, :greeting) and turns_up(case, other, :greeting) {
-        not share_an_answer(case, one, other, cue)
+        not share_an_answer_spec(case, one, other, cue)
       }
     }
   }
@@ -34,7 +34,7 @@ pub spec fn tells_apart_literally(case: Case, cue: Show) -> Bool {
 
 // Both meanings get static, or their own scenes have the same line. So one that could answer only
 // by borrowing shares an answer with no other.
-pub spec fn share_an_answer(case: Case, one: Meaning, other: Meaning, cue: Show) -> Bool {
+pub spec fn share_an_answer_spec(case: Case, one: Meaning, other: Meaning, cue: Show) -> Bool {
   (gets_static(case, one, cue) and gets_static(case, other, cue)) or any first in case.guide {
     any second in case.guide {
       is_scene(first, cue, one) and is_scene(second, cue, other) and first.line == second.line
@@ -77,11 +77,11 @@ pub proof fn meanings_can_be_read(case: Case, asked: [Show]) {
 
 pub proof fn literal_cards_can_be_read(case: Case, cue: Show) {
   require is_well_formed(case.guide)
-  claim case.separates_literally(cue) == tells_apart_literally(case, cue)
+  claim case.separates_literally(cue) == separates_literally_spec(case, cue)
 
   prove every one: Meaning {
     every other: Meaning {
-      share_an_answer(case, one, other, cue) == case.confuses_literally(one, other, cue)
+      share_an_answer_spec(case, one, other, cue) == case.share_an_answer(one, other, cue)
     }
   } by {
     shared_answer_can_be_read(case, one, other, cue)
@@ -90,17 +90,17 @@ pub proof fn literal_cards_can_be_read(case: Case, cue: Show) {
 
 proof fn shared_answer_can_be_read(case: Case, one: Meaning, other: Meaning, cue: Show) {
   require is_well_formed(case.guide)
-  claim share_an_answer(case, one, other, cue) == case.confuses_literally(one, other, cue)
+  claim share_an_answer_spec(case, one, other, cue) == case.share_an_answer(one, other, cue)
 }
 
 // An answer that isn't borrowed leaves the meanings that share it with the true one.
 pub proof fn a_literal_answer_leaves_its_sharers(case: Case, cue: Show) {
   require is_well_formed(case.guide)
-  require not borrows(case.guide, case.visitor, :cue(cue))
+  require not borrows_spec(case.guide, case.visitor, :cue(cue))
   claim every meaning: Meaning {
     fits_literally(case, meaning, [cue])
       == (turns_up(case, meaning, :greeting)
-        and share_an_answer(case, meaning, case.visitor.meaning(), cue))
+        and share_an_answer_spec(case, meaning, case.visitor.meaning(), cue))
   }
 }
 

@@ -2,7 +2,7 @@
 // deals Monday to Friday, and overtime.stet deals Saturday.
 import random
 import ./calendar { day_of, visitors_per_day, weekday_visitors }
-import ./cases { Case, greets_plainly, turns_up }
+import ./cases { Case, greets_plainly_spec, turns_up }
 import ./guide { Episode, is_complete, is_well_formed }
 import ./overtime { fill_saturday }
 import ./promises { are_all_different, bears_out_memo, hides_no_need, is_ambiguous, is_full_hand }
@@ -21,7 +21,7 @@ pub type Week { pub readonly guide: List<Episode>, pub readonly cases: List<Case
   // The player always has a choice of questions.
   claim every case in @cases { is_full_hand(case.cues) }
   // A greeting is never borrowed, on any day.
-  claim every case in @cases { greets_plainly(case.guide, case.visitor) }
+  claim every case in @cases { greets_plainly_spec(case.guide, case.visitor) }
   claim every number, case in @cases {
     if number < weekday_visitors { hides_no_need(case) }
   }

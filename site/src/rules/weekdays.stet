@@ -2,7 +2,7 @@
 // day's memo.
 import random { Rng }
 import ./calendar { Day, day_of, visitors_per_day, weekday_visitors }
-import ./cases { Case, greets_in_costume }
+import ./cases { Case, greets_plainly }
 import ./guide { Episode, shuffled }
 import ./needs { Fit, Need }
 import ./promises { bears_out_memo, hides_no_need, is_ambiguous, is_full_hand }
@@ -65,7 +65,7 @@ fn next_weekday_case(
   claim if result is some(case) { is_ambiguous(case) and bears_out_memo(case, weekday.day) }
 
   for visitor in shuffled(travelers(weekday), edit rng) {
-    if not is_fresh(visitor, earlier) or not greets_in_costume(episodes, visitor) { continue }
+    if not is_fresh(visitor, earlier) or not greets_plainly(episodes, visitor) { continue }
     for _ in 0..hands_to_try {
       cues = deal_any_hand(visitor.costume, edit rng)
       case = cases.open(episodes, visitor, [visitor.world], cues) else continue

@@ -1,27 +1,99 @@
 // A case is one visitor, its passport's homes, and the questions that the player may put to it.
 import ./guide { Episode }
 import ./meanings { Meaning, is_in_order, meanings_of }
-import ./needs { Need }
 import ./shows { Show }
 import ./speech { Prompt, Visitor }
 import ./worlds { World }
 
-// A visitor in this costume would say the same with either meaning.
-fn sound_alike(
-  guide: [Episode],
-  costume: Show,
-  prompt: Prompt,
-  one: Meaning,
-  other: Meaning,
-) -> Bool {
-  claim result == (heard(guide, costume, one, prompt) == heard(guide, costume, other, prompt))
+pub type Case {
+  pub readonly guide: List<Episode>,
+  pub readonly visitor: Visitor,
+  // A passport names one home, or two if it's smudged.
+  pub readonly homes: List<World>,
+  pub readonly cues: List<Show>,
+}
+  claim @homes.has(@visitor.world) and greets_plainly_spec(@guide, @visitor)
+  // Every case offers a question that separates its possible meanings.
+  claim any cue in @cues { separates_spec(@guide, @visitor, @homes, cue) }
 
-  Visitor(costume, one).say(guide, prompt) == Visitor(costume, other).say(guide, prompt)
+// Returns none if these would make an unfair case.
+pub fn open(guide: [Episode], visitor: Visitor, homes: [World], cues: [Show]) -> Case? {
+  claim (result is not none)
+    == (homes.has(visitor.world)
+      and greets_plainly_spec(guide, visitor)
+      and any cue in cues { separates_spec(guide, visitor, homes, cue) })
+  claim if result is some(case) {
+    case.guide == guide and case.visitor == visitor and case.homes == homes and case.cues == cues
+  }
+
+  if not homes.has(visitor.world) or not greets_plainly(guide, visitor) { return none }
+  if not cues.any(cue => separates(guide, visitor, homes, cue)) { return none }
+  Case { guide, visitor, homes, cues }
 }
 
-// What would be heard from someone in this costume, if it had this need and home.
-pub spec fn heard(guide: [Episode], costume: Show, meaning: Meaning, prompt: Prompt) -> Text? {
-  Visitor { world: meaning.home, costume, need: meaning.need }.say(guide, prompt)
+pub fn Case.answer(self, prompt: Prompt) -> Text? { @visitor.say(@guide, prompt) }
+
+// Lists the meanings that agree with the greeting and with the answers to these questions, allowing
+// that an answer may be borrowed.
+pub fn Case.meanings(self, asked: [Show]) -> List<Meaning> {
+  // No run of answers can rule out what the visitor really wants, or where it lives.
+  claim result.has(Meaning { need: @visitor.need, home: @visitor.world })
+
+  claim every meaning: Meaning {
+    result.has(meaning)
+      == (turns_up(self, meaning, :greeting) and every cue in asked {
+        heard(@guide, @visitor.costume, meaning, :cue(cue)) == @answer(:cue(cue))
+      })
+  }
+
+  claim is_in_order(result)
+
+  meanings_of(@answer(:greeting), @guide, @homes)
+    .filter(meaning => asked.all(cue => @could_mean(meaning, :cue(cue))))
+}
+
+// With this meaning, the visitor would have said just what it did.
+pub fn Case.could_mean(self, meaning: Meaning, prompt: Prompt) -> Bool {
+  claim result == (heard(@guide, @visitor.costume, meaning, prompt) == @answer(prompt))
+
+  sound_alike(@guide, @visitor.costume, prompt, meaning, @visitor.meaning())
+}
+
+// Lists the cue cards that separate this case's meanings.
+pub fn Case.best_cues(self) -> List<Show> {
+  claim every cue: Show {
+    result.has(cue) == (@cues.has(cue) and separates_spec(@guide, @visitor, @homes, cue))
+  }
+
+  // The player is never forced to guess: one question on offer leaves nothing but the truth.
+  claim not result.is_empty()
+  claim every cue in result {
+    @cues.has(cue) and every meaning in @meanings([cue]) {
+      meaning.need == @visitor.need and meaning.home == @visitor.world
+    }
+  }
+
+  @cues.filter(cue => separates(@guide, @visitor, @homes, cue))
+}
+
+// The home is in the passport, and has received a scene about the need with the line that was
+// spoken.
+pub spec fn turns_up(case: Case, meaning: Meaning, prompt: Prompt) -> Bool {
+  case.homes.has(meaning.home) and meaning.is_under_spec(case.answer(prompt), case.guide)
+}
+
+// The greeting is quoted from a scene about the need itself, in the show that the costume is from.
+pub spec fn greets_plainly_spec(guide: [Episode], visitor: Visitor) -> Bool {
+  visitor.recall(guide, :greeting) is some(source)
+    and source.subject == visitor.need
+    and source.show == visitor.costume
+}
+
+pub fn greets_plainly(guide: [Episode], visitor: Visitor) -> Bool {
+  claim result == greets_plainly_spec(guide, visitor)
+
+  source = visitor.recall(guide, :greeting) else return false
+  source.show == visitor.costume and source.subject == visitor.need
 }
 
 // Each thing that the greeting could mean gets its own answer to this question.
@@ -65,168 +137,20 @@ pub fn answers_differ(guide: [Episode], costume: Show, possible: [Meaning], cue:
   }))
 }
 
-pub type Case {
-  pub readonly guide: List<Episode>,
-  pub readonly visitor: Visitor,
-  // A passport names one home, or two if it's smudged.
-  pub readonly homes: List<World>,
-  pub readonly cues: List<Show>,
-}
-  claim @homes.has(@visitor.world) and greets_plainly_spec(@guide, @visitor)
-  // Every case offers a question that separates its possible meanings.
-  claim any cue in @cues { separates_spec(@guide, @visitor, @homes, cue) }
+// A visitor in this costume would say the same with either meaning.
+pub fn sound_alike(
+  guide: [Episode],
+  costume: Show,
+  prompt: Prompt,
+  one: Meaning,
+  other: Meaning,
+) -> Bool {
+  claim result == (heard(guide, costume, one, prompt) == heard(guide, costume, other, prompt))
 
-pub fn open(guide: [Episode], visitor: Visitor, homes: [World], cues: [Show]) -> Case? {
-  claim (result is not none)
-    == (homes.has(visitor.world)
-      and greets_plainly_spec(guide, visitor)
-      and any cue in cues { separates_spec(guide, visitor, homes, cue) })
-  claim if result is some(case) {
-    case.guide == guide and case.visitor == visitor and case.homes == homes and case.cues == cues
-  }
-
-  if not homes.has(visitor.world) or not greets_plainly(guide, visitor) { return none }
-  if not cues.any(cue => separates(guide, visitor, homes, cue)) { return none }
-  Case { guide, visitor, homes, cues }
+  Visitor(costume, one).say(guide, prompt) == Visitor(costume, other).say(guide, prompt)
 }
 
-pub fn Case.answer(self, prompt: Prompt) -> Text? { @visitor.say(@guide, prompt) }
-
-// Lists the meanings that agree with the greeting and with the answers to these questions, allowing
-// that an answer may be borrowed.
-pub fn Case.meanings(self, asked: [Show]) -> List<Meaning> {
-  // No run of answers can rule out what the visitor really wants, or where it lives.
-  claim result.has(Meaning { need: @visitor.need, home: @visitor.world })
-
-  claim every meaning: Meaning {
-    result.has(meaning)
-      == (turns_up(self, meaning, :greeting) and every cue in asked {
-        heard(@guide, @visitor.costume, meaning, :cue(cue)) == @answer(:cue(cue))
-      })
-  }
-
-  claim is_in_order(result)
-
-  meanings_of(@answer(:greeting), @guide, @homes)
-    .filter(meaning => asked.all(cue => @could_mean(meaning, :cue(cue))))
-}
-
-fn Case.could_mean(self, meaning: Meaning, prompt: Prompt) -> Bool {
-  claim result == (heard(@guide, @visitor.costume, meaning, prompt) == @answer(prompt))
-
-  sound_alike(@guide, @visitor.costume, prompt, meaning, @visitor.meaning())
-}
-
-// The greeting is quoted from a scene about the need itself, in the show that the costume is from.
-pub spec fn greets_plainly_spec(guide: [Episode], visitor: Visitor) -> Bool {
-  visitor.recall(guide, :greeting) is some(source)
-    and source.subject == visitor.need
-    and source.show == visitor.costume
-}
-
-pub fn greets_plainly(guide: [Episode], visitor: Visitor) -> Bool {
-  claim result == greets_plainly_spec(guide, visitor)
-
-  source = visitor.recall(guide, :greeting) else return false
-  source.show == visitor.costume and source.subject == visitor.need
-}
-
-// Someone from the same world with another need would have had to borrow this very greeting.
-pub fn Case.lends_greeting(self) -> Bool {
-  Need.all.any(need => {
-    meaning = Meaning { need, home: @visitor.world }
-    borrows(@guide, Visitor(@visitor.costume, meaning), :greeting)
-      and @could_mean(meaning, :greeting)
-  })
-}
-
-// No twin's scene stands in for the greeting, or for the answer to any of this case's cue cards.
-pub spec fn Case.borrows_nothing(self) -> Bool {
-  not borrows_spec(@guide, @visitor, :greeting)
-    and every cue in @cues { not borrows_spec(@guide, @visitor, :cue(cue)) }
-}
-
-pub spec fn borrows_spec(guide: [Episode], visitor: Visitor, prompt: Prompt) -> Bool {
-  visitor.recall(guide, prompt) is some(source) and source.subject != visitor.need
-}
-
-fn borrows(guide: [Episode], visitor: Visitor, prompt: Prompt) -> Bool {
-  claim result == borrows_spec(guide, visitor, prompt)
-
-  source = visitor.recall(guide, prompt) else return false
-  source.subject != visitor.need
-}
-
-// The home is in the passport, and has received a scene about the need with the line that was
-// spoken.
-pub spec fn turns_up(case: Case, meaning: Meaning, prompt: Prompt) -> Bool {
-  case.homes.has(meaning.home) and meaning.is_under_spec(case.answer(prompt), case.guide)
-}
-
-// There was static, and the show has brought the home no scene about this need, or about its twin.
-spec fn explains_static(case: Case, meaning: Meaning, cue: Show) -> Bool {
-  case.answer(:cue(cue)) is none and not any episode in case.guide {
-    episode.show == cue
-      and (episode.subject == meaning.need or episode.subject == meaning.need.twin())
-      and meaning.home.has_received(episode.aired)
-  }
-}
-
-// The meaning turns up under every line, and explains any static.
-pub spec fn fits_literally(case: Case, meaning: Meaning, asked: [Show]) -> Bool {
-  turns_up(case, meaning, :greeting) and every cue in asked {
-    turns_up(case, meaning, :cue(cue)) or explains_static(case, meaning, cue)
-  }
-}
-
-// Lists the meanings that are left if no line is taken to be borrowed.
-pub fn Case.literal_meanings(self, asked: [Show]) -> List<Meaning> {
-  claim every meaning: Meaning { result.has(meaning) == fits_literally(self, meaning, asked) }
-
-  // A second entry is a second meaning, and not a repeat.
-  claim is_in_order(result)
-
-  @meanings([]).filter(meaning => asked.all(cue => @could_literally_mean(meaning, cue)))
-}
-
-fn Case.could_literally_mean(self, meaning: Meaning, cue: Show) -> Bool {
-  claim result
-    == (meaning.is_under_spec(@answer(:cue(cue)), @guide) or explains_static(self, meaning, cue))
-  claim if meaning == @visitor.meaning() and not borrows_spec(@guide, @visitor, :cue(cue)) {
-    result
-  }
-
-  // Static means the same whether or not lines are borrowed.
-  line = @answer(:cue(cue))
-  if line is none { @could_mean(meaning, :cue(cue)) } else { meaning.is_under(line, @guide) }
-}
-
-// Lists the cue cards that separate this case's meanings.
-pub fn Case.best_cues(self) -> List<Show> {
-  claim every cue: Show {
-    result.has(cue) == (@cues.has(cue) and separates_spec(@guide, @visitor, @homes, cue))
-  }
-
-  // The player is never forced to guess: one question on offer leaves nothing but the truth.
-  claim not result.is_empty()
-  claim every cue in result {
-    @cues.has(cue) and every meaning in @meanings([cue]) {
-      meaning.need == @visitor.need and meaning.home == @visitor.world
-    }
-  }
-
-  @cues.filter(cue => separates(@guide, @visitor, @homes, cue))
-}
-
-// Says whether this card separates the case's meanings on a day when nobody borrows.
-pub fn Case.separates_literally(self, cue: Show) -> Bool {
-  possible = @meanings([])
-  possible.all(one => possible.all(other => one == other or not @share_an_answer(one, other, cue)))
-}
-
-// A meaning that could answer only by borrowing is left out of the comparison.
-pub fn Case.share_an_answer(self, one: Meaning, other: Meaning, cue: Show) -> Bool {
-  not borrows(@guide, Visitor(@visitor.costume, one), :cue(cue))
-    and not borrows(@guide, Visitor(@visitor.costume, other), :cue(cue))
-    and sound_alike(@guide, @visitor.costume, :cue(cue), one, other)
+// What would be heard from someone in this costume, if it had this need and home.
+pub spec fn heard(guide: [Episode], costume: Show, meaning: Meaning, prompt: Prompt) -> Text? {
+  Visitor { world: meaning.home, costume, need: meaning.need }.say(guide, prompt)
 }

@@ -1,3 +1,4 @@
+import ./needs { Need }
 import ./samples { small_guide }
 
 fn sick_cowboy(world: World) -> Visitor { Visitor { world, costume: :western, need: :doctor } }

@@ -1,14 +1,16 @@
 // How each visitor fared, and how well the player did.
+import ./borrowing { borrows_nothing }
 import ./calendar { Day, day_of, visitors_per_day }
 import ./career { Career, Ruling }
-import ./cases { Case, fits_literally, separates_spec, turns_up }
+import ./cases { Case, separates_spec, turns_up }
 import ./guide { is_well_formed }
+import ./literal { literal_cards_can_be_read, literal_meanings, separates_literally }
 import ./meanings { Meaning, is_in_order }
 import ./names { visitor_name }
 import ./needs { Fit }
 import ./reading {
-  a_literal_answer_leaves_its_sharers, fits_with_twins, literal_cards_can_be_read,
-  meanings_can_be_read, separates_literally_spec, share_an_answer_spec,
+  a_literal_answer_leaves_its_sharers, fits_literally, fits_with_twins, meanings_can_be_read,
+  separates_literally_spec, share_an_answer_spec,
 }
 import ./shows { Show }
 import ./week { Week }
@@ -20,13 +22,13 @@ pub type Outcome {
   pub readonly ruling: Ruling,
 }
   // This is what makes it safe to take an early visitor's lines literally.
-  claim @day.allows_borrowing() or @case.borrows_nothing()
+  claim @day.allows_borrowing() or borrows_nothing(@case)
   // This makes it safe to look its answers up.
   claim is_well_formed(@case.guide)
   claim (@ruling.home is not none) == (@day == :saturday)
 
 internal fn Outcome.new(name: Str, day: Day, take case: Case, take ruling: Ruling) -> Outcome {
-  proved require day.allows_borrowing() or case.borrows_nothing()
+  proved require day.allows_borrowing() or borrows_nothing(case)
   proved require is_well_formed(case.guide)
   proved require (ruling.home is not none) == (day == :saturday)
 
@@ -85,7 +87,7 @@ pub fn Outcome.left_open(self, asked: [Show]) -> List<Meaning> {
 
   // A save can name a card that wasn't dealt, whose answer may be borrowed on any day.
   may_be_borrowed = @day.allows_borrowing() or asked.any(cue => not @case.cues.has(cue))
-  if may_be_borrowed { @case.meanings(asked) } else { @case.literal_meanings(asked) }
+  if may_be_borrowed { @case.meanings(asked) } else { literal_meanings(@case, asked) }
 }
 
 // Going by what the memos have taught so far, the visitor could still want something else.
@@ -131,12 +133,12 @@ pub fn Outcome.recommended_cues(self) -> List<Show> {
 
   if @day.allows_borrowing() { return @case.best_cues() }
   prove every cue: Show {
-    @case.separates_literally(cue) == separates_literally_spec(@case, cue)
+    separates_literally(@case, cue) == separates_literally_spec(@case, cue)
   } by {
     literal_cards_can_be_read(@case, cue)
   }
 
-  @case.cues.filter(cue => @case.separates_literally(cue))
+  @case.cues.filter(cue => separates_literally(@case, cue))
 }
 
 // A player who earned a star with a dealt card isn't corrected, unless that card really would have

@@ -1,6 +1,7 @@
 // What a week promises of its cases. A Week claims these, and both dealers are proved to keep them.
+import ./borrowing { borrows_spec }
 import ./calendar { Day }
-import ./cases { Case, borrows_spec, heard, separates_spec, turns_up }
+import ./cases { Case, heard, separates_spec, turns_up }
 import ./meanings { Meaning }
 import ./needs { Need }
 import ./shows { Show }

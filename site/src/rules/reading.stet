@@ -1,23 +1,28 @@
 // How a player reads a case, in the handbook's terms. The reading uses only the guide, the passport
-// and the words that were heard, and is proved to agree with Case's methods, which ask what a
-// visitor with each meaning would have said.
-import ./cases { Case, borrows_spec, fits_literally, heard, turns_up }
+// and the words that were heard. It's proved to agree with cases.stet and literal.stet, which ask
+// what a visitor with each meaning would have said.
+import ./borrowing { borrows_spec }
+import ./cases { Case, heard, turns_up }
 import ./guide { Episode, is_well_formed }
 import ./meanings { Meaning }
 import ./shows { Show }
 
-// The meaning turns up under the greeting, which is never borrowed, and explains every answer.
-pub spec fn fits_with_twins(case: Case, meaning: Meaning, asked: [Show]) -> Bool {
-  turns_up(case, meaning, :greeting) and every cue in asked { explains_answer(case, meaning, cue) }
+// On Monday and Tuesday, nobody borrows.
+
+// The meaning turns up under every line, and explains any static.
+pub spec fn fits_literally(case: Case, meaning: Meaning, asked: [Show]) -> Bool {
+  turns_up(case, meaning, :greeting) and every cue in asked {
+    turns_up(case, meaning, :cue(cue)) or explains_static(case, meaning, cue)
+  }
 }
 
-// An answer is the line from the show's scene about the need. If that scene hasn't arrived, it's
-// the line from the twin's, and if neither has, it's static.
-spec fn explains_answer(case: Case, meaning: Meaning, cue: Show) -> Bool {
-  answer = case.answer(:cue(cue))
-  subject = if has_scene(case, cue, meaning) { meaning } else { meaning.twin() }
-  if not has_scene(case, cue, subject) { return answer is none }
-  any episode in case.guide { is_scene(episode, cue, subject) and episode.line == answer }
+// There was static, and the show has brought the home no scene about this need, or about its twin.
+pub spec fn explains_static(case: Case, meaning: Meaning, cue: Show) -> Bool {
+  case.answer(:cue(cue)) is none and not any episode in case.guide {
+    episode.show == cue
+      and (episode.subject == meaning.need or episode.subject == meaning.need.twin())
+      and meaning.home.has_received(episode.aired)
+  }
 }
 
 // No two meanings that turn up under the greeting get the same answer to this card, if nobody
@@ -44,6 +49,22 @@ pub spec fn share_an_answer_spec(case: Case, one: Meaning, other: Meaning, cue: 
 
 spec fn gets_static(case: Case, meaning: Meaning, cue: Show) -> Bool {
   not has_scene(case, cue, meaning) and not has_scene(case, cue, meaning.twin())
+}
+
+// From Wednesday on, an answer may be borrowed.
+
+// The meaning turns up under the greeting, which is never borrowed, and explains every answer.
+pub spec fn fits_with_twins(case: Case, meaning: Meaning, asked: [Show]) -> Bool {
+  turns_up(case, meaning, :greeting) and every cue in asked { explains_answer(case, meaning, cue) }
+}
+
+// An answer is the line from the show's scene about the need. If that scene hasn't arrived, it's
+// the line from the twin's, and if neither has, it's static.
+spec fn explains_answer(case: Case, meaning: Meaning, cue: Show) -> Bool {
+  answer = case.answer(:cue(cue))
+  subject = if has_scene(case, cue, meaning) { meaning } else { meaning.twin() }
+  if not has_scene(case, cue, subject) { return answer is none }
+  any episode in case.guide { is_scene(episode, cue, subject) and episode.line == answer }
 }
 
 spec fn has_scene(case: Case, show: Show, subject: Meaning) -> Bool {
@@ -75,22 +96,10 @@ pub proof fn meanings_can_be_read(case: Case, asked: [Show]) {
   }
 }
 
-pub proof fn literal_cards_can_be_read(case: Case, cue: Show) {
+proof fn answer_can_be_read(case: Case, meaning: Meaning, cue: Show) {
   require is_well_formed(case.guide)
-  claim case.separates_literally(cue) == separates_literally_spec(case, cue)
-
-  prove every one: Meaning {
-    every other: Meaning {
-      share_an_answer_spec(case, one, other, cue) == case.share_an_answer(one, other, cue)
-    }
-  } by {
-    shared_answer_can_be_read(case, one, other, cue)
-  }
-}
-
-proof fn shared_answer_can_be_read(case: Case, one: Meaning, other: Meaning, cue: Show) {
-  require is_well_formed(case.guide)
-  claim share_an_answer_spec(case, one, other, cue) == case.share_an_answer(one, other, cue)
+  claim (heard(case.guide, case.visitor.costume, meaning, :cue(cue)) == case.answer(:cue(cue)))
+    == explains_answer(case, meaning, cue)
 }
 
 // An answer that isn't borrowed leaves the meanings that share it with the true one.
@@ -102,10 +111,4 @@ pub proof fn a_literal_answer_leaves_its_sharers(case: Case, cue: Show) {
       == (turns_up(case, meaning, :greeting)
         and share_an_answer_spec(case, meaning, case.visitor.meaning(), cue))
   }
-}
-
-proof fn answer_can_be_read(case: Case, meaning: Meaning, cue: Show) {
-  require is_well_formed(case.guide)
-  claim (heard(case.guide, case.visitor.costume, meaning, :cue(cue)) == case.answer(:cue(cue)))
-    == explains_answer(case, meaning, cue)
 }

@@ -1,6 +1,7 @@
 // A week at the desk: one guide, and six days of cases that each teach something new. weekdays.stet
 // deals Monday to Friday, and overtime.stet deals Saturday.
 import random
+import ./borrowing { borrows_nothing }
 import ./calendar { day_of, visitors_per_day, weekday_visitors }
 import ./cases { Case, greets_plainly_spec, turns_up }
 import ./guide { Episode, is_complete, is_well_formed }
@@ -27,7 +28,7 @@ pub type Week { pub readonly guide: List<Episode>, pub readonly cases: List<Case
   }
   // Nothing is borrowed on Monday or Tuesday.
   claim every number, case in @cases {
-    if number < 2 * visitors_per_day { case.borrows_nothing() }
+    if number < 2 * visitors_per_day { borrows_nothing(case) }
   }
   // Every greeting leaves something to work out, and each memo is true of its day's cases.
   claim every case in @cases { is_ambiguous(case) }

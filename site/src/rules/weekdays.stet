@@ -1,6 +1,7 @@
 // The dealer for Monday to Friday. It tries visitors and hands of cue cards until a case suits the
 // day's memo.
 import random { Rng }
+import ./borrowing { borrows_nothing, lends_greeting }
 import ./calendar { Day, day_of, visitors_per_day, weekday_visitors }
 import ./cases { Case, greets_plainly }
 import ./guide { Episode, shuffled }
@@ -34,7 +35,7 @@ pub fn fill_weekdays(episodes: [Episode], edit rng: Rng) -> List<Case>? {
 
   claim if result is some(all) {
     every number, case in all {
-      if number < 2 * visitors_per_day { case.borrows_nothing() }
+      if number < 2 * visitors_per_day { borrows_nothing(case) }
     }
   }
 
@@ -61,7 +62,7 @@ fn next_weekday_case(
 ) -> Case? {
   claim if result is some(case) { case.guide == episodes and hides_no_need(case) }
   claim if result is some(case) { is_full_hand(case.cues) }
-  claim if result is some(case) { weekday.day.allows_borrowing() or case.borrows_nothing() }
+  claim if result is some(case) { weekday.day.allows_borrowing() or borrows_nothing(case) }
   claim if result is some(case) { is_ambiguous(case) and bears_out_memo(case, weekday.day) }
 
   for visitor in shuffled(travelers(weekday), edit rng) {
@@ -71,7 +72,7 @@ fn next_weekday_case(
       case = cases.open(episodes, visitor, [visitor.world], cues) else continue
 
       // On a weekday, no need that could only borrow the greeting is left to wonder about.
-      if case.lends_greeting() { continue }
+      if lends_greeting(case) { continue }
       if not has_two_meanings(case) { break }
       if teaches(case, weekday) { return case }
     }

@@ -174,7 +174,8 @@ test "a week that was saved at Friday's review works Saturday once, and keeps it
 test "a postcard shows the true home's face, and a right home counts without the right visa" {
   // Edition 2's second and third visitors are from the farther home.
   saturday = week.generate(2).cases[15..].map(case => {
-    Ruling { asked: [case.best_cues()[0]], visa: case.visitor.need.twin(), home: case.homes[1] }
+    :smudged(_, farther) = case.homes else panic("Saturday's passports are smudged")
+    Ruling { asked: [case.best_cues()[0]], visa: case.visitor.need.twin(), home: farther }
   })
 
   rulings = played_to(2, 14, :review).rulings + saturday

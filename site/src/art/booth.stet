@@ -1,11 +1,14 @@
 // The view through the desk's window: the spaceport, the queue and the visitor.
+import ../rules/homes { Homes }
 import ../rules/shows { Show }
-import ../rules/worlds { World }
 import ./alien { Alien, Mood }
 import ./quarantine { QuarantineSuit }
 
-pub view Booth(homes: [World], costume: Show, mood: Mood, waiting: Int) {
-  origin = if homes is [only] { "from {only.label}" } else { "in a quarantine suit" }
+pub view Booth(homes: Homes, costume: Show, mood: Mood, waiting: Int) {
+  origin = match homes {
+    :legible(home) => "from {home.label}"
+    :smudged(_, _) => "in a quarantine suit"
+  }
 
   <svg
     viewBox="0 0 400 320"
@@ -24,10 +27,9 @@ pub view Booth(homes: [World], costume: Show, mood: Mood, waiting: Int) {
     }
     <g class="arrival">
       <g transform="translate(200 156)">
-        if homes is [world] {
-          <Alien world={world} costume={costume} mood={mood}/>
-        } else {
-          <QuarantineSuit costume={costume} mood={mood}/>
+        match homes {
+          :legible(home) => <Alien world={home} costume={costume} mood={mood}/>
+          :smudged(_, _) => <QuarantineSuit costume={costume} mood={mood}/>
         }
       </g>
     </g>

@@ -2,10 +2,10 @@
 import ../art/need_icon { NeedIcon }
 import ../game
 import ../rules/evidence { Evidence }
-import ../rules/worlds { Reach, World, reach }
+import ../rules/homes { Homes, Reach }
 
-fn seen_by(homes: [World], reached: Reach) -> Text {
-  [nearer, _] = homes else return ""
+fn seen_by(homes: Homes, reached: Reach) -> Text {
+  :smudged(nearer, _) = homes else return ""
   match reached {
     :everywhere => " (both homes)"
     :nearer_only => " (only {nearer.label})"
@@ -16,7 +16,7 @@ fn seen_by(homes: [World], reached: Reach) -> Text {
 pub view Readings(seen: Evidence, line: Str) {
   <ul class="readings" aria-label="Your notes on this line’s scenes">
     for episode in seen.guide.filter(each => each.line == line) {
-      reached = reach(seen.homes, episode.aired)
+      reached = seen.homes.reach(episode.aired)
       audience = seen_by(seen.homes, reached)
       if reached == :nowhere {
         <li class="unseen">"{episode.aired} not seen{audience}"</li>

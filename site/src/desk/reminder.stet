@@ -1,14 +1,15 @@
 // A note from the supervisor, which says what to do next or repeats the gist of the day's memo.
 import ../rules/career { Career }
+import ../rules/homes { Homes }
 import ../scripts/letters { destination }
 
-fn advice(career: Career) -> Text {
+fn advice(career: Career, homes: Homes) -> Text {
   if career.rulings.get(career.number) is some(ruling) {
     return "Next stop: {destination(ruling.visa)}. It looks pleased, but then it can’t read. Expect a postcard tonight."
   }
 
   if career.questions_left() == 0 {
-    choice = if career.day() == :saturday { "a stamp and a home" } else { "a stamp" }
+    choice = if homes is :smudged(_, _) { "a stamp and a home" } else { "a stamp" }
     return "That was your last question. Look up what it said, and pick {choice}."
   }
 
@@ -25,6 +26,6 @@ fn advice(career: Career) -> Text {
   }
 }
 
-pub view Reminder(career: Career) {
-  <p class="reminder" role="status">{advice(career)}</p>
+pub view Reminder(career: Career, homes: Homes) {
+  <p class="reminder" role="status">{advice(career, homes)}</p>
 }

@@ -3,13 +3,13 @@ import icons { Icon }
 import ../art/need_icon { NeedIcon }
 import ../game
 import ../rules/career { Ruling }
+import ../rules/homes { Homes }
 import ../rules/needs { Need }
 import ../rules/worlds { World }
 
-pub view Stamps(homes: [World], issued: Ruling?, is_last_today: Bool) {
+pub view Stamps(homes: Homes, issued: Ruling?, is_last_today: Bool) {
   var held: Need? = none
   var home: World? = none
-  live is_smudged = homes.size > 1
 
   <section class="stamps" aria-label="Visa stamps">
     <div class="rack">
@@ -24,9 +24,9 @@ pub view Stamps(homes: [World], issued: Ruling?, is_last_today: Bool) {
         </button>
       }
     </div>
-    if @is_smudged {
+    if homes is :smudged(nearer, farther) {
       <div class="tags" role="group" aria-label="Home">
-        for world in homes {
+        for world in [nearer, farther] {
           <button
             class="plain"
             aria-pressed={if issued is none { @home == world } else { issued?.home == world }}
@@ -43,7 +43,7 @@ pub view Stamps(homes: [World], issued: Ruling?, is_last_today: Bool) {
         if is_last_today { "Close the desk" } else { "Next visitor" }
         <Icon name={icons.arrow_right}/>
       </button>
-    } else if @held is some(visa) and (@home is not none or not @is_smudged) {
+    } else if @held is some(visa) and (@home is not none or homes is :legible(_)) {
       <button class="go costly" on.click={game.stamp(visa, @home)}>
         <Icon name={icons.stamp}/>
         if @home is some(world) {
@@ -52,7 +52,7 @@ pub view Stamps(homes: [World], issued: Ruling?, is_last_today: Bool) {
           "Stamp the {visa.label} visa"
         }
       </button>
-    } else if @is_smudged {
+    } else if homes is :smudged(_, _) {
       <p>"Pick a stamp and a home when you know both."</p>
     } else {
       <p>"Pick a stamp when you know what it wants."</p>

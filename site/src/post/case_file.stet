@@ -12,10 +12,9 @@ fn either(words: [Text]) -> Text {
 
 fn left_open(outcome: Outcome, asked: [Show]) -> Text {
   either(outcome.left_open(asked).map(meaning => {
-    if outcome.case.homes.size == 1 {
-      "{meaning.need.label}"
-    } else {
-      "{meaning.need.label} from {meaning.home.label}"
+    match outcome.case.homes {
+      :legible(_) => "{meaning.need.label}"
+      :smudged(_, _) => "{meaning.need.label} from {meaning.home.label}"
     }
   }))
 }

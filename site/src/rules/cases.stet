@@ -1,15 +1,14 @@
 // A case is one visitor, its passport's homes, and the questions that the player may put to it.
 import ./guide { Episode }
+import ./homes { Homes }
 import ./meanings { Meaning, is_in_order, meanings_of }
 import ./shows { Show }
 import ./speech { Prompt, Visitor }
-import ./worlds { World }
 
 pub type Case {
   pub readonly guide: List<Episode>,
   pub readonly visitor: Visitor,
-  // A passport names one home, or two if it's smudged.
-  pub readonly homes: List<World>,
+  pub readonly homes: Homes,
   pub readonly cues: List<Show>,
 }
   claim @homes.has(@visitor.world) and greets_plainly_spec(@guide, @visitor)
@@ -17,7 +16,7 @@ pub type Case {
   claim any cue in @cues { separates_spec(@guide, @visitor, @homes, cue) }
 
 // Returns none if these would make an unfair case.
-pub fn open(guide: [Episode], visitor: Visitor, homes: [World], cues: [Show]) -> Case? {
+pub fn open(guide: [Episode], visitor: Visitor, homes: Homes, cues: [Show]) -> Case? {
   claim (result is not none)
     == (homes.has(visitor.world)
       and greets_plainly_spec(guide, visitor)
@@ -97,7 +96,7 @@ pub fn greets_plainly(guide: [Episode], visitor: Visitor) -> Bool {
 }
 
 // Each thing that the greeting could mean gets its own answer to this question.
-pub spec fn separates_spec(guide: [Episode], visitor: Visitor, homes: [World], cue: Show) -> Bool {
+pub spec fn separates_spec(guide: [Episode], visitor: Visitor, homes: Homes, cue: Show) -> Bool {
   greeting = visitor.say(guide, :greeting)
   every one: Meaning {
     every other: Meaning {
@@ -113,7 +112,7 @@ pub spec fn separates_spec(guide: [Episode], visitor: Visitor, homes: [World], c
   }
 }
 
-pub fn separates(guide: [Episode], visitor: Visitor, homes: [World], cue: Show) -> Bool {
+pub fn separates(guide: [Episode], visitor: Visitor, homes: Homes, cue: Show) -> Bool {
   claim result == separates_spec(guide, visitor, homes, cue)
 
   answers_differ(

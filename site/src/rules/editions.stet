@@ -44,12 +44,14 @@ pub fn saturday_fingerprint(batch: [Edition]) -> Text {
     dealt = week.generate(edition)
     saturday = dealt.cases[weekday_visitors..]
     for case in saturday {
-      hash.add("{case.homes.map(home => home.name).join(" or ")}: {describe_case(case)}\n")
+      hash.add("{case.homes.list().map(home => home.name).join(" or ")}: {describe_case(case)}\n")
     }
 
     case_count += saturday.size
     fault_count += overtime_model.faults(dealt.guide, saturday).size
-    farther_count += saturday.count(case => case.homes.last() == case.visitor.world)
+    farther_count += saturday.count(
+      case => case.homes is :smudged(_, farther) and farther == case.visitor.world
+    )
   }
 
   counts = "{case_count} cases, {fault_count} faults, {farther_count} farther"

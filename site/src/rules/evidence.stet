@@ -2,13 +2,13 @@
 // the desk can give them away.
 import ./cases { Case }
 import ./guide { Episode, is_well_formed }
+import ./homes { Homes }
 import ./shows { Show }
-import ./worlds { World }
 
 pub data Evidence {
   guide: List<Episode>,
   costume: Show,
-  homes: List<World>,
+  homes: Homes,
   cues: List<Show>,
   greeting: Text?,
   // There is one for each question that was asked, which is none for static.

@@ -2,7 +2,7 @@
 import random { Rng }
 import ./needs { Need }
 import ./shows { Show }
-import ./worlds { Year }
+import ./worlds { World, Year }
 
 // An episode is remembered for one scene: an entrance, a line, and a payoff that's about `subject`.
 pub data Episode {
@@ -13,6 +13,10 @@ pub data Episode {
   line: Text,
   payoff: Text,
   subject: Need,
+}
+
+pub fn count_received(episodes: [Episode], world: World) -> Int {
+  episodes.count(episode => world.has_received(episode.aired))
 }
 
 // A show's eight scenes share this many lines, which is why one line never settles a case.

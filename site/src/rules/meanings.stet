@@ -1,5 +1,6 @@
 // What a visitor's words can mean. Only a smudged passport leaves the home in doubt.
 import ./guide { Episode }
+import ./homes { Homes }
 import ./needs { Need }
 import ./worlds { World }
 
@@ -33,7 +34,7 @@ fn every_meaning() -> List<Meaning> {
 }
 
 // A greeting has a meaning for each of its scenes that has reached each home.
-pub fn meanings_of(greeting: Text?, guide: [Episode], homes: [World]) -> List<Meaning> {
+pub fn meanings_of(greeting: Text?, guide: [Episode], homes: Homes) -> List<Meaning> {
   claim every meaning: Meaning {
     result.has(meaning) == (homes.has(meaning.home) and meaning.is_under_spec(greeting, guide))
   }

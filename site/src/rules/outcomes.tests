@@ -7,7 +7,7 @@ import ./worlds { World }
 
 fn outcome_of(asked: List<Show>, visa: Need) -> Outcome {
   visitor = Visitor { world: :arcturus, costume: :western, need: :doctor }
-  case = cases.open(small_guide(), visitor, [:arcturus], [:quiz, :crime])
+  case = cases.open(small_guide(), visitor, :legible(:arcturus), [:quiz, :crime])
     else panic("the case is unfair")
   Outcome { name: "Stay Tuned", day: :wednesday, case, ruling: Ruling { asked, visa } }
 }
@@ -122,7 +122,7 @@ test "any Saturday is judged as the plain model says" (edition: week.Edition) {
   for case in week.generate(edition).cases[15..] {
     asked = sim.one_of([[], [0], [1], [2], [0, 1], [2, 0], [1, 2]]).map(place => case.cues[place])
     possible =
-      expected_meanings(case.guide, case.visitor.costume, case.answer(:greeting), case.homes)
+      expected_meanings(case.guide, case.visitor.costume, case.answer(:greeting), case.homes.list())
     left = possible.filter(meaning => {
       asked.all(cue => expected_answer(case.guide, meaning, cue) == case.answer(:cue(cue)))
     })

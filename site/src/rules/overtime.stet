@@ -4,6 +4,7 @@ import random { Rng }
 import ./calendar { visitors_per_day }
 import ./cases { Case, answers_differ, separates_spec, turns_up }
 import ./guide { Episode, is_well_formed, shuffled }
+import ./homes { Homes }
 import ./meanings { Meaning, meanings_of }
 import ./promises { are_all_different, is_full_hand, is_smudged, suits_saturday }
 import ./shows { Show }
@@ -82,7 +83,7 @@ fn Arrival.admit(self, episodes: [Episode], edit rng: Rng) -> Case? {
   claim if result is some(case) { case.guide == episodes and suits_saturday(case) }
 
   if @nearer.light_years >= @farther.light_years { return none }
-  homes: List<World> = [@nearer, @farther]
+  homes = Homes.smudged(@nearer, @farther)
   possible = meanings_of(@greeting, episodes, homes)
   if not has_more_at_nearer(possible, @nearer, @farther) { return none }
   telling = Show.all.filter(cue => answers_differ(episodes, @costume, possible, cue))
@@ -115,18 +116,13 @@ proof fn its_meanings_make_it_smudged(
   nearer: World,
   farther: World,
 ) {
-  require case.homes == [nearer, farther] and nearer.light_years < farther.light_years
+  require case.homes == :smudged(nearer, farther) and nearer.light_years < farther.light_years
   require every meaning: Meaning { possible.has(meaning) == turns_up(case, meaning, :greeting) }
   require has_more_at_nearer(possible, nearer, farther)
   claim is_smudged(case)
 }
 
-proof fn cards_go_by_the_greeting(
-  episodes: [Episode],
-  visitor: Visitor,
-  homes: [World],
-  cue: Show,
-) {
+proof fn cards_go_by_the_greeting(episodes: [Episode], visitor: Visitor, homes: Homes, cue: Show) {
   spec possible = meanings_of(visitor.say(episodes, :greeting), episodes, homes)
   claim separates_spec(episodes, visitor, homes, cue)
     == answers_differ(episodes, visitor.costume, possible, cue)

@@ -84,7 +84,7 @@ pub fn faults(guide: [Episode], saturday: [Case]) -> List<Text> {
     }
 
     if case.cues.size != 3
-        or not could_suit(guide, visitor.costume, greeting, case.homes, case.cues) {
+        or not could_suit(guide, visitor.costume, greeting, case.homes.list(), case.cues) {
       broken.push("homes and cards that suit")
     }
 

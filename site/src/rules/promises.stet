@@ -18,7 +18,7 @@ pub spec fn is_ambiguous(case: Case) -> Bool {
 
 // There's one home, and any need that would be greeted with the same line there turns up under it.
 pub spec fn hides_no_need(case: Case) -> Bool {
-  case.homes == [case.visitor.world] and every need: Need {
+  case.homes == :legible(case.visitor.world) and every need: Need {
     meaning = Meaning { need, home: case.visitor.world }
     if heard(case.guide, case.visitor.costume, meaning, :greeting) == case.answer(:greeting) {
       turns_up(case, meaning, :greeting)
@@ -70,7 +70,7 @@ pub spec fn suits_saturday(case: Case) -> Bool {
 // There are two homes, nearer first. The greeting has a meaning at the farther, and more at the
 // nearer.
 pub spec fn is_smudged(case: Case) -> Bool {
-  case.homes is [nearer, farther]
+  case.homes is :smudged(nearer, farther)
     and nearer.light_years < farther.light_years
     and any meaning: Meaning {
       meaning.home == farther and turns_up(case, meaning, :greeting)

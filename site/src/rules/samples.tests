@@ -3,6 +3,7 @@
 import ./career { Career, Ruling, Stage }
 import ./cases { Case }
 import ./guide { Episode }
+import ./homes { Homes }
 import ./needs { Need }
 import ./outcomes { Outcome }
 import ./shows { Show }
@@ -54,18 +55,22 @@ pub fn small_guide() -> List<Episode> {
 }
 
 // These Saturday visitors use edition 35's guide, but aren't the ones that it deals.
-fn smudged(visitor: Visitor, homes: [World], cues: [Show]) -> Case {
+fn smudged(visitor: Visitor, homes: Homes, cues: [Show]) -> Case {
   cases.open(week.generate(35).guide, visitor, homes, cues) else panic("the case is unfair")
 }
 
 // Its greeting could mean Supper or Work from Vega, or Supper from Pollux.
 pub fn cowboy(need: Need, world: World) -> Case {
-  smudged(Visitor { world, costume: :western, need }, [:vega, :pollux], [:quiz, :crime, :cookery])
+  smudged(Visitor { world, costume: :western, need }, :smudged(:vega, :pollux), [
+    :quiz, :crime, :cookery,
+  ])
 }
 
 // Its greeting could mean Party, Doctor or Refuge from Altair, or Refuge from Pollux.
 pub fn captain(need: Need, world: World) -> Case {
-  smudged(Visitor { world, costume: :space, need }, [:altair, :pollux], [:quiz, :crime, :soap])
+  smudged(Visitor { world, costume: :space, need }, :smudged(:altair, :pollux), [
+    :quiz, :crime, :soap,
+  ])
 }
 
 pub fn on_saturday(case: Case, asked: [Show], visa: Need, home: World) -> Outcome {

@@ -69,7 +69,7 @@ fn next_weekday_case(
     if not is_fresh(visitor, earlier) or not greets_plainly(episodes, visitor) { continue }
     for _ in 0..hands_to_try {
       cues = deal_any_hand(visitor.costume, edit rng)
-      case = cases.open(episodes, visitor, [visitor.world], cues) else continue
+      case = cases.open(episodes, visitor, :legible(visitor.world), cues) else continue
 
       // On a weekday, no need that could only borrow the greeting is left to wonder about.
       if lends_greeting(case) { continue }

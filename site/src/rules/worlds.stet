@@ -32,16 +32,5 @@ pub proof fn farther_worlds_have_less(near: World, far: World, aired: Year) {
   claim if far.has_received(aired) { near.has_received(aired) }
 }
 
-// How far a broadcast has got among a passport's homes. Only one with two homes has a nearer.
-pub type Reach = everywhere | nearer_only | nowhere
-
-pub fn reach(homes: [World], aired: Year) -> Reach {
-  if homes.all(home => home.has_received(aired)) { return :everywhere }
-  if homes.any(home => home.has_received(aired)) { :nearer_only } else { :nowhere }
-}
-
-expect [1965, 1966, 1974, 1975].map(aired => reach([:vega, :pollux], aired))
-  == [:everywhere, :nearer_only, :nearer_only, :nowhere]
-
 expect World.vega.has_received(1974)
 expect not World.vega.has_received(1975)

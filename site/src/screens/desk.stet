@@ -50,7 +50,7 @@ pub view Desk(seen: Evidence, career: Career) {
         on.look_up={open_guide(Bookmark { show: @bookmark.show, words: value })}
         on.browse={open_guide(Bookmark { show: value })}
       />
-      <Reminder career={career}/>
+      <Reminder career={career} homes={seen.homes}/>
     </div>
     <div class="books">
       <Shelf episodes={seen.guide} homes={seen.homes} bookmark={edit @bookmark}/>

@@ -1,9 +1,10 @@
 // The episode guide, open at one show or at the results of a search.
 import icons { Icon }
-import ../rules/guide { Episode }
+import ../rules/guide { Episode, count_received }
+import ../rules/homes { Homes }
 import ../rules/search { find_episodes }
 import ../rules/shows { Show }
-import ../rules/worlds { World, reach }
+import ../rules/worlds { World }
 import ./pencil { Pencil }
 
 // A title that ends in its own punctuation takes no colon.
@@ -11,23 +12,23 @@ fn lead_in(title: Str) -> Text {
   if title.ends_with("!") { title } else { "{title}:" }
 }
 
-fn reception(listed: [Episode], homes: [World]) -> Text {
-  received = homes.map(home => listed.count(episode => home.has_received(episode.aired)))
-  at_nearer = "{homes[0].label} has received {received[0]}"
-  if homes is [_, farther] { "{at_nearer}, and {farther.label} {received[1]}" } else { at_nearer }
+fn reception(listed: [Episode], homes: Homes) -> Text {
+  match homes {
+    :legible(home) => "{home.label} has received {count_received(listed, home)}"
+    :smudged(nearer, farther) => "{nearer.label} has received {count_received(listed, nearer)}, and {farther.label} {count_received(listed, farther)}"
+  }
 }
 
 // With just one home, an episode that has arrived needs no notice.
-fn whereabouts(episode: Episode, homes: [World]) -> Text? {
-  reached = reach(homes, episode.aired)
-  [nearer, farther] = homes else {
-    return if reached == :nowhere { delay(episode, homes[0]) } else { none }
-  }
-
-  match reached {
-    :everywhere => "Has reached both homes"
-    :nearer_only => "Has reached only {nearer.label} · {delay(episode, farther)}"
-    :nowhere => "Has reached neither home · {delay(episode, nearer)}"
+fn whereabouts(episode: Episode, homes: Homes) -> Text? {
+  reached = homes.reach(episode.aired)
+  match homes {
+    :legible(home) => if reached == :nowhere { delay(episode, home) } else { none }
+    :smudged(nearer, farther) => match reached {
+      :everywhere => "Has reached both homes"
+      :nearer_only => "Has reached only {nearer.label} · {delay(episode, farther)}"
+      :nowhere => "Has reached neither home · {delay(episode, nearer)}"
+    }
   }
 }
 
@@ -35,7 +36,7 @@ fn delay(episode: Episode, world: World) -> Text {
   "Won’t reach {world.label} until {episode.aired + world.light_years}"
 }
 
-pub view Listings(episodes: [Episode], homes: [World], edit words: Text, edit show: Show) {
+pub view Listings(episodes: [Episode], homes: Homes, edit words: Text, edit show: Show) {
   live is_searching = not @words.is_blank()
   live listed = if @is_searching {
     find_episodes(episodes, @words)
@@ -84,8 +85,8 @@ pub view Listings(episodes: [Episode], homes: [World], edit words: Text, edit sh
   </ol>
 }
 
-view Listing(episode: Episode, homes: [World]) {
-  live reached = reach(homes, episode.aired)
+view Listing(episode: Episode, homes: Homes) {
+  live reached = homes.reach(episode.aired)
 
   <li
     class="episode show-{episode.show.name}"

@@ -1,8 +1,8 @@
 // The reference books beside the desk.
 import widgets/tabs
 import ../rules/guide { Episode }
+import ../rules/homes { Homes }
 import ../rules/shows { Show }
-import ../rules/worlds { World }
 import ./chart { Chart }
 import ./handbook { Handbook }
 import ./listings { Listings }
@@ -16,7 +16,7 @@ pub table Book | label: Str {
 // The guide lists `show`, unless there are `words` to search for.
 pub data Bookmark { book: Book = :listings, show: Show, words: Text = "" }
 
-pub view Shelf(episodes: [Episode], homes: [World], edit bookmark: Bookmark) {
+pub view Shelf(episodes: [Episode], homes: Homes, edit bookmark: Bookmark) {
   <section id="shelf" class="shelf" aria-label="Reference books" tabindex="-1">
     <tabs.Tabs
       id="books"

@@ -1,6 +1,7 @@
 import ../rules/calendar { visitors_per_day, visitors_with_overtime, weekday_visitors }
 import ../rules/career { Career }
 import ../rules/outcomes { Outcome }
+import ../rules/tallies { right_visas, split_overtime }
 import ./start_over
 
 pub view Masthead(career: Career, outcomes: [Outcome]) {
@@ -27,17 +28,15 @@ pub view Masthead(career: Career, outcomes: [Outcome]) {
   </header>
 }
 
-fn tally(stamped: Int, visitors: Int, outcomes: [Outcome]) -> Text {
-  delighted = outcomes.count(outcome => outcome.fit() == :exact)
-  "{stamped} of {visitors} visas stamped, and {delighted} known to be right"
+fn progress(stamped: Int, visitors: Int, outcomes: [Outcome]) -> Text {
+  "{stamped} of {visitors} visas stamped, and {right_visas(outcomes)} known to be right"
 }
 
-// Saturday is counted apart, so that the week's totals stay as they were.
 fn read_lamps(outcomes: [Outcome], stamped: Int, has_overtime: Bool) -> Text {
-  if not has_overtime { return tally(stamped, weekday_visitors, outcomes) }
-  weekdays = tally(weekday_visitors, weekday_visitors, outcomes[..weekday_visitors])
-  saturday = tally(stamped - weekday_visitors, visitors_per_day, outcomes[weekday_visitors..])
-  "{weekdays}. Overtime: {saturday}"
+  (weekdays, overtime) = split_overtime(outcomes)
+  if not has_overtime { return progress(stamped, weekday_visitors, weekdays) }
+  week = progress(weekday_visitors, weekday_visitors, weekdays)
+  "{week}. Overtime: {progress(stamped - weekday_visitors, visitors_per_day, overtime)}"
 }
 
 // Each of the week's visitors has a lamp, which takes its color when the postcard comes.

@@ -4,9 +4,10 @@ import ../post/postcard { Postcards, verdict }
 import ../rules/career { Career }
 import ../rules/needs { Fit }
 import ../rules/outcomes { Outcome }
+import ../rules/tallies { gold_stars, right_homes, right_visas, split_overtime, visas_with_fit }
 import ./start_over
 
-table rating(understood: Int, stars: Int) -> (Str, Str) {
+table rating(right: Int, stars: Int) -> (Str, Str) {
   15      | 15 => ("A National Treasure", "Not one question wasted. In nine years, they’ll be quoting you on Sirius.")
   13..=15 | _  => ("Prime Time", "You’ve got until sundown. By which I mean that there’s cake in the break room.")
   9..=12  | _  => ("Renewed for Another Season", "Most of them got what they came for, and the rest have a story to tell.")
@@ -15,10 +16,9 @@ table rating(understood: Int, stars: Int) -> (Str, Str) {
 }
 
 pub view Review(career: Career, outcomes: [Outcome]) {
-  weekdays = outcomes.filter(outcome => outcome.day != :saturday)
-  overtime = outcomes.filter(outcome => outcome.day == :saturday)
-  stars = weekdays.count(outcome => outcome.has_star())
-  (title, remark) = rating(weekdays.count(outcome => outcome.fit() == :exact), stars)
+  (weekdays, overtime) = split_overtime(outcomes)
+  stars = gold_stars(weekdays)
+  (title, remark) = rating(right_visas(weekdays), stars)
 
   <main class="spread">
     <section class="review">
@@ -29,7 +29,7 @@ pub view Review(career: Career, outcomes: [Outcome]) {
         for fit in Fit.all.reversed() {
           <div class="fit-{fit.name}">
             <dt>"{verdict(fit)}"</dt>
-            <dd>"{weekdays.count(outcome => outcome.fit() == fit)}"</dd>
+            <dd>"{visas_with_fit(weekdays, fit)}"</dd>
           </div>
         }
         <div><dt>"Gold stars"</dt><dd>"{stars}"</dd></div>
@@ -53,13 +53,9 @@ view Overtime(outcomes: [Outcome]) {
   <section class="overtime" aria-label="Overtime">
     <h3>"Overtime"</h3>
     <dl>
-      <div>
-        <dt>"Right visas"</dt><dd>"{outcomes.count(outcome => outcome.fit() == :exact)}"</dd>
-      </div>
-      <div>
-        <dt>"Right homes"</dt><dd>"{outcomes.count(outcome => outcome.has_right_home())}"</dd>
-      </div>
-      <div><dt>"Gold stars"</dt><dd>"{outcomes.count(outcome => outcome.has_star())}"</dd></div>
+      <div><dt>"Right visas"</dt><dd>"{right_visas(outcomes)}"</dd></div>
+      <div><dt>"Right homes"</dt><dd>"{right_homes(outcomes)}"</dd></div>
+      <div><dt>"Gold stars"</dt><dd>"{gold_stars(outcomes)}"</dd></div>
     </dl>
   </section>
 }

@@ -9,7 +9,7 @@ import ../rules/samples { played_to }
 import ../rules/shows { Show }
 import ../rules/week
 
-fn title(understood: Int, stars: Int) -> Text { rating(understood, stars).0 }
+fn title(right: Int, stars: Int) -> Text { rating(right, stars).0 }
 
 test title {
   15, 15 => "A National Treasure"

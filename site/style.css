@@ -65,9 +65,13 @@ h1, h2, h3, p, ol, ul, dl, dd, figure, blockquote { margin: 0; }
 .spread hgroup h2 { font-size: 2rem; font-style: italic; color: var(--paper); }
 .spread hgroup p { color: var(--mint); }
 
-/* Widths in media queries are in em, so that larger type gets the layout of a narrower window.
-   A window is under 20em only when large type meets a phone. */
-@media (width < 20em) {
+/* Each media query on a width names the layout that begins there. The desk has three columns, and
+   then two and one as the window narrows. The widths are in em, so that larger type gets the layout
+   of a narrower window, and a phone is cramped only in large type.
+
+   CSS can't share a width, so to move a layout, change every query that has its name.
+   src/layouts.tests fails if you miss one. The tests read the widths from these sheets. */
+@media (width < 20em) { /* cramped phone */
   .spread { padding-inline: 0.6rem; }
   .go { white-space: normal; }
 }

@@ -3,7 +3,7 @@
 // of each width at which the style sheets change the layout.
 import assert from "node:assert/strict";
 import { playedTo, withTab } from "./chromium.mjs";
-import { lookupFaults, sidewaysFaults } from "./measures.mjs";
+import { lookupFaults, mustFit, sidewaysFaults } from "./measures.mjs";
 
 // A touch screen gets taller controls.
 const devices = [[16, "mouse"], [20, "mouse"], [24, "mouse"], [24, "touch"]];
@@ -59,7 +59,7 @@ await withTab(async (tab) => {
       await tab.setFontSize(font);
       for (const width of await tab.run(widthsToTry, font)) {
         await tab.resize(width, 640);
-        const found = [...(hasGuide ? await tab.run(lookupFaults) : []), ...(await tab.run(sidewaysFaults))];
+        const found = [...(hasGuide ? await tab.run(lookupFaults) : []), ...(await tab.run(sidewaysFaults, mustFit))];
         if (found.length > 0) faults.push(`${name}, ${font}-pixel type, ${pointer}, ${width} wide: ${found.join("; ")}`);
       }
     }

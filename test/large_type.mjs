@@ -2,7 +2,7 @@
 // With a large font, the first case can be worked, and a phone doesn't scroll sideways.
 import assert from "node:assert/strict";
 import { playedTo, withTab } from "./chromium.mjs";
-import { lookupFaults, sidewaysFaults } from "./measures.mjs";
+import { lookupFaults, mustFit, sidewaysFaults } from "./measures.mjs";
 
 // Clicks whatever is on top at each scene's Work mark, and lists the scenes that took the note.
 async function pencilEveryScene() {
@@ -23,7 +23,7 @@ await withTab(async (tab) => {
       const where = `with ${font}-pixel type, ${width} wide`;
       await tab.resize(width, 730);
       await tab.open(playedTo(35, 0, "interview"));
-      const faults = [...(await tab.run(lookupFaults)), ...(await tab.run(sidewaysFaults))];
+      const faults = [...(await tab.run(lookupFaults)), ...(await tab.run(sidewaysFaults, mustFit))];
       assert.deepEqual(faults, [], `${where}: ${faults}`);
       const titles = ["Situations Vacant", "Hearts Are Trumps", "The Lightning Lunch"];
       assert.deepEqual(await tab.run(pencilEveryScene), titles, where);
@@ -37,7 +37,7 @@ await withTab(async (tab) => {
   await tab.resize(320, 640);
   for (const [number, stage] of [[0, "interview"], [15, "interview"], [17, "review"]]) {
     await tab.open(playedTo(35, number, stage));
-    const faults = await tab.run(sidewaysFaults);
+    const faults = await tab.run(sidewaysFaults, mustFit);
     assert.deepEqual(faults, [], `visitor ${number}, ${stage}: ${faults}`);
   }
 });

@@ -1,9 +1,11 @@
 // What the page has to do at any font size. Each function runs in the page, and lists what's wrong.
+import { readFileSync } from "node:fs";
 
-export function sidewaysFaults() {
-  const parts = "html, header, main, dialog, dialog button, .talk > *, .answer, .cue, .passport, "
-    + ".stamps button, .book, .episodes, .review, .review dl > div, .postcard";
-  const faults = [...document.querySelectorAll(parts)]
+// The page tests share this list, through site/src/layouts.tests.
+export const mustFit = readFileSync(new URL("../site/src/must_fit.txt", import.meta.url), "utf8").trim().split("\n");
+
+export function sidewaysFaults(selectors) {
+  const faults = [...document.querySelectorAll(selectors.join(", "))]
     .filter((part) => part.scrollWidth > part.clientWidth + (part.matches("html") ? 0 : 1))
     .map((part) => `${part.classList[0] ?? part.localName} is ${part.scrollWidth} wide in ${part.clientWidth}`);
 

@@ -32,7 +32,7 @@ blockquote { padding: 0; font: italic 700 1.3rem / 1.2 var(--font-heading); colo
 
 @keyframes speak { from { opacity: 0; scale: 0.85; } }
 
-@media (width < 20em) {
+@media (width < 20em) { /* cramped phone */
   .answer { grid-template-columns: minmax(0, 1fr); margin-right: 0; padding-inline: 0.7rem; }
   .cue { flex-direction: column; }
   .browse { display: flex; gap: 0.3rem; padding-block: 0.4rem; border-top: 1px dashed var(--faded); border-left: 0; }

@@ -19,7 +19,7 @@ dd span { white-space: nowrap; }
 
 @keyframes thump { from { opacity: 0; scale: 2.6; } }
 
-@media (width < 20em) {
+@media (width < 20em) { /* cramped phone */
   .passport { grid-template-columns: 1fr; justify-items: center; }
   dl { width: 100%; }
 }

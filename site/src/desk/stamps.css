@@ -26,7 +26,7 @@
 .go { white-space: normal; }
 p { padding: 0.7rem 0; font-size: 0.9rem; text-align: center; color: var(--mint); }
 
-@media (width < 20em) {
+@media (width < 20em) { /* cramped phone */
   .rack { grid-template: none / repeat(2, minmax(0, 1fr)); grid-auto-flow: row; }
   .tags { grid-template-columns: minmax(0, 1fr); }
 }

@@ -1,3 +1,4 @@
+/* The test of the longest quotation tries the windows where two and three cards of 17rem first fit. */
 .postcards { display: grid; grid-template-columns: repeat(auto-fit, minmax(min(17rem, 100%), 1fr)); gap: 1.75rem; align-items: start; width: 100%; }
 .postcard { position: relative; display: grid; gap: 0.6rem; padding: 0.7rem; color: var(--ink); text-align: left; background: #fffaec; box-shadow: var(--lift); rotate: -1deg; }
 .postcard:nth-child(even) { rotate: 1deg; }
@@ -14,7 +15,7 @@ cite { font-style: normal; white-space: nowrap; color: var(--faded); }
 .star { position: absolute; top: -1.1rem; right: -0.7rem; rotate: 14deg; }
 .star :global(svg) { width: 3.4rem; height: 3.4rem; fill: #ffd23f; stroke-width: 1.1; }
 
-@media (min-width: 62.5em) {
+@media (min-width: 62.5em) { /* three postcards abreast */
   .postcards { grid-template-columns: repeat(3, minmax(0, 1fr)); }
 }
 
@@ -26,7 +27,7 @@ cite { font-style: normal; white-space: nowrap; color: var(--faded); }
 
 @keyframes drop { from { opacity: 0; translate: 0 -3rem; } }
 
-@media (width < 20em) {
+@media (width < 20em) { /* cramped phone */
   .postmark { float: none; display: flex; justify-content: end; }
   cite { white-space: normal; }
 }

@@ -1,4 +1,5 @@
 import test_tabs { BrowserTab, css, wait }
+import ../layouts { edge_of, fits_sideways, large_monitor, smallest_phone }
 import ../playing {
   mixed_monday, open_at, open_desk, open_old_save, open_saturday, saved_text, work_day,
 }
@@ -205,10 +206,11 @@ test "the longest quotation and the longest credit fit, clear of the postmark" {
   wait(1s)
   expect quotation(tab, 3).any(words => words.contains(longest))
 
-  // The cards are narrowest at 320 pixels, and where they first go two and three abreast.
-  for width in [320, 620, 920, 1000, 1920] {
+  // The cards are narrowest on a phone, and where they first go two and three abreast. That comes
+  // of their own least width at 620 and 920 pixels, before any media query asks for it.
+  for width in [smallest_phone, 620, 920, edge_of("three postcards abreast").wider, large_monitor] {
     tab.resize(width, 740)
-    expect not tab.overflows_horizontally(css("html, .postcard, blockquote, .credit"))
+    expect fits_sideways(tab)
     postmarks = tab.bounding_boxes(css(".postmark"))
     for box in tab.bounding_boxes(css("blockquote, .credit")) {
       expect not postmarks.any(postmark => postmark.overlaps(box))

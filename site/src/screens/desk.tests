@@ -1,4 +1,5 @@
 import test_tabs { css, wait }
+import ../layouts { edge_of, fits_sideways, layout_widths, smallest_phone }
 import ../playing { mixed_monday, open_at, open_desk, stamp, work_day }
 import ../rules/samples { played_to }
 import ../shelf/shelf { Book }
@@ -9,8 +10,10 @@ test "the desk and the postcards fit a narrow screen" {
   set_time_limit(120s)
   tab = open_desk()
   tab.resize(each(360, 800), 740)
-  expect not tab.overflows_horizontally(css("html"))
+  expect fits_sideways(tab)
   work_day(tab, rulings: mixed_monday)
+
+  // A gold star is meant to overhang its postcard, so only the window is measured here.
   expect not tab.overflows_horizontally(css("html"))
 }
 
@@ -21,15 +24,12 @@ test "no part of the desk is cut off, in any book, at either end of any layout's
   tab = open_at(
     each(played_to(42, 0, :interview), played_to(1, 15, :interview), played_to(1, 15, :stamped))
   )
-  parts = css(
-    "html, header, .talk > *, .answer, .cue, .passport, .stamps, [role=tablist], .book, .episodes"
-  )
   var cut_off = List<(Int, Text)>()
-  for width in [320, 480, 481, 740, 741, 1100, 1101, 1920] {
+  for width in layout_widths() {
     tab.resize(width, 740)
     for book in Book.all {
       tab.click(book.label)
-      if tab.overflows_horizontally(parts) { cut_off.push((width, "{book.label}")) }
+      if not fits_sideways(tab) { cut_off.push((width, "{book.label}")) }
     }
   }
 
@@ -39,7 +39,7 @@ test "no part of the desk is cut off, in any book, at either end of any layout's
 test "the smallest phone shows all of the Soap button and the Handbook's tab" {
   set_time_limit(120s)
   tab = open_desk()
-  tab.resize(320, 640)
+  tab.resize(smallest_phone, 640)
   for control in ["Soap", "Handbook"] {
     box = tab.bounding_box(control)
     frame = tab.bounding_box(css(".shelf"))
@@ -63,7 +63,7 @@ test "a phone scrolls down to a line's scenes, and back up to the next visitor" 
 test "a phone has the passport between the visitor and the cue cards, every day" {
   set_time_limit(120s)
   tab = open_at(played_to(42, each(0, 3, 6, 9, 12, 15), :interview))
-  for width in [320, 740] {
+  for width in [smallest_phone, edge_of("one-column desk").narrower] {
     tab.resize(width, 740)
     boxes = [".window", ".passport", ".cues", ".shelf", ".stamps"].map(
       part => tab.bounding_box(css(part))
@@ -86,9 +86,15 @@ test "the longest visa and home fit on the stamp's button, and in the notes" {
   tab.click(css(".rack button", text: "Romance"))
   tab.click(css(".tags button", text: "Groombridge"))
   expect tab.is_visible("Romance (only Groombridge)")
-  for width in [320, 741, 1101] {
+
+  // These are the narrowest windows with one, two and three columns.
+  for width in [
+    smallest_phone,
+    edge_of("one-column desk").wider,
+    edge_of("two-column desk").wider,
+  ] {
     tab.resize(width, 740)
-    expect not tab.overflows_horizontally(css("html, .answer, .go"))
+    expect fits_sideways(tab)
     expect tab.bounding_box(css(".go")).width <= tab.bounding_box(css(".passport")).width
   }
 }

@@ -9,7 +9,7 @@ h1 { font: italic 900 1.5rem var(--font-heading); color: var(--mustard); text-sh
 .lamps span:nth-child(3n) { margin-right: 0.4rem; }
 .lamps .awaited { --fit: #5c8f8a; }
 
-@media (max-width: 46.25em) {
+@media (max-width: 46.25em) { /* one-column desk */
   header { gap: 0 0.5rem; justify-content: space-between; max-width: 32rem; padding-inline: 0.75rem; }
   h1 { width: calc(100% - 6.5rem); font-size: 1.1rem; }
   .dateline, .lamps { order: 1; }

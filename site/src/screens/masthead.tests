@@ -1,4 +1,5 @@
 import test_tabs { css }
+import ../layouts { fits_sideways, layout_widths }
 import ../playing { open_at }
 import ../rules/career { Stage }
 import ../rules/samples { played_to }
@@ -15,10 +16,10 @@ test "the longest edition can be read in full, on any screen, at either end of a
 
   // Monday comes first, Wednesday has the longest name, and Saturday has the most lamps.
   tab = open_at(played_to(9999, each(0, 6, 15), each(Stage.all)))
-  for width in [320, 480, 481, 740, 741, 1100, 1101, 1920] {
+  for width in layout_widths() {
     tab.resize(width, 740)
     expect tab.texts(css(".edition")) == ["Edition 9999"]
-    expect not tab.overflows_horizontally(css("html, header, .edition, main, .postcard"))
+    expect fits_sideways(tab)
     box = tab.bounding_box(css(".edition"))
     expect 0.0 <= box.x and box.x + box.width <= F64(width)
     expect not tab.bounding_boxes(css("h1, .clock, .lamps, header button, main"))

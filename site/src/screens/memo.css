@@ -8,6 +8,6 @@
 h2 { font-size: 1.9rem; }
 .signature { font: italic 1.3rem var(--font-heading); color: var(--pen); }
 
-@media (width < 20em) {
+@media (width < 20em) { /* cramped phone */
   .memo { width: calc(100% - 1rem); padding-inline: 0.6rem; rotate: none; }
 }

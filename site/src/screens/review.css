@@ -12,7 +12,7 @@ dd { font: 700 2rem var(--font-heading); }
 .overtime dl { grid-template-columns: repeat(3, minmax(0, 1fr)); }
 h3 { font-size: 1.3rem; font-style: italic; color: var(--tomato); }
 
-@media (width < 20em) {
+@media (width < 20em) { /* cramped phone */
   .review { padding-inline: 1.1rem; }
   .overtime dl { grid-template-columns: minmax(0, 1fr); }
 }

@@ -16,13 +16,13 @@ label { display: flex; gap: 0.6rem; align-items: center; color: inherit; }
 input { width: 5.5rem; font-family: var(--typewriter); font-weight: 700; color: var(--ink); background: var(--paper); }
 .pitch > small { min-height: 2lh; font-size: 0.85rem; color: var(--mint); }
 
-@media (max-width: 50em) {
+@media (max-width: 50em) { /* stacked title screen */
   .welcome { grid-template-columns: 1fr; gap: 1rem; padding: 1.25rem; }
   .pitch { order: 1; font-size: 1rem; }
   .welcome > :global(svg) { width: 15rem; margin: auto; }
 }
 
-@media (width < 20em) {
+@media (width < 20em) { /* cramped phone */
   .welcome { grid-template-columns: minmax(0, 1fr); padding-inline: 0.6rem; }
   .welcome > :global(svg) { max-width: 100%; }
   h1 { font-size: min(3.2rem, 20vw); }

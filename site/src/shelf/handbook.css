@@ -6,7 +6,7 @@ li { margin: 0; }
 .visas li { display: flex; gap: 0.6rem; align-items: center; padding: 0.3rem 0.7rem; line-height: 1.2; color: var(--need); background: color-mix(in srgb, var(--need) 10%, transparent); }
 small { display: block; color: var(--ink); }
 
-@media (width < 20em) {
+@media (width < 20em) { /* cramped phone */
   .handbook { padding-inline: 0.5rem; }
   .visas { grid-template-columns: 1fr; }
 }

@@ -27,7 +27,9 @@ mark { padding: 0 0.1em; font-style: italic; color: inherit; background: #fbe08a
 .partway .delay { color: var(--pen); }
 .in-transit .delay { color: var(--tomato); }
 
-@media (width < 20em) {
+@media (width < 20em) { /* cramped phone */
+  /* Large type wraps the finder, which would squeeze the scenes below the 200 pixels that README.md
+     promises them. That's in pixels at any font size, and test/measures.mjs checks it. */
   .episodes { min-height: 200px; }
   .finder, .episode { padding-inline: 0.5rem; }
   .episode { grid-template-columns: minmax(0, 1fr); justify-items: start; }

@@ -11,6 +11,6 @@ label:not(.unsure):has(:checked) { padding: 0 0.55rem; color: white; background:
 label:has(:focus-visible) { outline: 3px solid #3d8fe0; }
 input { position: absolute; inset: 0; width: 100%; height: 100%; margin: 0; opacity: 0; cursor: pointer; }
 
-@media (max-width: 30em) {
+@media (max-width: 30em) { /* unlabeled pencil marks */
   .prompt { display: none; }
 }

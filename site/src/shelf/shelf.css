@@ -11,11 +11,11 @@
   background: var(--paper); border-radius: 0 0.6rem 0.6rem; box-shadow: var(--lift);
 }
 
-@media (max-width: 46.25em) {
+@media (max-width: 46.25em) { /* one-column desk */
   .shelf { position: static; height: auto; max-height: 85dvh; scroll-margin-bottom: 3rem; }
 }
 
-@media (width < 20em) {
+@media (width < 20em) { /* cramped phone */
   .shelf :global([role="tablist"]) { flex-wrap: wrap; gap: 2px; }
   .shelf :global([role="tab"]) { flex: 1 0 min-content; justify-content: center; padding-inline: 2px; text-align: center; }
   .book { border-top-right-radius: 0; }

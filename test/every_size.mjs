@@ -1,9 +1,9 @@
 #!/usr/bin/env node
 // Every screen fits at the smallest, middling and largest font, in the shortest window, on both sides
-// of each width at which the style sheets change the layout.
+// of each width at which the style sheets change the layout, and on a laptop.
 import assert from "node:assert/strict";
 import { playedTo, withTab } from "./chromium.mjs";
-import { lookupFaults, mustFit, sidewaysFaults } from "./measures.mjs";
+import { laptopWindows, lookupFaults, mustFit, sidewaysFaults } from "./measures.mjs";
 
 // A touch screen gets taller controls.
 const devices = [[16, "mouse"], [20, "mouse"], [24, "mouse"], [24, "touch"]];
@@ -22,6 +22,8 @@ const screens = {
   "Monday's memo": [playedTo(9999, 0, "memo")],
   "Wednesday's memo": [playedTo(9999, 6, "memo")],
   "Saturday's memo": [playedTo(9999, 15, "memo")],
+  "the first visitor": [playedTo(35, 0, "interview")],
+  "Saturday's first visitor": [playedTo(35, 15, "interview")],
   "Monday's desk": [playedTo(35, 0, "interview"), ".ask"],
   "Thursday's desk": [playedTo(42, 9, "interview"), ".show-western .ask"],
   "Saturday's desk": [longest, ".answer .link", ...picks],
@@ -43,6 +45,23 @@ function widthsToTry(font) {
   return [...new Set(widths)].filter((width) => width >= 320);
 }
 
+// Lists the sizes at which the screen that's open doesn't fit.
+async function faultsAtEachSize(tab, { looksUp }) {
+  const faults = [];
+  for (const [font, pointer] of devices) {
+    await tab.send("Emulation.setTouchEmulationEnabled", { enabled: pointer === "touch" });
+    await tab.setFontSize(font);
+    const shortWindows = (await tab.run(widthsToTry, font)).map((width) => [width, 640]);
+    for (const [width, height] of [...shortWindows, ...laptopWindows]) {
+      await tab.resize(width, height);
+      const found = [...(looksUp ? await tab.run(lookupFaults) : []), ...(await tab.run(sidewaysFaults, mustFit))];
+      if (found.length > 0) faults.push(`${font}-pixel type, ${pointer}, ${width} by ${height}: ${found.join("; ")}`);
+    }
+  }
+
+  return faults;
+}
+
 await withTab(async (tab) => {
   const faults = [];
   await tab.send("Emulation.setEmulatedMedia", { features: [{ name: "prefers-reduced-motion", value: "reduce" }] });
@@ -53,15 +72,10 @@ await withTab(async (tab) => {
       await tab.drawn();
     }
 
+    // A desk is measured as it is, and then again with the greeting looked up in the guide.
     const hasGuide = await tab.run(() => !!document.querySelector(".episodes"));
-    for (const [font, pointer] of devices) {
-      await tab.send("Emulation.setTouchEmulationEnabled", { enabled: pointer === "touch" });
-      await tab.setFontSize(font);
-      for (const width of await tab.run(widthsToTry, font)) {
-        await tab.resize(width, 640);
-        const found = [...(hasGuide ? await tab.run(lookupFaults) : []), ...(await tab.run(sidewaysFaults, mustFit))];
-        if (found.length > 0) faults.push(`${name}, ${font}-pixel type, ${pointer}, ${width} wide: ${found.join("; ")}`);
-      }
+    for (const looksUp of hasGuide ? [false, true] : [false]) {
+      faults.push(...(await faultsAtEachSize(tab, { looksUp })).map((fault) => `${name}, ${fault}`));
     }
   }
 

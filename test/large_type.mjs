@@ -1,8 +1,9 @@
 #!/usr/bin/env node
-// With a large font, the first case can be worked, and a phone doesn't scroll sideways.
+// With a large font, the first case's scenes are in large type, and each can be penciled in.
+// every_size.mjs checks that they have room, and that everything fits.
 import assert from "node:assert/strict";
 import { playedTo, withTab } from "./chromium.mjs";
-import { lookupFaults, mustFit, sidewaysFaults } from "./measures.mjs";
+import { laptopWindows } from "./measures.mjs";
 
 // Clicks whatever is on top at each scene's Work mark, and lists the scenes that took the note.
 async function pencilEveryScene() {
@@ -19,25 +20,17 @@ async function pencilEveryScene() {
 await withTab(async (tab) => {
   for (const font of [24, 20]) {
     await tab.setFontSize(font);
-    for (const width of [741, 768, 840, 1101, 1280]) {
+    for (const [width, height] of laptopWindows) {
       const where = `with ${font}-pixel type, ${width} wide`;
-      await tab.resize(width, 730);
+      await tab.resize(width, height);
       await tab.open(playedTo(35, 0, "interview"));
-      const faults = [...(await tab.run(lookupFaults)), ...(await tab.run(sidewaysFaults, mustFit))];
-      assert.deepEqual(faults, [], `${where}: ${faults}`);
+      await tab.run(() => document.querySelector(".answer .link").click());
+      await tab.drawn();
       const titles = ["Situations Vacant", "Hearts Are Trumps", "The Lightning Lunch"];
       assert.deepEqual(await tab.run(pencilEveryScene), titles, where);
 
       const size = await tab.run(() => parseFloat(getComputedStyle(document.querySelector(".scene")).fontSize));
       assert.ok(Math.abs(size - 0.98 * font) < 0.01, `${where}: a scene's text is ${size} pixels`);
     }
-  }
-
-  await tab.setFontSize(24);
-  await tab.resize(320, 640);
-  for (const [number, stage] of [[0, "interview"], [15, "interview"], [17, "review"]]) {
-    await tab.open(playedTo(35, number, stage));
-    const faults = await tab.run(sidewaysFaults, mustFit);
-    assert.deepEqual(faults, [], `visitor ${number}, ${stage}: ${faults}`);
   }
 });

@@ -4,6 +4,9 @@ import { readFileSync } from "node:fs";
 // The page tests share this list, through site/src/layouts.tests.
 export const mustFit = readFileSync(new URL("../site/src/must_fit.txt", import.meta.url), "utf8").trim().split("\n");
 
+// These run from half of a laptop's screen to all of it. They don't go by any layout's width.
+export const laptopWindows = [741, 768, 840, 1101, 1280].map((width) => [width, 730]);
+
 export function sidewaysFaults(selectors) {
   const faults = [...document.querySelectorAll(selectors.join(", "))]
     .filter((part) => part.scrollWidth > part.clientWidth + (part.matches("html") ? 0 : 1))

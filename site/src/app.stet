@@ -1,7 +1,7 @@
 import widgets/dialog
 import widgets/tooltips
 import ./game
-import ./presses
+import ./presses { DoublePressGuard }
 import ./rules/calendar { visitors_per_day }
 import ./rules/career { Career, Stage }
 import ./rules/evidence
@@ -18,11 +18,7 @@ import ./screens/welcome { Welcome }
 claim before game.resign(_) { dialog.confirm returned true }
 
 view Page() {
-  <div
-    class="app light"
-    on.mount={presses.watch()}
-    on.pointerdown={presses.land(event.client_x, event.client_y, event.time_stamp)}
-  >
+  <DoublePressGuard class="app light">
     if game.progress is some(career) and game.dealt is some(week) {
       <Masthead career={career} outcomes={delivered(week, career)}/>
       <Screen week={week} career={career}/>
@@ -31,7 +27,7 @@ view Page() {
     }
     <dialog.ConfirmDialog/>
     <tooltips.Tooltips delay={100ms}/>
-  </div>
+  </DoublePressGuard>
 }
 
 view Screen(week: Week, career: Career) {

@@ -133,6 +133,14 @@ pub fn spot_on(tab: BrowserTab, target: Str, share: F64 = 0.5) -> (F64, F64) {
   (box.x + box.width / 2.0, box.y + box.height * share)
 }
 
+// A test of a double press checks this, or a change of layout could leave it pressing nothing.
+// `miss` allows a spot this many pixels above or below the target.
+pub fn lies_on(tab: BrowserTab, spot: (F64, F64), target: Str, miss: F64 = 0.0) -> Bool {
+  tab.bounding_boxes(target).any(box => {
+    box.x <= spot.0 <= box.x + box.width and box.y - miss <= spot.1 <= box.y + box.height + miss
+  })
+}
+
 // Presses whatever is at this point in the window.
 pub fn press_at(tab: BrowserTab, spot: (F64, F64), is_touch: Bool = true) {
   surface = css(if tab.is_visible(css("dialog")) { "dialog" } else { "html" })

@@ -1,18 +1,34 @@
 import test_tabs { BoundingBox, BrowserTab, css, wait }
 import ./playing {
-  hold_up, open_at, open_on_phone, press_at, press_twice, save_text, saved, saved_text, scroll_to,
-  spot_on,
+  hold_up, lies_on, open_at, open_on_phone, press_at, press_twice, save_text, saved, saved_text,
+  scroll_to, spot_on,
 }
 import ./rules/career { Career, Stage }
 import ./rules/samples { played_to }
 
 with test_tabs
 
+const western_card = ".show-western .ask"
+
+// A phone moves a tap that misses a button by this much onto it.
+const near_miss = 2.0
+
+// The middle of the part of the window that two buttons share, though they aren't shown together.
+fn shared_spot(one: BoundingBox, other: BoundingBox) -> (F64, F64) {
+  expect one.overlaps(other)
+  (
+    (max(one.x, other.x) + min(one.x + one.width, other.x + other.width)) / 2.0,
+    (max(one.y, other.y) + min(one.y + one.height, other.y + other.height)) / 2.0,
+  )
+}
+
 test "a double tap on Next visitor leaves Friday's question for a later tap" {
   set_time_limit(120s)
   tab = open_on_phone(played_to(35, 12, :stamped), 412, 780)
   scroll_to(tab, "Next visitor", 0.0)
-  press_twice(tab, spot_on(tab, "Next visitor"), each(200ms, 550ms, 900ms))
+  spot = spot_on(tab, "Next visitor")
+  press_twice(tab, spot, each(200ms, 550ms, 900ms))
+  expect lies_on(tab, spot, css(western_card), miss: near_miss)
   expect tab.texts(css(".clock")) == ["Friday · visitor 2 of 3"]
   expect tab.is_visible("Cue cards · 1 question left")
 
@@ -26,8 +42,10 @@ test "a double tap or click on Back to the interview leaves Friday's question" {
   set_time_limit(120s)
   tab = open_on_phone(played_to(35, 12, :interview), 360, 640)
   scroll_to(tab, "Back to the interview", 320.0)
-  spot = spot_on(tab, "Back to the interview", share: each(0.3, 0.5))
+  (share, miss) = each((0.3, 0.0), (0.5, near_miss))
+  spot = spot_on(tab, "Back to the interview", share: share)
   press_twice(tab, spot, 550ms, is_touch: each(true, false))
+  expect lies_on(tab, spot, css(".show-soap .ask"), miss: miss)
   expect tab.is_visible("Cue cards · 1 question left")
   expect 0.0 <= tab.bounding_box(css(".answer")).y < 320.0
 }
@@ -36,8 +54,9 @@ test "a double tap or click on Back to the interview leaves Friday's question" {
 fn after_next_visitor() -> (BrowserTab, (F64, F64)) {
   tab = open_on_phone(played_to(35, 12, :stamped), 412, 780)
   scroll_to(tab, "Next visitor", 0.0)
-  spot = spot_on(tab, "Next visitor")
+  spot = spot_on(tab, "Next visitor", share: 0.75)
   press_at(tab, spot)
+  expect lies_on(tab, spot, css(western_card))
   (tab, spot)
 }
 
@@ -57,9 +76,10 @@ test "taps on that spot are dropped for a second from the first, however many th
 
 test "a second press that begins within the second is dropped, however long it's held" {
   set_time_limit(120s)
-  (tab, _) = after_next_visitor()
+  (tab, spot) = after_next_visitor()
   wait(900ms)
-  tab.point_at(css(".show-western .ask"), 190.0, 40.0)
+  card = tab.bounding_box(css(western_card))
+  tab.point_at(css(western_card), spot.0 - card.x, spot.1 - card.y)
   tab.pointer_down()
   wait(400ms)
   tab.pointer_up()
@@ -72,11 +92,22 @@ test "the keyboard, and a tap somewhere else, needn't wait" {
   wait(600ms)
   press_at(tab, spot)
   match each("enter", "space", "tap") {
+    // This is still on the card, and too far away to be the same spot.
     "tap" => press_at(tab, (spot.0 - 60.0, spot.1))
-    key => tab.press_in(css(".show-western .ask"), key)
+    key => tab.press_in(css(western_card), key)
   }
 
   expect tab.is_visible("Cue cards · 0 questions left")
+}
+
+test "a stray touch far away doesn't let the second half of a double tap through" {
+  set_time_limit(120s)
+  (tab, spot) = after_next_visitor()
+  wait(300ms)
+  press_at(tab, spot_on(tab, css(".passport")))
+  wait(300ms)
+  press_at(tab, spot)
+  expect tab.is_visible("Cue cards · 1 question left")
 }
 
 test "a click that just misses a card doesn't hold up the one that hits it" {
@@ -101,6 +132,7 @@ test "a stamp that's picked elsewhere can be used at once, just where Next visit
   press_at(tab, spot, is_touch: false)
   wait(600ms)
   tab.click(css(".rack .need-party"))
+  expect lies_on(tab, spot, "Stamp the Party visa")
   press_at(tab, spot, is_touch: false)
   expect tab.texts(css(".clock, .passport .visa strong")) == ["Friday · visitor 2 of 3", "Party"]
 }
@@ -115,8 +147,15 @@ test "Clear the desk needn't wait, if it's away from the button that asked" {
 test "a double click that opens the dialog leaves it open, for a later click to answer" {
   set_time_limit(120s)
   tab = open_on_phone(played_to(35, 17, :review), 360, 640)
-  scroll_to(tab, "Work another week", 362.0)
-  spot = (230.0, 362.0)
+
+  // The keyboard finds where the dialog's button will be, without counting as a press.
+  tab.press_in("Work another week", "enter")
+  wait(1s)
+  accept = tab.bounding_box("Clear the desk")
+  tab.press("escape")
+  scroll_to(tab, "Work another week", accept.y + accept.height / 2.0)
+  spot = shared_spot(tab.bounding_box("Work another week"), accept)
+
   press_twice(tab, spot, 550ms, is_touch: false)
   expect tab.is_visible("Start over?")
   wait(500ms)
@@ -129,9 +168,9 @@ test "a double tap that dismisses a notice doesn't hold up the card behind it" {
   tab = open_on_phone(played_to(35, 0, :interview), 412, 780)
   tab.set_storage_full(true)
   hold_up(tab, [:crime])
-  spot = spot_on(tab, "Dismiss")
-  scroll_to(tab, css(".reminder"), spot.1 + 90.0)
-  expect tab.bounding_boxes(css(".ask")).any(card => card.overlaps(tab.bounding_box("Dismiss")))
+  dismiss = tab.bounding_box("Dismiss")
+  scroll_to(tab, css(".reminder"), dismiss.y + dismiss.height / 2.0 + 90.0)
+  spot = shared_spot(dismiss, tab.bounding_box(css(".show-soap .ask")))
   press_twice(tab, spot, 550ms)
   expect not tab.is_visible("Dismiss") and tab.is_visible("Cue cards · 2 questions left")
 }
@@ -139,9 +178,13 @@ test "a double tap that dismisses a notice doesn't hold up the card behind it" {
 test "a double tap that finds the save unreadable doesn't go on to replace it" {
   set_time_limit(120s)
   tab = open_on_phone(played_to(35, 12, :interview), 412, 915)
+  card = tab.bounding_box(css(".show-space .ask"))
+
+  // The tap is on the Space card, or just above it.
+  spot = (card.x + card.width / 4.0, card.y + each(near_miss, -near_miss))
   save_text(tab, `{"career":`, is_heard: false)
-  spot = (100.0, 778.0)
   press_twice(tab, spot, 550ms)
+  expect lies_on(tab, spot, "Report for duty")
   expect saved_text(tab) == `{"career":`
   wait(1s)
   press_at(tab, spot)
@@ -182,8 +225,10 @@ test "no button that a press brings under the finger takes anything at a second 
   tab = open_on_phone(played_to(35, button.number, button.stage), width, height)
   if button == :home { tab.click(css(".rack .need-supper")) }
   if button == :cancel { tab.click("Start over") }
+
+  // A wide desk has the guide beside the interview, and so no way back to it.
+  if button == :back and not is_touch { return }
   target = css(button.selector)
-  if not tab.is_visible(target) { return }
   scroll_to(tab, target, F64(height) / 2.0 + 40.0)
 
   before = tab.bounding_boxes(css(if button == :cancel { "dialog button" } else { "button" }))

@@ -1,7 +1,7 @@
 import test_tabs { BrowserTab, css, wait }
 import ../playing {
-  clear_desk, open_at, open_desk, open_on_phone, press_twice, saved, saved_text, scroll_to, spot_on,
-  work_day,
+  clear_desk, lies_on, open_at, open_desk, open_on_phone, press_twice, saved, saved_text, scroll_to,
+  spot_on, work_day,
 }
 import ../rules/career { Ruling }
 import ../rules/needs { Need }
@@ -111,7 +111,9 @@ test "a double tap on See your review shows the review, and keeps the week" with
 
   tab = open_on_phone(evening, width, height)
   scroll_to(tab, "See your review", 0.0)
-  press_twice(tab, spot_on(tab, "See your review", share: share), each(200ms, 550ms, 900ms))
+  spot = spot_on(tab, "See your review", share: share)
+  press_twice(tab, spot, each(200ms, 550ms, 900ms))
+  expect lies_on(tab, spot, "Work another week")
   expect saved(tab)?.career?.rulings == evening.rulings
   expect tab.is_visible(css(".review")) and not tab.is_visible("Start over?")
 }

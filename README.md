@@ -1,222 +1,301 @@
 # Arrivals From the Reruns
 
-A deduction game in HTML and SVG. You staff Earth's border desk for a week in 1999. The fifteen
-aliens in your queue, and three more if you work Saturday, learned to talk from our old television,
-and speak only in its lines.
+This is a deduction game that runs in a browser, drawn in HTML and SVG. You staff Earth's border desk
+for a week in 1999. The aliens in your queue learned to talk from our old television, and speak only
+in its lines. You look up the scenes that they quote, work out what each one wants, and stamp its visa.
 
-1. **Look up** a visitor's line in the episode guide. It wants whatever one of those scenes was
-   about. Pencil in what you make of each, and your notes follow the line for the rest of the week.
-2. **Hold up a cue card** to get a second line from another show. You have only a few questions.
-3. **Stamp a visa.** That evening, a postcard tells you how the visitor fared.
+## Running it
 
-Each morning's memo adds an idea, and the handbook has them all. Settling a case with one question
-earns a gold star. An edition number sets the guide and the visitors, so a friend can play the same
-week. Your place is saved in the browser.
+The game is written in Stet, whose pages are experimental. It has been tried only in Chromium.
 
-It's written in Stet, whose pages are experimental. This one has been tried only in Chromium.
-
-    stet run --watch    # serves the page, and needs Node 22.15 or later
+    stet run --watch    # serves the page at http://127.0.0.1:8080, and needs Node 22.15 or later
     stet prove          # proves the claims
     stet test --scripts # runs the tests, many of which need Chromium
     stet release        # writes the site to site/dist
 
-## The postcard's quotation
+Once the page is open, you can earn your first gold star like this.
 
-- **A postcard answers a question that was never asked.** It takes the first of the visitor's cue
-  cards, in the desk's order, that wasn't held up, and quotes that show's scene about what the
-  visitor wanted.
-- **A card is passed over if that scene hasn't reached the visitor's true home.** If every card was
-  held up or passed over, the postcard quotes the greeting. It never borrows the twin need's scene.
-- **A credit gives the quoted episode's title and year,** in smaller type between the quotation and
-  "Love,". A screen reader reads it too.
-- **The visa and the stamped home make no difference to either.** They're the same in the evening,
-  in the review and after a reload, on all six days. An older save's postcards get them too.
+1. Type 35 as the edition, press "Report for duty", and then press "Open the desk".
+2. The first visitor says, "You are about to lose everything you own!" Press "Look up". The line is
+   in three scenes, which are about getting a job, a declaration of love and a ham. So the visitor
+   wants Work, Romance or Supper.
+3. Press the Crime cue card. The visitor answers, "We can do this the easy way or the hard way."
+   Look that up too. Its scenes are about Romance, Family and Party.
+4. Only Romance is under both lines. Pick that stamp, and press "Stamp the Romance visa".
+5. Press "Next visitor", give the other two any visas, and press "Close the desk". The first
+   postcard says "Delighted", and has a gold star.
 
-## Saturday overtime
+## The rules
 
-Friday's review offers "Work Saturday", once. Saturday has a memo, three more visitors and their
-postcards, and uses the week's guide and pencil notes.
+### The week
 
-- **A smudged passport names two homes,** nearer first, and one is true. The visitor speaks from its
-  true home by Wednesday's rules, and wears a quarantine suit until its postcard shows its face.
-- **A meaning is a need and a home,** such as Supper from Vega. A greeting has one for each of its
-  scenes that has reached each home: at least one at the farther, and more at the nearer. An answer
-  leaves the meanings that would have given it. Nothing else at the desk tells them apart.
-- **There are two questions and three cards,** none for the costume's show. Just one card gets a
-  different answer for every meaning.
-- **The edition alone sets the visitors.** They wear as many different costumes as the guide allows,
-  and no two share both greeting and pair of homes. Each of a greeting's meanings is as likely to be
-  the true one, whoever else comes that day, so two visitors may share a need or a home.
-- **A visa and a home are stamped together.** The verdict and the letter go by the visa, and the
-  luggage goes to the home. A gold star takes both right, exactly one question and no guessing.
-- **Overtime is counted apart.** The review gains Saturday's postcards, and a tally of right visas,
-  right homes and gold stars. The masthead gains three lamps, which go by the visa. The week's
-  rating and totals stay as they were.
+An edition, from 1 to 9999, sets the episode guide and all the visitors, so a friend can play the same
+week. Every screen of the week shows its number.
+
+Each day opens with a memo that adds an idea, and the handbook on the desk has them all. Three
+visitors then come, one at a time, and their postcards arrive that evening. The week runs from Monday
+to Friday, and Saturday is overtime. A weekday's visitors differ in world, costume and need, and no
+two of the week's eighteen have the same name.
+
+### A visitor
+
+A visitor wears the costume of one of six shows, and its passport names its home world. It has one of
+eight needs, and there is a visa for each. The needs come in pairs, which are called twins.
+
+| Need | Its twin |
+|-|-|
+| Party | Supper |
+| Doctor | Repairs |
+| Romance | Family |
+| Work | Refuge |
+
+A visitor quotes only episodes that have had time to reach its world, word for word. A broadcast
+covers one light-year a year, and counts as received in the year that it arrives.
+
+It greets you with a line from its costume's show, taken from the scene about its need. That line is
+in other scenes too, so a greeting always has at least two possible *meanings*.
+
+### The guide
+
+Each show has exactly one scene about each need. Each line is in two or three scenes, and no two shows
+share a line. The guide marks the scenes that haven't reached the visitor, and the signal chart shows
+how far every broadcast has got.
+
+Looking up a line lists just its scenes. A search lists the episodes that have the typed phrase in
+their line or title. If there are none, it lists those that have every typed word, in any order, among
+their line, their title and their show's title and short name, such as Western. Part of a word matches,
+and capitals and punctuation are ignored.
+
+You can pencil in what you think a scene is about. Your notes follow its line for the rest of the week.
+
+### Questions
+
+Each visitor comes with three different cue cards, none of which is for its costume's show. Holding
+one up spends a question, which can't be taken back, and gets an answer from that card's show.
+
+- The answer is the line from that show's scene about the visitor's need.
+- If that scene hasn't arrived, the visitor *borrows* the line from the scene about the twin need. A
+  greeting is never borrowed, and neither is the answer to any of Monday's or Tuesday's cards.
+- If neither scene has arrived, the answer is *static*.
+
+An answer leaves open the meanings that would have given it, and static counts as an answer. On Monday
+and Tuesday, when nobody borrows, a spoken answer leaves just the needs that its own scenes are about.
+
+A card *separates* the meanings if each would get a different answer to it. Every visitor has such a
+card, so you never have to guess.
+
+| Day | Questions for each visitor | What's true of each of the day's cases |
+|-|-|-|
+| Monday | 3 | No card gets static. |
+| Tuesday | 2 | One of the greeting's scenes hasn't arrived. |
+| Wednesday | 2 | Any card that separates the meanings gets a borrowed answer. |
+| Thursday | 2 | A card that separates the meanings gets static. |
+| Friday | 1 | Just one card separates the meanings. |
+| Saturday | 2 | The passport is smudged, and just one card separates the meanings. |
+
+### The visa and the postcard
+
+Each visitor gets exactly one visa before the next comes, and it can't be changed. Its postcard says
+"Delighted" if the visa was right, "Making do" if it was for the twin need, and "Bewildered" otherwise.
+The letter on it tells of a mishap just when the visa was wrong. The visitor's lamp, at the top of the
+page, takes its color from the same verdict.
+
+An interview is a *guess* if it left more than one meaning open. You earn a gold star just when the
+visa was right, you asked exactly one question, and it wasn't a guess.
+
+A postcard quotes a scene about what its writer wanted. That scene is from the show of the first cue
+card, in the desk's order, that wasn't held up and whose scene has reached the visitor's true home. If
+there is no such card, it's the greeting's scene. What you stamped makes no difference to it. A credit
+gives the episode's title and year, in smaller type between the quotation and "Love,", and a screen
+reader reads it too. A postcard reads the same in the evening, in the review and after a reload.
+
+### The case file
+
+Under each postcard is a case file, which lists the meanings that were open after the greeting and
+after each answer, in the order of the stamps.
+
+It recommends the dealt cards that separate the greeting's meanings. On Monday and Tuesday, it ignores
+a meaning that could answer a card only by borrowing. Without a star, it ends by naming those cards.
+With a star, it praises your card if that's among them, and otherwise says that it was enough this
+time, and names them.
+
+### The review
+
+After Friday's post, a review shows all the postcards, counts the verdicts and the stars, and rates
+your week.
+
+| Right visas | Rating |
+|-|-|
+| 15, with 15 gold stars | A National Treasure |
+| 13 to 15 | Prime Time |
+| 9 to 12 | Renewed for Another Season |
+| 5 to 8 | Moved to a Late Slot |
+| 0 to 4 | Canceled |
+
+### Saturday
+
+Friday's review offers "Work Saturday", once. Saturday uses the week's guide and pencil notes.
+
+Each passport is smudged, so that it names two homes, nearer first, of which one is true. The visitor
+speaks from its true home, and wears a quarantine suit until its postcard shows its face. The guide and
+the notes under a quotation say whether each scene has reached both homes, only the nearer, or neither.
+
+A meaning is now a need and a home, such as Supper from Vega. A greeting has one for each of its scenes
+that has reached each home, which makes at least one at the farther and more at the nearer. Only the
+answers tell them apart. Each is as likely to be the true one, whoever else comes that day, so two
+visitors may share a need or a home. No two share both their greeting and their pair of homes, and they
+wear as many different costumes as the guide allows.
+
+You stamp a visa and a home together. The verdict, the letter and the lamp go by the visa, the luggage
+goes to the home, and a gold star takes both. A case file lists the nearer home's meanings first.
+
+Overtime is counted apart, and doesn't change the week's rating or totals. It has three lamps of its
+own, and the review gains its postcards and a tally of right visas, right homes and gold stars.
+
+### Saving and starting over
+
+Your place is saved in the browser after each move. "Start over" and "Work another week" throw the week
+away. Both ask first, in the same words, and declining keeps everything.
+
+If a save can't be read, the title screen says so, and the save is left as it is until you report for
+duty. A tab that had the week open goes to the title screen too, unless it holds moves that it couldn't
+save.
+
+Tabs share one week. If a tab hasn't yet heard of another's move, its own move is dropped, as is
+starting or clearing a week, and it then catches up. Its pencil note is kept only if the edition is the
+same. "Clear the desk" is also dropped if another tab has moved since "Start over?" was asked.
+
+### A double press
+
+When a tap or click brings a different button to that spot, a second one there within a second never
+spends a question, stamps a visa, clears the week, replaces an unreadable save or presses "Work another
+week". The spot reaches 32 pixels from the first press. What counts is when the second press begins,
+however long a slow phone takes to get to it. Later presses and the keyboard always count. Other
+buttons, including "Work Saturday", ignore a double press for half a second, as in any Stet page.
+
+### Window and font sizes
+
+With any font size from 16 to 24 pixels, in any window from 320 by 640 up, no screen scrolls sideways,
+the three tabs above the guide show whole, and a lookup's scenes get at least 240 by 200 pixels. Larger
+type gets the layout of a narrower window. On a phone, the passport is above the cue cards. In the usual
+type, even the longest quotation and credit stay clear of a postcard's postmark.
 
 ## Limits
 
-- **A double press is ignored for one second.** When a tap or click brings a different button to that
-  spot, a second one there within a second never spends a question, stamps a visa or clears the week.
-  "There" is within 32 pixels, and what counts is when the second press begins, however long a slow
-  phone takes to get to it. "Work another week" ignores it too, so the review stays in sight. Later
-  presses and the keyboard always count. Other buttons ignore it for half a second, as in any Stet page.
+- The choice of cards can give the truth away. From Monday to Thursday, often just one meaning would
+  make the case suit its day, though a visa found that way still counts as a guess.
 - A browser that's killed may lose its last minute of play.
 - A save that was edited by hand, and can still be read, is played on. A card that wasn't dealt is
-  judged with borrowing allowed, and is never one that a case file recommends.
+  judged with borrowing allowed, on any day, and is never one that a case file recommends.
 - The page as it was before Saturday was added can't read a save that has begun one.
 
-## The rules, and what's proved
+## What's proved
 
-The proofs cover the rules, and one thing about the page: **the step that clears the desk is taken
-only after the player has said yes in a dialog.** It's only tested that no other step throws a week
-away, and that the page shows the rules' answers, offers just the cards that were dealt, and saves
-the moves.
+The proofs cover the game's rules, and one thing about the page: the step that clears the desk is taken
+only after the player has said yes in a dialog.
 
-A visitor's world is its true home. A meaning is a need and a home, though only Saturday's passports
-leave the home in doubt. A card separates the meanings if each would get a different answer to it,
-where static counts as an answer.
+**What a visitor says** is proved for any guide and any visitor.
 
-These are proved for any guide and any visitor.
+- It quotes only what has reached its world, word for word.
+- It picks the scene that best matches its need, never quotes an unrelated one, and gives static only
+  if it has nothing else.
+- Every case has a card that separates its meanings. That card leaves just the true need and home, and
+  no run of answers rules those out. This is checked each time a case is made. What's proved
+  is that the check is right, and that no case can exist without passing it.
 
-- **A visitor quotes only episodes that have had time to reach its world, word for word.** A
-  broadcast covers one light-year a year, and counts as received in the year that it arrives.
-- **It picks the line whose scene best matches its need.** A scene about that need is best, and one
-  about its twin, such as Repairs for Doctor, comes next. It never quotes an unrelated scene, and
-  is silent only if it has nothing else. A greeting chooses among all the shows, and an answer
-  among the episodes of the show that you asked about.
-- **Every case offers a question that separates its possible meanings.** That question leaves just
-  the true need and home, and no run of answers rules those out. This is checked each time a case is
-  made. What's proved is that the check is right, and that no case can exist without passing it.
+**What's dealt** is proved of every week. The dealer tries cases until they suit, and what's proved is
+that no other kind gets through.
 
-These are proved of every week that's dealt. The dealer tries cases until they suit, and what's
-proved is that no other kind gets through.
+- A week has eighteen cases, which all use its guide and have three different cue cards.
+- Each show has one scene for each need, and no two shows share a line.
+- A greeting is from the costume's show, isn't borrowed, and could mean another need too. No card
+  that's dealt on Monday or Tuesday gets a borrowed answer.
+- Each case is as the last column of the table of days says.
+- Saturday's passports name two homes, nearer first, and one is true. The greeting has a meaning at the
+  farther, and one at the nearer that the farther lacks. No card is for the costume's show, and no two
+  visitors share both greeting and homes.
+- The dealer always stops, either with a week or by giving up with a panic.
 
-- **A week has eighteen cases,** which all use that week's guide and have three different cue cards.
-- **The dealer always stops,** either with a week or by giving up with a panic. That it never gives
-  up is only tested, on all 9,999 editions, by a script that's too slow for `stet test`.
-- **Each show has exactly one scene for each need,** and no two shows share a line.
-- **A greeting is never borrowed, on any day.** Among its scenes that have reached a home in the
-  passport, one is about the true need, and at least one is about another.
-- **An answer may be borrowed from the twin need only from Wednesday on.** Monday's and Tuesday's
-  visitors are dealt no cue card that would make them borrow.
-- **Each day's cases suit its memo.** On Monday, no card gets static. On Tuesday, one of the
-  greeting's scenes hasn't arrived. On Wednesday, any card that separates the meanings gets a
-  borrowed answer. On Thursday, one that does gets static. On Friday, just one card does.
-- **Saturday's passports name two homes, nearer first, and one is true.** The greeting has a meaning
-  at the farther, and one at the nearer that the farther lacks. No card is for the costume's show,
-  and just one separates the meanings. No two visitors share both greeting and homes.
+**How a case is judged** is proved for every day, in terms of what a player has, which is the guide, the
+passport and the words heard.
 
-These are proved of how a case is judged, on every day. They're stated in terms of what a player
-has: the guide, the passport and the words heard. Only scenes that have reached a meaning's home
-count for it.
+- A case file leaves open just the meanings that a player reads from the guide, in order, and so never
+  rules out the true one.
+- A guess, a gold star and the recommended cards are just as the rules say, and some card is always
+  recommended.
+- A player who follows the memos to one meaning is right, and isn't counted as guessing.
+- No star is out of reach. Any recommended card, asked alone, earns it with the right stamps. If
+  another dealt card earns it on Monday or Tuesday, the case file leaves that card out only if it would
+  have confused two of the other meanings.
+- The desk isn't told which meaning is true. With the same cue cards, it would be told the same for any
+  meaning that the answers have left. That its views use nothing more isn't proved.
 
-- **A case file leaves open just the meanings that a player reads from the guide,** and so never
-  rules out the true one. The nearer home's come first, and needs are in the order of the stamps. At
-  each home:
-  - The greeting leaves the needs that its scenes are about.
-  - On Monday and Tuesday, so does a spoken answer.
-  - From Wednesday on, an answer also leaves a need whose own scene in that show hasn't arrived, if
-    its twin's scene has the line. An earlier case is read that way only if an edited save names a
-    card that wasn't dealt.
-  - Static leaves the needs for which that show has brought neither their own scene nor their
-    twin's.
-- **An interview counts as a guess** just when it leaves open some meaning besides the true one.
-- **A gold star is earned** just when the visa is right, exactly one question was asked, and it
-  wasn't a guess. On Saturday, the home has to be right too.
-- **A player who follows the memos to one meaning is right,** and isn't counted as guessing.
-- **A case file recommends just the dealt cards that separate the greeting's meanings,** and there's
-  always one. On Monday and Tuesday, it ignores a meaning that could answer that card only by
-  borrowing.
-- **No star is out of reach.** Any recommended card, asked alone, earns it with the right visa, and
-  on Saturday the right home. Another card may earn it too. On Monday and Tuesday, the case file
-  leaves out such a card only if it would have confused two of the other meanings.
-- **The desk isn't told which meaning is true.** With the same cue cards, it would be told the same
-  for any meaning that the answers have left. That its views use nothing more isn't proved.
+**The player's moves and the post** are proved too.
 
-The choice of cards can still give the truth away. From Monday to Thursday, often just one meaning
-would make the case suit the day's memo, though a visa found that way still counts as a guess. On
-Saturday the truth is drawn after the cards, and that they don't give it away is only tested, on one
-greeting.
-
-These are proved of the scene that a postcard quotes, whichever cards were held up.
-
-- **There always is one.** It's in the guide, has reached the visitor's true home, and is about
-  what the visitor wanted.
-- **It's from the show of the first unasked card whose scene about that need has arrived.** If there
-  is no such card, it's the greeting's scene.
-
-That the stamps can't change the scene, and that the postcard prints its line, title and year, is
-only tested.
-
-These are proved of the player's moves.
-
-- **Every visitor can be asked a question, and none more than the day allows.** Only a new card
-  spends a question, and no move takes one back.
-- **Each visitor gets exactly one visa before the next comes.** It's recorded with the questions
-  asked, and no move changes it. Each of Saturday's visas has a home, and no other visa does.
-- **Each postcard comes that evening, and no sooner.** It goes by its own visitor's day, case and
-  visa, and its letter tells of a mishap just when the visa is wrong. Its verdict, such as
-  "Delighted", is only tested.
-- **Saturday starts only from Friday's review,** and only once.
-
-It's also proved that **looking up a whole line lists every episode that has it.** That it lists no
-others is only tested, on all of the scripts.
+- Every visitor can be asked a question, and none more than the day allows. Only a new card spends a
+  question, and no move takes one back.
+- Each visitor gets one visa, which is recorded with the questions asked, and no move changes it. Each
+  of Saturday's visas has a home, and no other visa does.
+- Each postcard comes that evening, and no sooner. It goes by its own visitor's day, case and visa, and
+  its letter tells of a mishap just when the visa is wrong.
+- A postcard always has a scene to quote, and it's the one that the rules say, whichever cards were
+  held up.
+- Saturday starts only from Friday's review, and only once.
+- Looking up a whole line lists every episode that has it.
 
 ## What's only tested
 
-- Every edition can be dealt, and is dealt as it always has been. See "Changing the dealer" below.
-  That runs the dealer as native code. The page's JavaScript is tested on a sample of them, and
-  `stet test --js site/src/rules/editions.tests` tries it on 299.
-- Each line is in two or three scenes, and each scene is told by a plot that's filed under its need.
-  A weekday's visitors differ in world, costume and need.
-- Saturday has as many costumes as the guide allows, by a plain model of its rules, in all 9,999
-  editions. Of their 29,997 visitors, 9,115 (30%) come from the farther home. A week's eighteen
-  names all differ.
-- How a week starts, that a day opens with its memo, how many questions each day allows, and the
-  review's ratings and its Overtime tally. What a postcard says of the luggage.
-- Which sentence ends a case file. Without a star, it names the recommended cards. With one, it
-  praises the player's card if that's among them, and otherwise says that it was enough this time,
-  and names them.
-- Searching, saving, and everything that the page draws. Page tests play a whole week, and read back
-  the passport, the answers, the guide, the chart, the postcards, the case files and the totals.
-  Every screen of the week shows its edition, and fits windows from 320 pixels wide. On a phone, the
-  passport is above the cue cards. On Saturday, the guide and the notes under a quotation say in
-  words whether a scene has reached both homes, only the nearer, or neither.
-- With any font size from 16 to 24 pixels, in any window from 320 by 640 up, a lookup's scenes get at
-  least 240 by 200 pixels, the shelf's three tabs show whole, and no screen scrolls sideways. Larger
-  type gets the layout of a narrower window. test/every_size.mjs tries each kind of screen at 16, 20
-  and 24 pixels, on both sides of each width at which the layout changes.
-- A postcard reads the same in the evening, in both reviews and after a reload. The longest quotation
-  and the longest credit fit from 320 pixels wide, clear of the postmark.
-- A search lists the episodes that have the typed phrase in their line or title. If there are none,
-  it lists those that have every typed word, in any order, among their line, their title and their
-  show's title and short name, such as Western. Part of a word matches, and capitals and punctuation
-  are ignored.
-- If a save can't be read, the title screen says so, and the save is left as it is until the player
-  reports for duty. A tab that had the week open goes to the title screen too, unless it holds moves
-  that it couldn't save.
-- "Start over" and "Work another week" ask first, in the same words, and declining keeps everything.
-- The limit on double presses. Page tests press twice on each kind of button that changes the screen,
-  and test/slow_phone.mjs does so with the processor slowed. No real phone has been tried.
-- A move is dropped if its tab hasn't yet heard of another tab's, and the tab then catches up. So is
-  starting or clearing a week. Such a tab's pencil note is kept only if the edition is the same.
-  "Clear the desk" is also dropped if another tab has moved since "Start over?" was asked.
+Every rule that isn't in the list above is only tested. That includes how many questions each day
+allows, the verdicts, the luggage, the tallies and the ratings, the sentence that ends a case file,
+searching, saving, and that no other step throws a week away. It also includes everything that the page
+draws. Page tests play whole weeks, and read back the passport, the cards, the answers, the guide, the
+chart, the postcards, the case files and the totals. These tests are worth knowing about:
 
-No test can say that a scene's prose suggests the need that it's filed under.
+- slow/every_edition.sh deals all 9,999 editions, which shows that the dealer never gives up, and
+  compares each Saturday with a plain model of its rules. Of their 29,997 Saturday visitors, 9,115
+  (30%) come from the farther home. That runs the dealer as native code. The page's JavaScript is
+  tested on a sample, and `stet test --js site/src/rules/editions.tests` tries it on 299 editions.
+- Saturday's truth is drawn after its cards. That they don't give it away is tested on one greeting.
+- That looking up a line lists no other episodes is tested on all of the scripts.
+- Page tests press twice on each kind of button that changes the screen, and test/slow_phone.mjs does
+  so with the processor slowed. No real phone has been tried.
+- test/every_size.mjs tries each kind of screen with fonts of 16, 20 and 24 pixels, on both sides of
+  each width at which the layout changes.
+
+Each scene is tested to be told by a plot that's filed under its need. No test can say that the prose
+really suggests that need.
 
 ## The code
 
-| In site/src | |
+| In site/src | What's there |
 |-|-|
-| rules/ | The game, with no vars or views. Start at speech.stet and cases.stet. reading.stet has the handbook's method, for the proofs. overtime.stet deals Saturday, evidence.stet is all that the desk is told, and postcards.stet chooses what a postcard quotes. |
-| scripts/ | The six invented shows, and the postcards' letters. |
-| game.stet | The saved week, and the steps that change it. |
-| presses.stet | Drops the second half of a double press. A new button that spends or clears something needs the class `costly`. |
-| screens/, desk/, shelf/, post/ | The views. |
-| art/ | The drawings. |
+| rules/ | This is the game, with no vars or views. The next table has its main files. |
+| scripts/ | These are the six invented shows, and the postcards' letters. |
+| game.stet | This has the saved week, and the steps that change it. |
+| presses.stet | This drops the second half of a double press. A new button that spends or clears something needs the class `costly`. |
+| screens/, desk/, shelf/, post/ | These are the views. site/style.css says how to move one of the layout's widths. |
+| art/ | These are the drawings. |
 
-The scripts in test/ drive Chromium themselves, since a page test can't set the browser's font size or
-slow its processor.
+| In rules/ | What's there |
+|-|-|
+| speech.stet, cases.stet | Start here, with how a visitor chooses a line, and what a case is. |
+| homes.stet, meanings.stet | These say what a passport names, and what a line can mean. |
+| borrowing.stet, literal.stet | These say when a visitor borrows, and how Monday's and Tuesday's cases are judged without it. |
+| reading.stet | This is how a player reads a case, which the proofs compare the code with. |
+| calendar.stet, week.stet, promises.stet | These have the days, a `Week`, and what it promises of its cases. |
+| guide.stet, weekdays.stet, overtime.stet | These deal the guide, Monday to Friday, and Saturday. |
+| career.stet, evidence.stet | These have the player's moves, and all that the desk is told. |
+| outcomes.stet, postcards.stet, tallies.stet | These judge a case, choose what its postcard quotes, and add up the post. |
+
+A function whose name ends in `_spec` says what the function without that ending has to return. Keep
+the two apart, however alike they look, or one slip would change both. The same goes for
+overtime_model.stet and the plain models in the tests.
+
+Tests sit beside the code, and share three files of helpers. rules/samples.tests has sample guides and
+visitors, and plays a career forward without a page. playing.tests opens the page, works the desk and
+handles saves. layouts.tests has the widths to try, and checks the parts in must_fit.txt. The scripts in
+test/ drive Chromium themselves, since a page test can't set the browser's font size or slow its
+processor.
 
 The page uses Stet's look, tabs, dialog, tooltips and icons. It leaves out data_table, since the
 guide's entries are paragraphs and not columns; combobox, since a search's results are read side by
@@ -234,4 +313,5 @@ compares all 9,999, in about two minutes on four cores. Run that after changing 
 scripts or the version of Stet.
 
 If you do mean to deal differently, use a new storage key in game.stet, and replace the records with
-those that the script leaves in tmp/. The page tests' answers will change too.
+those that the script leaves in tmp/. The key is also in playing.tests and in test/, and the page
+tests' answers will change too.

@@ -23,6 +23,22 @@ test "an edition that doesn't exist is refused, with a reason" {
   expect tab.texts(css(".pitch > small")) == ["Choose an edition from 1 to 9999."]
 }
 
+test "README.md's first visitor earns its gold star as shown" {
+  tab = open_desk(edition: 35)
+  tab.click("Look up “You are about to lose everything you own!”")
+  expect tab.texts(css(".episode h3"))
+    == ["Situations Vacant", "Hearts Are Trumps", "The Lightning Lunch"]
+  hold_up(tab, [:crime])
+  tab.click("Look up “We can do this the easy way or the hard way.”")
+  expect tab.texts(css(".episode h3"))
+    == ["An Inside Job of the Heart", "The Missing Person", "Dial B for Birthday"]
+  stamp(tab, "Romance")
+  tab.click("Next visitor")
+  work_day(tab)
+  expect tab.texts(css(".verdict strong"))[0] == "Delighted."
+  expect tab.count(css(".postcard:first-child .star")) == 1
+}
+
 test "a whole week ends in a review that adds up" {
   set_time_limit(120s)
   tab = open_desk()

@@ -22,3 +22,7 @@ test "a weekday's visitors differ in world, costume and need" {
     expect Set.of(day.map(case => case.visitor.need)).size == 3
   }
 }
+
+test "no visitor is dealt the card for its own costume's show" {
+  for case in generate(each(1..=4)).cases { expect not case.cues.has(case.visitor.costume) }
+}

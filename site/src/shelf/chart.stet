@@ -29,8 +29,7 @@ pub view Chart(episodes: [Episode], homes: Homes, on.look_up: Text) {
       match homes {
         :legible(home) => "Episodes above the gold line have reached {home.label}. "
         :smudged(nearer, farther) => {
-          "Episodes above the solid line have reached {nearer.label}, "
-          "and above the dashed line, {farther.label} too. "
+          "Episodes above the solid line have reached {nearer.label}, and above the dashed line, {farther.label} too. "
         }
       }
       "Those on one thread share a quotation. Pick a thread to read it."

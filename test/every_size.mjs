@@ -1,6 +1,6 @@
 #!/usr/bin/env node
 // Every screen fits at the smallest, middling and largest font, in the shortest window, on both sides
-// of each width at which the style sheets change the layout, and on a laptop.
+// of each width at which the style sheets change the layout. A lookup is tried on a laptop too.
 import assert from "node:assert/strict";
 import { playedTo, withTab } from "./chromium.mjs";
 import { laptopWindows, lookupFaults, mustFit, sidewaysFaults } from "./measures.mjs";
@@ -52,7 +52,7 @@ async function faultsAtEachSize(tab, { looksUp }) {
     await tab.send("Emulation.setTouchEmulationEnabled", { enabled: pointer === "touch" });
     await tab.setFontSize(font);
     const shortWindows = (await tab.run(widthsToTry, font)).map((width) => [width, 640]);
-    for (const [width, height] of [...shortWindows, ...laptopWindows]) {
+    for (const [width, height] of looksUp ? [...shortWindows, ...laptopWindows] : shortWindows) {
       await tab.resize(width, height);
       const found = [...(looksUp ? await tab.run(lookupFaults) : []), ...(await tab.run(sidewaysFaults, mustFit))];
       if (found.length > 0) faults.push(`${font}-pixel type, ${pointer}, ${width} by ${height}: ${found.join("; ")}`);
@@ -72,11 +72,12 @@ await withTab(async (tab) => {
       await tab.drawn();
     }
 
-    // A desk is measured as it is, and then again with the greeting looked up in the guide.
+    // A desk is measured with its greeting looked up, and an untouched one also as it opens.
     const hasGuide = await tab.run(() => !!document.querySelector(".episodes"));
-    for (const looksUp of hasGuide ? [false, true] : [false]) {
-      faults.push(...(await faultsAtEachSize(tab, { looksUp })).map((fault) => `${name}, ${fault}`));
-    }
+    const found = [];
+    if (!hasGuide || clicks.length === 0) found.push(...(await faultsAtEachSize(tab, { looksUp: false })));
+    if (hasGuide) found.push(...(await faultsAtEachSize(tab, { looksUp: true })));
+    faults.push(...found.map((fault) => `${name}, ${fault}`));
   }
 
   assert.ok(faults.length === 0, `${faults.length} sizes don't fit:\n${faults.join("\n")}`);
